@@ -1,0 +1,64 @@
+// A value that changes over time, such as who is primary, or the offset of somebody's clock.
+import ./minutes { Minute, Span }
+
+data Step<T> { from: Minute, value: T }
+
+// It holds `initial` until the first step, and each step's value until the next step.
+pub type Timeline<T> { initial: T, steps: List<Step<T>> }
+  claim every j in 0..@steps.size {
+    every i in 0..j { @steps[i].from < @steps[j].from }
+  }
+
+pub fn Timeline.new<T: Copy + Equal>(take value: T) -> Timeline<T> {
+  claim every minute: Minute { result.at(minute) == value }
+
+  Timeline { initial: value, steps: [] }
+}
+
+// Counts the steps that begin at or before this minute.
+fn Timeline.steps_by(self, minute: Minute) -> Int {
+  claim 0 <= result <= @steps.size
+  claim every i, step in @steps { (i < result) == (step.from <= minute) }
+
+  @steps.partition_point(step => step.from <= minute)
+}
+
+pub fn Timeline.at<T: Copy>(self, minute: Minute) -> T {
+  count = @steps_by(minute)
+  if count == 0 { @initial } else { @steps[count - 1].value }
+}
+
+// Returns where the piece that `span` begins in ends, or the end of `span` if that comes first.
+// Each span that was `set` stays a piece of its own, even beside one that has the same value.
+pub fn Timeline.piece_end<T: Copy + Equal>(self, span: Span) -> Minute {
+  claim span.from < result <= span.to
+  claim every minute in span.from..result { @at(minute) == @at(span.from) }
+
+  next = @steps.get(@steps_by(span.from)) else return span.to
+  min(next.from, span.to)
+}
+
+// Returns the first minute of `span` at which the value changes, or else the end of `span`.
+pub fn Timeline.run_end<T: Copy + Equal>(self, span: Span) -> Minute {
+  claim span.from < result <= span.to
+  claim every minute in span.from..result { @at(minute) == @at(span.from) }
+  claim result == span.to or @at(result) != @at(span.from)
+
+  var end = @piece_end(span)
+  while end < span.to and @at(end) == @at(span.from) {
+    end = @piece_end(Span { from: end, to: span.to })
+  }
+
+  end
+}
+
+// This moves all the later steps, so a long series of calls should go from early to late.
+pub fn Timeline.set<T: Copy + Equal>(edit self, span: Span, take value: T) {
+  claim every minute: Minute {
+    @at(minute) == if span.has(minute) { old value } else { (old self).at(minute) }
+  }
+
+  first = @steps.partition_point(step => step.from < span.from)
+  after = Step { from: span.to, value: @at(span.to) }
+  @steps.replace_range(first, @steps_by(span.to), [Step { from: span.from, value }, after])
+}
