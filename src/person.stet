@@ -1,0 +1,56 @@
+// A member of the team: what their clock shows, and when they can't be on call.
+import ./minutes { Minute, Offset, Span }
+import ./timeline { Timeline }
+
+// A position in the team's list of people.
+pub type PersonId = Size
+
+pub type Status = free | away | left
+
+// Exact times are the same for everyone, while whole days depend on the person's clock.
+pub type Period = exact(Span) | local(Span)
+
+pub data Person {
+  name: Text,
+  offsets: Timeline<Offset>,
+  status: Timeline<Status> = Timeline.new(:free),
+  // This is looked up by the local minute, so a day off is a whole day even if the clock changes.
+  local_status: Timeline<Status> = Timeline.new(:free),
+}
+
+pub fn Person.new(take name: Text, offset: Offset) -> Person {
+  Person { name, offsets: Timeline.new(offset) }
+}
+
+pub fn Person.local_time(self, minute: Minute) -> Minute { minute + @offsets.at(minute) }
+
+// Returns the local minutes of as much of the start of `span` as passes with no clock change.
+pub fn Person.local_piece(self, span: Span) -> Span {
+  offset = @offsets.at(span.from)
+  Span { from: span.from + offset, to: @offsets.piece_end(span) + offset }
+}
+
+pub fn Person.mark(edit self, period: Period, status: Status) {
+  match period {
+    :exact(span) => @status.set(span, status)
+    :local(span) => @local_status.set(span, status)
+  }
+}
+
+pub fn Person.status_at(self, minute: Minute) -> Status {
+  claim (result == :free)
+    == (@status.at(minute) == :free and @local_status.at(@local_time(minute)) == :free)
+
+  exact = @status.at(minute)
+  local = @local_status.at(@local_time(minute))
+  if exact == :left or local == :free { exact } else { local }
+}
+
+// Returns a minute of `span`, or its end, up to which the person's status stays the same.
+pub fn Person.status_end(self, span: Span) -> Minute {
+  claim span.from < result <= span.to
+  claim every minute in span.from..result { @status_at(minute) == @status_at(span.from) }
+
+  local_end = @local_status.piece_end(@local_piece(span))
+  min(@status.piece_end(span), local_end - @offsets.at(span.from))
+}

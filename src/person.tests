@@ -1,0 +1,32 @@
+import ./minutes { all_time }
+
+fn at(text: Str) -> Minute { minutes.parse(text) else panic("that's a time") }
+
+fn day(text: Str) -> Period { :local(minutes.parse_day(text) else panic("that's a date")) }
+
+fn until_forever(text: Str) -> Span { Span { from: at(text), to: all_time.to } }
+
+test "a day off runs from midnight to midnight on the person's own clock" {
+  var mei = Person("mei", 9 * 60)
+  mei.mark(day("2027-01-11"), :away)
+  expect mei.status_at(at("2027-01-10T14:59Z")) == :free
+  expect mei.status_at(at("2027-01-10T15:00Z")) == :away
+  expect mei.status_end(until_forever("2027-01-10T15:00Z")) == at("2027-01-11T15:00Z")
+  expect mei.status_at(at("2027-01-11T15:00Z")) == :free
+}
+
+test "a day off has 25 hours when the clock goes back" {
+  var ana = Person("ana", 120)
+  ana.offsets.set(until_forever("2027-10-31T01:00Z"), 60)
+  ana.mark(day("2027-10-31"), :away)
+  around = at("2027-10-29T00:00Z")
+  expect List.filled_by(100, hour => ana.status_at(around + hour * 60)).count(s => s == :away) == 25
+}
+
+test "someone who has left isn't just away" {
+  var ana = Person("ana", 0)
+  ana.mark(day("2027-01-11"), :away)
+  ana.mark(:exact(until_forever("2027-01-11T12:00Z")), :left)
+  expect ana.status_at(at("2027-01-11T11:59Z")) == :away
+  expect ana.status_at(at("2027-01-11T12:00Z")) == :left
+}
