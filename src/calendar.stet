@@ -1,0 +1,74 @@
+// Who holds each role at each minute.
+import ./minutes { Minute, Span }
+import ./person { PersonId }
+import ./timeline { Timeline }
+
+pub type Role = primary | backup
+
+pub fn Role.other(self) -> Role {
+  claim result != self
+
+  if self == :primary { :backup } else { :primary }
+}
+
+pub data Turn { role: Role, person: PersonId, span: Span }
+
+pub data Calendar {
+  primary: Timeline<PersonId?> = Timeline.new(none),
+  backup: Timeline<PersonId?> = Timeline.new(none),
+}
+
+pub fn Calendar.rota(self, role: Role) -> read Timeline<PersonId?> {
+  if role == :primary { @primary } else { @backup }
+}
+
+pub fn Calendar.holder(self, role: Role, minute: Minute) -> PersonId? { @rota(role).at(minute) }
+
+pub fn Calendar.assign(edit self, role: Role, span: Span, holder: PersonId?) {
+  match role {
+    :primary => @primary.set(span, holder)
+    :backup => @backup.set(span, holder)
+  }
+}
+
+// Returns a minute of `span`, or its end, up to which neither role changes hands.
+pub fn Calendar.crew_end(self, span: Span) -> Minute {
+  min(@primary.piece_end(span), @backup.piece_end(span))
+}
+
+// Lists a role's turns in order. Two that were assigned separately stay separate.
+pub fn Calendar.turns(self, role: Role, span: Span) -> List<Turn> {
+  var turns = List<Turn>(), from = span.from
+  while from < span.to {
+    to = @rota(role).piece_end(Span { from, to: span.to })
+    if @holder(role, from) is some(person) {
+      turns.push(Turn { role, person, span: Span { from, to } })
+    }
+
+    from = to
+  }
+
+  turns
+}
+
+// Nobody can back themselves up, so that counts as a gap too.
+fn Calendar.is_gap(self, role: Role, minute: Minute) -> Bool {
+  holder = @holder(role, minute)
+  holder is none or (role == :backup and holder == @holder(:primary, minute))
+}
+
+// Lists the stretches in which a role isn't covered, in order.
+pub fn Calendar.gaps(self, role: Role, span: Span) -> List<Span> {
+  var gaps = List<Span>(), from = span.from
+  while from < span.to {
+    var to = @crew_end(Span { from, to: span.to })
+    if @is_gap(role, from) {
+      while to < span.to and @is_gap(role, to) { to = @crew_end(Span { from: to, to: span.to }) }
+      gaps.push(Span { from, to })
+    }
+
+    from = to
+  }
+
+  gaps
+}
