@@ -1,0 +1,98 @@
+// What one line of input says. README.md describes the format.
+import ./calendar { Role }
+import ./minutes { Minute, Offset, Span, all_time, per_day }
+import ./person { Period }
+
+pub type Statement =
+  | person(name: Text, Offset)
+  | clock(name: Text, from: Minute, Offset)
+  | away(name: Text, Period)
+  | leaves(name: Text, Period)
+  | turn(Role, name: Text, Span)
+  | gap(Span)
+
+pub data Malformed { message: Text }
+
+table Keyword | operands: Str {
+  person      | "NAME OFFSET"
+  clock       | "NAME DATE-OR-TIME OFFSET"
+  away        | "NAME DATE [LAST-DATE], or away NAME TIME TIME"
+  leaves      | "NAME LAST-DATE, or leaves NAME TIME"
+  primary     | "NAME TIME TIME"
+  backup      | "NAME TIME TIME"
+  gap         | "ROLE TIME TIME"
+}
+
+// Returns none for a line that's blank, or only a comment.
+pub fn parse(line: [u8]) -> Statement? {
+  text = line.utf8() else fail Malformed { message: "the line isn't UTF-8" }
+  words = text.cut('#').0.words().list()
+  first = try words.first()
+  keyword = Keyword.from_name(first)
+    else fail expected("one of {Keyword.all.map(known => known.name).join(", ")}", first)
+
+  match (keyword, words[1..]) {
+    (:person, [name, offset]) => :person(read_name(name), read_offset(offset))
+    (:clock, [name, from, offset]) => read_clock(name, from, read_offset(offset))
+    (:away, [name, day]) => :away(name, :local(read_day(day)))
+    (:away, [name, from, to]) => :away(name, read_period(from, to))
+    (:leaves, [name, last]) => :leaves(name, read_time_after(last))
+    (:primary, [name, from, to]) => :turn(:primary, name, read_span(from, to))
+    (:backup, [name, from, to]) => :turn(:backup, name, read_span(from, to))
+    (:gap, ["primary" | "backup", from, to]) => :gap(read_span(from, to))
+    else => fail Malformed { message: "expected {keyword.name} {keyword.operands}" }
+  }
+}
+
+fn expected(wanted: Str, found: Str) -> Malformed {
+  Malformed { message: "expected {wanted}, but found \"{found}\"" }
+}
+
+fn has_time_of_day(word: Str) -> Bool { word.has('T') }
+
+fn read_name(word: Str) -> Text {
+  if word.chars.any(c => c.is_unsafe_to_print()) { fail expected("a printable name", word) }
+  word
+}
+
+fn read_offset(word: Str) -> Offset {
+  minutes.parse_offset(word) else fail expected("an offset such as +05:30", word)
+}
+
+fn read_day(word: Str) -> Span {
+  minutes.parse_day(word) else fail expected("a date such as 2027-01-06", word)
+}
+
+fn read_time(word: Str) -> Minute {
+  minutes.parse(word) else fail expected("a time such as 2027-01-06T09:00Z", word)
+}
+
+fn read_span(from: Str, to: Str) -> Span {
+  start = read_time(from)
+  end = read_time(to)
+  if end <= start { fail expected("a time after {from}", to) }
+  Span { from: start, to: end }
+}
+
+fn read_period(from: Str, to: Str) -> Period {
+  if has_time_of_day(from) { return :exact(read_span(from, to)) }
+  first = read_day(from)
+  last = read_day(to)
+  if last.from < first.from { fail expected("a date on or after {from}", to) }
+  :local(Span { from: first.from, to: last.to })
+}
+
+fn read_time_after(last: Str) -> Period {
+  forever = all_time.to + per_day
+  if has_time_of_day(last) { return :exact(Span { from: read_time(last), to: forever }) }
+  :local(Span { from: read_day(last).to, to: forever })
+}
+
+// A date alone means that day's first midnight, by the new offset.
+fn read_clock(name: Str, from: Str, offset: Offset) -> Statement {
+  :clock(
+    name,
+    if has_time_of_day(from) { read_time(from) } else { read_day(from).from - offset },
+    offset,
+  )
+}
