@@ -1,6 +1,5 @@
+import ./helpers { at }
 import ./minutes { all_time }
-
-fn at(text: Str) -> Minute { minutes.parse(text) else panic("that's a time") }
 
 fn day(text: Str) -> Period { :local(minutes.parse_day(text) else panic("that's a date")) }
 

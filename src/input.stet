@@ -1,0 +1,112 @@
+// Puts the lines of all the files together. Their order never matters.
+import ./calendar { Calendar, Role, Turn }
+import ./minutes { Minute, Span, all_time }
+import ./person { Person, PersonId }
+import ./statement { Statement }
+
+// `place` is the file and the line number, for messages.
+pub data Line { place: Text, statement: Statement }
+
+pub data BadLine { place: Text, message: Text }
+
+pub data Input {
+  people: List<Person> = [],  // These are sorted by name.
+  calendar: Calendar = Calendar {},
+  published: Span? = none,  // This reaches from the first turn or gap to the last.
+}
+
+type Builder {
+  input: Input = Input {},
+  ids: Map<Text, PersonId> = Map(),
+  latest_turns: Map<Role, (Turn, Text)> = Map(),  // The turn that ends last so far, and its place.
+}
+
+// Returns none for a line that's blank, or only a comment.
+pub fn read_line(take place: Text, text: [u8]) -> Line? {
+  parsed = statement.parse(text) catch e { fail BadLine { place, message: e.message } }
+  Line { place, statement: try parsed }
+}
+
+pub fn assemble(lines: [Line]) -> Input {
+  refuse_repeats(lines)
+
+  var builder = Builder {}
+  for line in lines.sorted_by(line => order(line.statement)) { builder.add(line) }
+  builder.input
+}
+
+// People come first, since other lines name them. Timelines are then filled from early to late.
+// Leaving comes last, so that a vacation that was booked for after it doesn't hide it.
+fn order(said: Statement) -> (Minute, Str) {
+  match said {
+    :person(name, _) => (Int.min_value(), name)
+    :clock(_, from, _) => (from, "")
+    :away(_, :exact(span) | :local(span)) | :turn(_, _, span) | :gap(span) => (span.from, "")
+    :leaves(_, _) => (Int.max_value(), "")
+  }
+}
+
+// Names what a line settles, if only one line may settle it.
+fn subject(said: Statement) -> Text? {
+  match said {
+    :person(name, _) => "person {name}"
+    :clock(name, from, _) => "{name}'s clock change at {minutes.format(from)}"
+    :leaves(name, _) => "when {name} leaves"
+    :away(_, _) | :turn(_, _, _) | :gap(_) => none
+  }
+}
+
+fn refuse_repeats(lines: [Line]) {
+  var places = Map<Text, Text>()
+  for line in lines {
+    settled = subject(line.statement) else continue
+    if places.get(settled) is some(earlier) {
+      fail BadLine { place: line.place, message: "{settled} is already given at {earlier}" }
+    }
+
+    places[settled] = line.place
+  }
+}
+
+fn Builder.add(edit self, line: Line) {
+  match line.statement {
+    :person(name, offset) => {
+      @ids[name] = @input.people.size
+      @input.people.push(Person(name, offset))
+    }
+    :clock(name, from, offset) =>
+      @input.people[@id(name, line)].offsets.set(Span { from, to: all_time.to }, offset)
+    :away(name, period) => @input.people[@id(name, line)].mark(period, :away)
+    :leaves(name, period) => @input.people[@id(name, line)].mark(period, :left)
+    :turn(role, name, span) => @add_turn(Turn { role, person: @id(name, line), span }, line.place)
+    :gap(span) => @publish(span)
+  }
+}
+
+fn Builder.id(self, name: Str, line: Line) -> PersonId {
+  @ids.get(name) else fail BadLine { place: line.place, message: "no person line names {name}" }
+}
+
+fn Builder.publish(edit self, span: Span) {
+  so_far = @input.published else span
+  @input.published = Span { from: min(so_far.from, span.from), to: max(so_far.to, span.to) }
+}
+
+// A person's own turns may overlap, since past duty and the calendar may both list the same one.
+fn Builder.add_turn(edit self, turn: Turn, place: Str) {
+  var from = turn.span.from
+  if @latest_turns.get(turn.role) is some((latest, latest_place)) and from < latest.span.to {
+    if latest.person != turn.person {
+      rival = @input.people[latest.person].name
+      message = "{rival} is already {turn.role.name} at {minutes.format(from)}, by {latest_place}"
+      fail BadLine { place, message }
+    }
+
+    from = latest.span.to
+  }
+
+  if from >= turn.span.to { return }
+  @input.calendar.assign(turn.role, Span { from, to: turn.span.to }, turn.person)
+  @latest_turns[turn.role] = (turn, place)
+  @publish(turn.span)
+}

@@ -1,0 +1,59 @@
+import ./helpers { at, between, input_of }
+
+fn complaint(text: Str) -> Text {
+  _ = input_of(text) catch e { return "{e.place}: {e.message}" }
+  "none"
+}
+
+test "lines may come in any order" {
+  given = input_of("""
+    gap backup 2027-01-08T00:00Z 2027-01-09T00:00Z
+    clock ben 2027-10-31T01:00Z +01:00
+    clock ben 2027-03-28T01:00Z +02:00
+    primary ben 2027-01-04T00:00Z 2027-01-05T00:00Z
+    leaves ana 2027-01-31
+    away ana 2027-02-10
+    person ben +01:00
+    person ana Z
+    """)
+  expect given.people.map(member => member.name) == ["ana", "ben"]
+  expect given.people[1].offsets.at(at("2027-03-28T00:59Z")) == 60
+  expect given.people[1].offsets.at(at("2027-03-28T01:00Z")) == 120
+  expect given.people[1].offsets.at(at("2027-10-31T01:00Z")) == 60
+  expect given.people[0].status_at(at("2027-02-10T12:00Z")) == :left
+  expect given.calendar.holder(:primary, at("2027-01-04T23:59Z")) == 1
+  expect given.published == between("2027-01-04T00:00Z", "2027-01-09T00:00Z")
+}
+
+test "duty that's listed twice counts once" {
+  given = input_of("""
+    person ana Z
+    primary ana 2027-01-04T00:00Z 2027-01-06T00:00Z
+    primary ana 2027-01-04T00:00Z 2027-01-05T00:00Z
+    primary ana 2027-01-05T00:00Z 2027-01-07T00:00Z
+    """)
+  expect given.calendar.turns(:primary, all_time).sum(turn => turn.span.length()) == 3 * 1440
+}
+
+test "two people can't have the same role at once" {
+  expect complaint("""
+    person ana Z
+    person ben Z
+    backup ana 2027-01-04T00:00Z 2027-01-09T00:00Z
+    backup ana 2027-01-05T00:00Z 2027-01-06T00:00Z
+    backup ben 2027-01-08T23:59Z 2027-01-10T00:00Z
+    """)
+    == "in:5: ana is already backup at 2027-01-08T23:59Z, by in:3"
+}
+
+test "a misspelled name is refused, so that no absence is missed" {
+  expect complaint("person ana Z\naway anna 2027-01-04") == "in:2: no person line names anna"
+}
+
+test "what can only be said once is refused the second time" {
+  expect complaint("person ana Z\nperson ana +01:00") == "in:2: person ana is already given at in:1"
+  expect complaint("person ana Z\nleaves ana 2027-01-04\nleaves ana 2027-01-05")
+    == "in:3: when ana leaves is already given at in:2"
+  expect complaint("person ana Z\nclock ana 2027-01-04T00:00Z +01:00\nclock ana 2027-01-04 Z")
+    == "in:3: ana's clock change at 2027-01-04T00:00Z is already given at in:2"
+}
