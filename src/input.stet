@@ -15,6 +15,14 @@ pub data Input {
   published: Span? = none,  // This reaches from the first turn or gap to the last.
 }
 
+// Returns the span of the new calendar. It has all that was published, and leaves out no time from
+// `now` to `until`. Returns none if nothing is left to plan.
+pub fn Input.span(self, now: Minute, until: Minute?) -> Span? {
+  from = min(now, @published?.from else now)
+  to = max(until else now, @published?.to else now)
+  if now < to { Span { from, to } } else { none }
+}
+
 type Builder {
   input: Input = Input {},
   ids: Map<Text, PersonId> = Map(),
