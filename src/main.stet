@@ -5,8 +5,9 @@ import cli
 import io
 import system
 import ./calendar { Role }
+import ./cut
 import ./input { BadLine, Line }
-import ./minutes { Minute }
+import ./minutes { Minute, Span }
 import ./report
 
 // Mends and extends an on-call calendar, and prints it with each person's changes.
@@ -69,12 +70,15 @@ fn run(options: Options) {
   span = given.span(now, until)
     else fail Failure.bad_input("nothing is published after {minutes.format(now)}, so give --until")
 
-  io.write_stdout(report.calendar_text(given.calendar, given.people, span)) catch e {
+  ahead = Span { from: now, to: span.to }
+  var calendar = given.calendar
+  cut.cut_broken(edit calendar, given.people, ahead)
+
+  io.write_stdout(report.calendar_text(calendar, given.people, span)) catch e {
     fail Failure.write_failed("the output is incomplete: {e.text()}")
   }
 
-  ahead = minutes.Span { from: now, to: span.to }
-  gap_count = Role.all.sum(role => given.calendar.gaps(role, ahead).size)
+  gap_count = Role.all.sum(role => calendar.gaps(role, ahead).size)
   if gap_count > 0 {
     fail Failure.gaps_remain("nobody is free to fill {gap_count.with_noun("gap", "gaps")}")
   }
