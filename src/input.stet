@@ -1,4 +1,5 @@
 // Puts the lines of all the files together. Their order never matters.
+import ./burden { Policy }
 import ./calendar { Calendar, Role, Turn }
 import ./minutes { Minute, Span, all_time }
 import ./person { Person, PersonId }
@@ -11,6 +12,7 @@ pub data BadLine { place: Text, message: Text }
 
 pub data Input {
   people: List<Person> = [],  // These are sorted by name.
+  policy: Policy = Policy {},
   calendar: Calendar = Calendar {},
   published: Span? = none,  // This reaches from the first turn or gap to the last.
 }
@@ -48,9 +50,10 @@ pub fn assemble(lines: [Line]) -> Input {
 fn order(said: Statement) -> (Minute, Str) {
   match said {
     :person(name, _) => (Int.min_value(), name)
+    :holiday(day, _) => (day.from, "")
     :clock(_, from, _) => (from, "")
     :away(_, :exact(span) | :local(span)) | :turn(_, _, span) | :gap(span) => (span.from, "")
-    :leaves(_, _) => (Int.max_value(), "")
+    :leaves(_, _) | :carried(_, _) | :night(_) | :weight(_, _) => (Int.max_value(), "")
   }
 }
 
@@ -60,7 +63,10 @@ fn subject(said: Statement) -> Text? {
     :person(name, _) => "person {name}"
     :clock(name, from, _) => "{name}'s clock change at {minutes.format(from)}"
     :leaves(name, _) => "when {name} leaves"
-    :away(_, _) | :turn(_, _, _) | :gap(_) => none
+    :carried(name, _) => "what {name} has carried"
+    :night(_) => "the night"
+    :weight(weighted, _) => "the {weighted.name} weight"
+    :away(_, _) | :turn(_, _, _) | :gap(_) | :holiday(_, _) => none
   }
 }
 
@@ -88,6 +94,15 @@ fn Builder.add(edit self, line: Line) {
     :leaves(name, period) => @input.people[@id(name, line)].mark(period, :left)
     :turn(role, name, span) => @add_turn(Turn { role, person: @id(name, line), span }, line.place)
     :gap(span) => @publish(span)
+    :holiday(day, []) => for edit member in @input.people { member.holidays.set(day, true) }
+    :holiday(day, names) => for name in names {
+      @input.people[@id(name, line)].holidays.set(day, true)
+    }
+    :carried(name, hours) => @input.people[@id(name, line)].carried_hours = hours
+    :night(night) => @input.policy.night = night
+    :weight(:night, weight) => @input.policy.night_weight = weight
+    :weight(:holiday, weight) => @input.policy.holiday_weight = weight
+    :weight(:primary, weight) => @input.policy.primary_weight = weight
   }
 }
 

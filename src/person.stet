@@ -14,8 +14,10 @@ pub data Person {
   name: Text,
   offsets: Timeline<Offset>,
   status: Timeline<Status> = Timeline.new(:free),
-  // This is looked up by the local minute, so a day off is a whole day even if the clock changes.
+  carried_hours: Int = 0,  // Weighted hours of duty that no turn records.
+  // These are looked up by the local minute, so a day is a whole day even if the clock changes.
   local_status: Timeline<Status> = Timeline.new(:free),
+  holidays: Timeline<Bool> = Timeline.new(false),
 }
 
 pub fn Person.new(take name: Text, offset: Offset) -> Person {

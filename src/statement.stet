@@ -1,4 +1,5 @@
 // What one line of input says. README.md describes the format.
+import ./burden { Night, Weight, max_weight }
 import ./calendar { Role }
 import ./minutes { Minute, Offset, Span, all_time, per_day }
 import ./person { Period }
@@ -10,8 +11,16 @@ pub type Statement =
   | leaves(name: Text, Period)
   | turn(Role, name: Text, Span)
   | gap(Span)
+  | holiday(day: Span, names: List<Text>)  // With no names, it's everyone's.
+  | carried(name: Text, hours: Int)
+  | night(Night)
+  | weight(Weighted, Weight)
+
+pub type Weighted = night | holiday | primary
 
 pub data Malformed { message: Text }
+
+const max_carried_hours = 1_000_000_000_000
 
 table Keyword | operands: Str {
   person      | "NAME OFFSET"
@@ -21,6 +30,10 @@ table Keyword | operands: Str {
   primary     | "NAME TIME TIME"
   backup      | "NAME TIME TIME"
   gap         | "ROLE TIME TIME"
+  holiday     | "DATE [NAME...]"
+  carried     | "NAME HOURS"
+  night       | "HH:MM HH:MM"
+  weight      | "night|holiday|primary NUMBER"
 }
 
 // Returns none for a line that's blank, or only a comment.
@@ -40,6 +53,11 @@ pub fn parse(line: [u8]) -> Statement? {
     (:primary, [name, from, to]) => :turn(:primary, name, read_span(from, to))
     (:backup, [name, from, to]) => :turn(:backup, name, read_span(from, to))
     (:gap, ["primary" | "backup", from, to]) => :gap(read_span(from, to))
+    (:holiday, [day, ..]) => :holiday(read_day(day), words[2..].map(name => Text(name)))
+    (:carried, [name, hours]) => :carried(name, read_number(hours, 0, max_carried_hours))
+    (:night, [from, to]) => :night(read_night(from, to))
+    (:weight, [name, weight]) if Weighted.from_name(name) is some(weighted) =>
+      :weight(weighted, read_number(weight, 1, max_weight))
     else => fail Malformed { message: "expected {keyword.name} {keyword.operands}" }
   }
 }
@@ -53,6 +71,22 @@ fn has_time_of_day(word: Str) -> Bool { word.has('T') }
 fn read_name(word: Str) -> Text {
   if word.chars.any(c => c.is_unsafe_to_print()) { fail expected("a printable name", word) }
   word
+}
+
+fn read_number(word: Str, low: Int, high: Int) -> Int {
+  if word.parse_digits(10) is some(number) and low <= number <= high { return number }
+  fail expected("a whole number from {low} to {high.with_commas()}", word)
+}
+
+fn read_time_of_day(word: Str) -> Int {
+  minutes.parse_time_of_day(word) else fail expected("a time of day such as 22:00", word)
+}
+
+fn read_night(from: Str, to: Str) -> Night {
+  start = read_time_of_day(from)
+  end = read_time_of_day(to)
+  if start == end { fail expected("a time of day other than {from}", to) }
+  Night { from: start, to: end }
 }
 
 fn read_offset(word: Str) -> Offset {

@@ -29,6 +29,14 @@ test "a clock changes at a time, or at the start of a date" {
   expect parse("clock ana 1970-01-02 +02:00") == :clock("ana", 1320, 120)
 }
 
+test "a setting that's out of range is refused" {
+  expect complaint("weight night {each("0", "101", "1.5", "-1")}")
+    .starts_with("expected a whole number from 1 to 100,")
+  expect complaint("weight weekend 2") == "expected weight night|holiday|primary NUMBER"
+  expect complaint("carried ana 9223372036854775807").starts_with("expected a whole number from 0")
+  expect complaint("night 22:00 22:00").starts_with("expected a time of day other than 22:00")
+}
+
 test "a mistake is explained" {
   expect complaint("vacation ana").starts_with("expected one of person, clock, away, ")
   expect complaint("person ana") == "expected person NAME OFFSET"
