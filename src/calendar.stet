@@ -61,12 +61,8 @@ fn Calendar.is_gap(self, role: Role, minute: Minute) -> Bool {
 pub fn Calendar.gaps(self, role: Role, span: Span) -> List<Span> {
   var gaps = List<Span>(), from = span.from
   while from < span.to {
-    var to = @crew_end(Span { from, to: span.to })
-    if @is_gap(role, from) {
-      while to < span.to and @is_gap(role, to) { to = @crew_end(Span { from: to, to: span.to }) }
-      gaps.push(Span { from, to })
-    }
-
+    to = @crew_end(Span { from, to: span.to })
+    if @is_gap(role, from) { minutes.push_joined(edit gaps, Span { from, to }) }
     from = to
   }
 

@@ -21,6 +21,15 @@ pub fn Span.has(self, minute: Minute) -> Bool { @from <= minute < @to }
 
 pub fn Span.length(self) -> Int { @to - @from }
 
+// Adds a span to a list, and joins it to the last one if it begins where that ends.
+pub fn push_joined(edit spans: List<Span>, span: Span) {
+  if edit spans.last() is some(last) and last.to == span.from {
+    last.to = span.to
+  } else {
+    spans.push(span)
+  }
+}
+
 // Reads 22:30 as the minutes since midnight.
 pub fn parse_time_of_day(text: Str) -> Int? {
   (hours, some(minutes)) = text.cut(':') else return none

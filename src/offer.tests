@@ -1,0 +1,36 @@
+import ./helpers { between, input_of }
+
+const wednesday = between("2027-01-06T00:00Z", "2027-01-07T00:00Z")
+const team = "person ana Z\nperson ben Z\nperson cho Z"
+
+// Returns who is offered the stretch as primary, and how many hours of it they take.
+fn taker(text: Str, burdens: [Int], stretch: Span = wednesday) -> (Text, Int)? {
+  given = input_of(text)
+  offer = try best_offer(given.calendar, given.people, burdens, given.policy, :primary, stretch)
+  (given.people[offer.person].name, offer.parts.sum(part => part.length()) / 60)
+}
+
+test "the least burden comes first" { expect taker(team, [2, 1, 3]) == ("ben", 24) }
+
+test "a tie goes to whoever the stretch weighs least on, and then by name" {
+  morning = between("2027-01-06T09:00Z", "2027-01-06T12:00Z")
+  expect taker("person ana -08:00\nperson ben Z", [0, 0], morning) == ("ben", 3)
+  expect taker("{team}\nholiday 2027-01-06 ana ben", [0, 0, 0]) == ("cho", 24)
+  expect taker(team, [0, 0, 0]) == ("ana", 24)
+}
+
+test "whoever is away, or is the backup, is passed over" {
+  busy = "away ana 2027-01-06\nbackup ben 2027-01-06T00:00Z 2027-01-07T00:00Z"
+  expect taker("{team}\n{busy}", [1, 2, 3]) == ("cho", 24)
+  expect taker("{team}\n{busy}\nleaves cho 2027-01-05", [1, 2, 3]) is none
+}
+
+test "someone who is free for half of a stretch takes that much" {
+  expect taker("{team}\naway ana 2027-01-06T06:00Z 2027-01-06T18:00Z", [1, 2, 3]) == ("ana", 12)
+}
+
+test "someone who is free for less than half is the last resort" {
+  away = "away ana 2027-01-06T06:00Z 2027-01-06T18:01Z"
+  expect taker("{team}\n{away}", [1, 2, 3]) == ("ben", 24)
+  expect taker("person ana Z\n{away}", [1]) == ("ana", 11)
+}
