@@ -1,6 +1,7 @@
 // Puts the lines of all the files together. Their order never matters.
 import ./burden { Policy }
 import ./calendar { Calendar, Role, Turn }
+import ./handover { Handover }
 import ./minutes { Minute, Span, all_time }
 import ./person { Person, PersonId }
 import ./statement { Statement }
@@ -13,6 +14,7 @@ pub data BadLine { place: Text, message: Text }
 pub data Input {
   people: List<Person> = [],  // These are sorted by name.
   policy: Policy = Policy {},
+  handover: Handover = Handover {},
   calendar: Calendar = Calendar {},
   published: Span? = none,  // This reaches from the first turn or gap to the last.
 }
@@ -53,7 +55,8 @@ fn order(said: Statement) -> (Minute, Str) {
     :holiday(day, _) => (day.from, "")
     :clock(_, from, _) => (from, "")
     :away(_, :exact(span) | :local(span)) | :turn(_, _, span) | :gap(span) => (span.from, "")
-    :leaves(_, _) | :carried(_, _) | :night(_) | :weight(_, _) => (Int.max_value(), "")
+    :carried(_, _) | :night(_) | :weight(_, _) | :handover(_) => (0, "")
+    :leaves(_, _) => (Int.max_value(), "")
   }
 }
 
@@ -65,6 +68,7 @@ fn subject(said: Statement) -> Text? {
     :leaves(name, _) => "when {name} leaves"
     :carried(name, _) => "what {name} has carried"
     :night(_) => "the night"
+    :handover(_) => "the handover"
     :weight(weighted, _) => "the {weighted.name} weight"
     :away(_, _) | :turn(_, _, _) | :gap(_) | :holiday(_, _) => none
   }
@@ -99,6 +103,7 @@ fn Builder.add(edit self, line: Line) {
       @input.people[@id(name, line)].holidays.set(day, true)
     }
     :carried(name, hours) => @input.people[@id(name, line)].carried_hours = hours
+    :handover(handover) => @input.handover = handover
     :night(night) => @input.policy.night = night
     :weight(:night, weight) => @input.policy.night_weight = weight
     :weight(:holiday, weight) => @input.policy.holiday_weight = weight

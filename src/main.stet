@@ -5,9 +5,9 @@ import cli
 import io
 import system
 import ./calendar { Role }
-import ./cut
 import ./input { BadLine, Line }
 import ./minutes { Minute, Span }
+import ./repair
 import ./report
 
 // Mends and extends an on-call calendar, and prints it with each person's changes.
@@ -71,9 +71,7 @@ fn run(options: Options) {
     else fail Failure.bad_input("nothing is published after {minutes.format(now)}, so give --until")
 
   ahead = Span { from: now, to: span.to }
-  var calendar = given.calendar
-  cut.cut_broken(edit calendar, given.people, ahead)
-
+  calendar = repair.repair(given, ahead)
   io.write_stdout(report.calendar_text(calendar, given.people, span)) catch e {
     fail Failure.write_failed("the output is incomplete: {e.text()}")
   }

@@ -35,6 +35,18 @@ test "an early --until cuts nothing off" with scenarios {
   })
 }
 
+test "--until extends the calendar" with scenarios {
+  with_tool(() => {
+    result = run_command("team published --now 2027-01-06T00:00Z --until 2027-01-08T12:00Z")
+    expect calendar_in(result).strip_prefix(published) == """
+      primary ben 2027-01-08T00:00Z 2027-01-08T12:00Z
+      backup ana 2027-01-08T00:00Z 2027-01-08T12:00Z
+
+      """
+    expect result.exit_code == 0
+  })
+}
+
 test "a gap that lies ahead is reported, and the exit code is 1" with scenarios {
   with_tool(() => {
     result = run_command("- --now 2027-01-06T00:00Z --until 2027-01-07T00:00Z")

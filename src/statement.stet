@@ -1,7 +1,8 @@
 // What one line of input says. README.md describes the format.
 import ./burden { Night, Weight, max_weight }
 import ./calendar { Role }
-import ./minutes { Minute, Offset, Span, all_time, per_day }
+import ./handover { Handover, Interval }
+import ./minutes { Minute, Offset, Span, all_time, per_day, per_hour }
 import ./person { Period }
 
 pub type Statement =
@@ -15,6 +16,7 @@ pub type Statement =
   | carried(name: Text, hours: Int)
   | night(Night)
   | weight(Weighted, Weight)
+  | handover(Handover)
 
 pub type Weighted = night | holiday | primary
 
@@ -34,6 +36,7 @@ table Keyword | operands: Str {
   carried     | "NAME HOURS"
   night       | "HH:MM HH:MM"
   weight      | "night|holiday|primary NUMBER"
+  handover    | "TIME INTERVAL"
 }
 
 // Returns none for a line that's blank, or only a comment.
@@ -58,6 +61,8 @@ pub fn parse(line: [u8]) -> Statement? {
     (:night, [from, to]) => :night(read_night(from, to))
     (:weight, [name, weight]) if Weighted.from_name(name) is some(weighted) =>
       :weight(weighted, read_number(weight, 1, max_weight))
+    (:handover, [anchor, interval]) =>
+      :handover(Handover { anchor: read_time(anchor), interval: read_interval(interval) })
     else => fail Malformed { message: "expected {keyword.name} {keyword.operands}" }
   }
 }
@@ -87,6 +92,20 @@ fn read_night(from: Str, to: Str) -> Night {
   end = read_time_of_day(to)
   if start == end { fail expected("a time of day other than {from}", to) }
   Night { from: start, to: end }
+}
+
+fn parse_interval(word: Str) -> Interval? {
+  (digits, unit) = if word.strip_suffix("d") is some(days) {
+    (days, per_day)
+  } else {
+    (try word.strip_suffix("h"), per_hour)
+  }
+
+  Interval.of(try (try digits.parse_digits(10)).checked_mul(unit))
+}
+
+fn read_interval(word: Str) -> Interval {
+  parse_interval(word) else fail expected("an interval such as 12h or 7d", word)
 }
 
 fn read_offset(word: Str) -> Offset {

@@ -32,6 +32,8 @@ test "a clock changes at a time, or at the start of a date" {
 test "a setting that's out of range is refused" {
   expect complaint("weight night {each("0", "101", "1.5", "-1")}")
     .starts_with("expected a whole number from 1 to 100,")
+  expect complaint("handover 2027-01-04T09:00Z {each("0h", "7", "d", "9223372036854775807d")}")
+    .starts_with("expected an interval such as")
   expect complaint("weight weekend 2") == "expected weight night|holiday|primary NUMBER"
   expect complaint("carried ana 9223372036854775807").starts_with("expected a whole number from 0")
   expect complaint("night 22:00 22:00").starts_with("expected a time of day other than 22:00")

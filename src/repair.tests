@@ -1,0 +1,73 @@
+import ./helpers { between, input_of }
+import ./minutes { all_time }
+
+const team = "person ana Z\nperson ben Z\nperson cho Z\nperson dev Z"
+
+// Repairs January 6 to 8, and lists a role's turns, as in "ana 06T00:00 07T00:00".
+fn turns(text: Str, role: Role) -> List<Text> {
+  given = input_of(text)
+  calendar = repair(given, between("2027-01-06T00:00Z", "2027-01-09T00:00Z"))
+  calendar.turns(role, all_time).map(turn => {
+    from = minutes.format(turn.span.from)
+    to = minutes.format(turn.span.to)
+    "{given.people[turn.person].name} {from[8..16]} {to[8..16]}"
+  })
+}
+
+test "an empty calendar is filled a shift at a time" {
+  expect turns(team, :primary)
+    == ["ana 06T00:00 07T00:00", "cho 07T00:00 08T00:00", "ben 08T00:00 09T00:00"]
+  expect turns(team, :backup)
+    == ["ben 06T00:00 07T00:00", "dev 07T00:00 08T00:00", "dev 08T00:00 09T00:00"]
+  expect turns("{team}\nhandover 2027-02-01T09:00Z 2d", :primary)
+    == ["ana 06T00:00 06T09:00", "cho 06T09:00 08T09:00", "ben 08T09:00 09T00:00"]
+}
+
+test "a valid turn stays, however unfair it is" {
+  unfair = "carried ana 9000\nprimary ana 2027-01-06T00:00Z 2027-01-09T00:00Z"
+  expect turns("{team}\n{unfair}", :primary) == ["ana 06T00:00 09T00:00"]
+}
+
+test "a broken stretch goes to whoever had the easier past duty" {
+  expect turns(
+    """
+      person ana Z
+      person ben -08:00
+      person cho Z
+      primary ben 2027-01-04T09:00Z 2027-01-04T12:00Z
+      primary cho 2027-01-05T09:00Z 2027-01-05T13:00Z
+      primary ana 2027-01-06T00:00Z 2027-01-09T00:00Z
+      away ana 2027-01-06
+      """,
+    :primary,
+  )[2..] == ["cho 06T00:00 07T00:00", "ana 07T00:00 09T00:00"]
+}
+
+test "what the first taker can't do is offered again" {
+  expect turns("{team}\naway ana 2027-01-06T10:00Z 2027-01-06T12:00Z", :primary)[..3]
+    == ["ana 06T00:00 06T10:00", "ben 06T10:00 06T12:00", "ana 06T12:00 07T00:00"]
+}
+
+test "the only free person is primary, unless they were published as the backup" {
+  expect turns("person ana Z", :primary).size == 3 and turns("person ana Z", :backup).is_empty()
+  alone = "person ana Z\nbackup ana 2027-01-06T00:00Z 2027-01-09T00:00Z"
+  expect turns(alone, :primary).is_empty() and turns(alone, :backup) == ["ana 06T00:00 09T00:00"]
+}
+
+test "a year's burden is even to within one turn" {
+  given = input_of("""
+    person ana +01:00
+    person ben -08:00
+    person cho +09:00
+    person dev +05:30
+    person eve -03:00
+    carried eve 500
+    away ana 2027-07-01 2027-07-21
+    holiday 2027-05-01
+    holiday 2027-07-04 ben
+    """)
+  calendar = repair(given, between("2027-01-01T00:00Z", "2028-01-01T00:00Z"))
+  totals = given.policy.totals(given.people, calendar).map(total => total.weighted)
+  ordinary_primary_day = (15 + 9 * 2) * 2 * 60
+  expect totals.all(one => totals.all(other => one - other <= ordinary_primary_day))
+}
