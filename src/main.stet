@@ -72,7 +72,8 @@ fn run(options: Options) {
 
   ahead = Span { from: now, to: span.to }
   calendar = repair.repair(given, ahead)
-  io.write_stdout(report.calendar_text(calendar, given.people, span)) catch e {
+  turns = report.calendar_text(calendar, given.people, span)
+  io.write_stdout("{turns}\n{report.changes_text(given, calendar, ahead)}") catch e {
     fail Failure.write_failed("the output is incomplete: {e.text()}")
   }
 

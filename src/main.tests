@@ -17,7 +17,7 @@ fn refusal(message: Str) -> CommandResult {
   CommandResult { exit_code: 2, stderr: "oncall: {message}\n" }
 }
 
-fn calendar_in(result: CommandResult) -> Text { result.stdout }
+fn calendar_in(result: CommandResult) -> Text { result.stdout.cut_text("\n# Changes").0 }
 
 test "a sound calendar is printed as it is" with scenarios {
   with_tool(() => {
@@ -44,6 +44,18 @@ test "--until extends the calendar" with scenarios {
 
       """
     expect result.exit_code == 0
+  })
+}
+
+test "the output is the next run's calendar, and then nothing changes" with scenarios {
+  with_tool(() => {
+    options = "--now 2027-01-06T00:00Z --until 2027-01-12T00:00Z"
+    vacation = "away ana 2027-01-07\n"
+    first = run_command("team published - {options}", input: vacation)
+    expect first.stdout.contains("(away)")
+    second = run_command("team - {options}", input: vacation + first.stdout)
+    expect calendar_in(second) == calendar_in(first)
+    expect second.stdout.count("no changes") == 2
   })
 }
 

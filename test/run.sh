@@ -24,7 +24,8 @@ primary ana 2027-01-04T00:00Z 2027-01-08T00:00Z
 backup ben 2027-01-04T00:00Z 2027-01-08T00:00Z
 END
 expect_exit 0 "$PROGRAM" team published --now 2027-01-06T00:00Z
-diff published out
+head -n 2 out | diff published -
+expect_text out 'no changes'
 
 expect_exit 2 "$PROGRAM" missing
 expect_text err 'no such file or folder'
