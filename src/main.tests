@@ -1,6 +1,8 @@
 // These tests run the real main on a simulated machine.
+import random
 import tasks
 import server/scenarios { CommandResult, run_command, start_command }
+import ./model { World, roles, stamp, tick_count }
 
 const team = "person ana +01:00\nperson ben -08:00\n"
 const published = """
@@ -108,5 +110,95 @@ test "output that's lost is reported" with scenarios {
     process = start_command("team published --now 2027-01-06T00:00Z")
     process.close_output()
     expect process.wait_for_exit(1m) == 3
+  })
+}
+
+// Lists the ticks between two times, which have to be written on the clock with these offsets.
+fn ticks_between(from: Str, to: Str, offsets: [Int]) -> List<Int> {
+  stamps = List.filled_by(tick_count + 1, tick => stamp(tick, offsets[min(tick, tick_count - 1)]))
+  first = stamps.find_where(text => text == from) else panic("{from} is a tick")
+  end = stamps.find_where(text => text == to) else panic("{to} is a tick")
+  List.filled_by(end - first, index => first + index)
+}
+
+// Returns a sorted line for each thing that the output says about each tick.
+fn printed_facts(world: World, output: Str) -> List<Text> {
+  var facts = List<Text>(), id = -1
+  for line in output.lines() {
+    match line.words().list() {
+      [] | ["#"] | ["#", "Changes" | "no", ..] => {}
+      ["#", name, "burden", hours, ..] => {
+        id += 1
+        facts.push("{name} {hours}")
+      }
+      ["#", sign, role, from, "to", to, ..] => for tick in ticks_between(
+        from,
+        to,
+        world.members[id].offsets,
+      ) {
+        facts.push("{tick} p{id} {sign} {role}")
+      }
+      [kind, name, from, to] => for tick in ticks_between(from, to, [0; tick_count]) {
+        facts.push("{tick} {kind} {name}")
+      }
+      else => panic("an unknown line: {line}")
+    }
+  }
+
+  facts.sorted()
+}
+
+fn model_facts(world: World, rotas: model.Rotas) -> List<Text> {
+  var facts = List.filled_by(world.members.size, id => "p{id}: {(world.burden(rotas, id) + 1) / 2}")
+  for index, role in roles {
+    for tick, holder in rotas[index] {
+      if holder is some(id) { facts.push("{tick} {role} p{id}") }
+      if holder is none or (index == 1 and holder == rotas[0][tick]) {
+        facts.push("{tick} gap {role}")
+      }
+
+      if holder == world.published[index][tick] { continue }
+      if holder is some(id) { facts.push("{tick} p{id} + {role}") }
+      if world.published[index][tick] is some(id) { facts.push("{tick} p{id} - {role}") }
+    }
+  }
+
+  facts.sorted()
+}
+
+test "the whole output matches a slow model" (seed: u32) with scenarios {
+  var rng = random.new(seed)
+  world = model.random_world(edit rng)
+  rotas = world.repaired()
+  has_gap = rotas.any(rota => rota[world.now..].has(none))
+  with_tool(() => {
+    result =
+      run_command("- --now {stamp(world.now)} --until {stamp(tick_count)}", input: world.text)
+    expect printed_facts(world, result.stdout) == model_facts(world, rotas)
+    expect result.exit_code == if has_gap { 1 } else { 0 }
+  })
+}
+
+// Changes one byte of an input that has every kind of line, or cuts the input off there.
+test "damaged input is refused or repaired, and never crashes the program" (
+  position: u16,
+  new_byte: u8?,
+) with scenarios {
+  var text = copy """
+    {team}{published}clock ana 2027-01-07 +02:00
+    away ana 2027-01-06 2027-01-07
+    leaves ben 2027-01-07T12:00Z
+    holiday 2027-01-06 ben
+    carried ana 12
+    night 22:00 06:00
+    weight night 3
+    handover 2027-01-04T09:00Z 7d
+    gap backup 2027-01-03T00:00Z 2027-01-04T00:00Z
+    """.bytes
+  index = Int(position) % text.size
+  if new_byte is some(byte) { text[index] = byte } else { text.truncate(index) }
+  with_tool(() => {
+    result = run_command("- --now 2027-01-06T00:00Z", input: text)
+    expect result.exit_code <= 2 and result.stdout.is_empty() == (result.exit_code == 2)
   })
 }
