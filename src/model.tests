@@ -148,6 +148,31 @@ fn World.offer(self, edit rotas: Rotas, role: Int, stretch: [Int]) -> Bool {
   true
 }
 
+// Returns the tick at which each of a role's shifts ends.
+fn World.shift_ends(self, rota: [Int?]) -> List<Int> {
+  (anchor, interval) = @handover
+  is_sliver = List.filled_by(tick_count + 1, length => 4 * length < interval)
+  var ends = List<Int>()
+  for due in @now..tick_count {
+    if (due - anchor) % interval != 0 or is_sliver[due - @now] { continue }
+
+    before = rota[..due].reversed().find_where(holder => holder is not none) else due
+    after = rota[due..].find_where(holder => holder is not none) else (tick_count - due)
+    is_cut = before > 0 and after > 0
+    ends.push(
+      if is_cut and is_sliver[after] {
+        due + after
+      } else if is_cut and is_sliver[before] {
+        due - before
+      } else {
+        due
+      }
+    )
+  }
+
+  ends + [tick_count]
+}
+
 pub fn World.repaired(self) -> Rotas {
   var rotas = @published
   for tick in @now..tick_count {
@@ -158,14 +183,21 @@ pub fn World.repaired(self) -> Rotas {
     if rotas[1][tick] == rotas[0][tick] { rotas[1][tick] = none }
   }
 
+  // A backup's shift is filled as soon as the primary's shifts have covered it.
   ahead = List.filled_by(tick_count - @now, index => @now + index)
-  for shift in ahead.chunks_by(tick => (tick - @handover.0).floor_div(@handover.1)) {
-    for role in 0..2 {
-      for at, tick in shift {
-        while rotas[role][tick] is none {
-          length = shift[at..].find_where(later => rotas[role][later] is not none)
-          if not @offer(edit rotas, role, shift[at..at + (length else (shift.size - at))]) { break }
-        }
+  var shifts = List<(Int, Int, List<Int>)>()
+  for role, rota in rotas {
+    ends = @shift_ends(rota)
+    for shift in ahead.chunks_by(tick => ends.count(end => end <= tick)) {
+      shifts.push((if role == 0 { shift[0] } else { shift[shift.size - 1] }, role, copy shift))
+    }
+  }
+
+  for (_, role, shift) in shifts.sorted() {
+    for at, tick in shift {
+      while rotas[role][tick] is none {
+        length = shift[at..].find_where(later => rotas[role][later] is not none)
+        if not @offer(edit rotas, role, shift[at..at + (length else (shift.size - at))]) { break }
       }
     }
   }

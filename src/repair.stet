@@ -14,17 +14,26 @@ pub fn repair(given: Input, ahead: Span) -> Calendar {
 
   // Turns that were cut no longer count, and those that stay count before they've been served.
   var burdens = given.policy.totals(given.people, calendar).map(total => total.weighted)
-  var from = ahead.from
-  while from < ahead.to {
-    shift = Span { from, to: min(given.handover.next_after(from), ahead.to) }
+  var primary_end = ahead.from, backup_end = ahead.from
+  while backup_end < ahead.to {
+    backup_shift = next_shift(given, calendar, :backup, Span { from: backup_end, to: ahead.to })
 
-    // The primary goes first, in case only one person is free.
-    fill(edit calendar, edit burdens, given.people, given.policy, :primary, shift)
-    fill(edit calendar, edit burdens, given.people, given.policy, :backup, shift)
-    from = shift.to
+    // At each minute the primary is chosen first, in case only one person is free.
+    while primary_end < backup_shift.to {
+      shift = next_shift(given, calendar, :primary, Span { from: primary_end, to: ahead.to })
+      fill(edit calendar, edit burdens, given.people, given.policy, :primary, shift)
+      primary_end = shift.to
+    }
+
+    fill(edit calendar, edit burdens, given.people, given.policy, :backup, backup_shift)
+    backup_end = backup_shift.to
   }
 
   calendar
+}
+
+fn next_shift(given: Input, calendar: Calendar, role: Role, rest: Span) -> Span {
+  Span { from: rest.from, to: given.handover.shift_end(calendar.rota(role), rest) }
 }
 
 // Offers each open stretch of a shift. What its taker can't do is then offered again.

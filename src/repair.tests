@@ -19,8 +19,8 @@ test "an empty calendar is filled a shift at a time" {
     == ["ana 06T00:00 07T00:00", "cho 07T00:00 08T00:00", "ben 08T00:00 09T00:00"]
   expect turns(team, :backup)
     == ["ben 06T00:00 07T00:00", "dev 07T00:00 08T00:00", "dev 08T00:00 09T00:00"]
-  expect turns("{team}\nhandover 2027-02-01T09:00Z 2d", :primary)
-    == ["ana 06T00:00 06T09:00", "cho 06T09:00 08T09:00", "ben 08T09:00 09T00:00"]
+  expect turns("{team}\nhandover 2027-02-01T12:00Z 2d", :primary)
+    == ["ana 06T00:00 06T12:00", "cho 06T12:00 08T12:00", "ben 08T12:00 09T00:00"]
 }
 
 test "a valid turn stays, however unfair it is" {

@@ -52,6 +52,18 @@ pub fn Timeline.run_end<T: Copy + Equal>(self, span: Span) -> Minute {
   end
 }
 
+// Returns the last minute of `span` at which the value changes, or else the start of `span`.
+pub fn Timeline.run_start<T: Copy + Equal>(self, span: Span) -> Minute {
+  claim span.has(result)
+
+  var start = span.from
+  loop {
+    end = @run_end(Span { from: start, to: span.to })
+    if end == span.to { return start }
+    start = end
+  }
+}
+
 // This moves all the later steps, so a long series of calls should go from early to late.
 pub fn Timeline.set<T: Copy + Equal>(edit self, span: Span, take value: T) {
   claim every minute: Minute {

@@ -14,6 +14,8 @@ test "a timeline agrees with a list that has a value for each minute" (
     expect timeline.at(from) == value
     run = model[from..].find_where(later => later != value) else (20 - from)
     expect timeline.run_end(Span { from, to: 20 }) == from + run
+    differing = model[..from].find_last_where(earlier => earlier != value) else -1
+    expect timeline.run_start(Span { from: 0, to: from + 1 }) == differing + 1
   }
 }
 
