@@ -25,6 +25,12 @@ pub fn Calendar.rota(self, role: Role) -> read Timeline<PersonId?> {
 pub fn Calendar.holder(self, role: Role, minute: Minute) -> PersonId? { @rota(role).at(minute) }
 
 pub fn Calendar.assign(edit self, role: Role, span: Span, holder: PersonId?) {
+  claim every minute: Minute {
+    @holder(role, minute) == if span.has(minute) { holder } else { (old self).holder(role, minute) }
+  }
+
+  claim identical(@rota(role.other()), (old self).rota(role.other()))
+
   match role {
     :primary => @primary.set(span, holder)
     :backup => @backup.set(span, holder)
@@ -33,6 +39,11 @@ pub fn Calendar.assign(edit self, role: Role, span: Span, holder: PersonId?) {
 
 // Returns a minute of `span`, or its end, up to which neither role changes hands.
 pub fn Calendar.crew_end(self, span: Span) -> Minute {
+  claim span.from < result <= span.to
+  claim every role: Role {
+    every minute in span.from..result { @holder(role, minute) == @holder(role, span.from) }
+  }
+
   min(@primary.piece_end(span), @backup.piece_end(span))
 }
 

@@ -14,8 +14,11 @@ pub const per_day = 24 * per_hour
 // The years 1 to 9998. With a year to spare at each end, any clock can show any of these minutes.
 pub const all_time = Span { from: -719_162 * per_day, to: 2_932_532 * per_day }
 
+// This is well beyond `all_time`, and shows that arithmetic on a Span's minutes can't overflow.
+const far = 1 << 40
+
 // The minutes from `from` up to, but not including, `to`.
-pub data Span { from: Minute, to: Minute } where from < to
+pub data Span { from: Minute, to: Minute } where -far < from < to < far
 
 pub fn Span.has(self, minute: Minute) -> Bool { @from <= minute < @to }
 

@@ -48,6 +48,11 @@ pub fn Person.status_at(self, minute: Minute) -> Status {
   if exact == :left or local == :free { exact } else { local }
 }
 
+// An id that's nobody's is never free.
+pub spec fn is_free(people: [Person], id: PersonId, minute: Minute) -> Bool {
+  people.get(id) is some(person) and person.status_at(minute) == :free
+}
+
 // Returns a minute of `span`, or its end, up to which the person's status stays the same.
 pub fn Person.status_end(self, span: Span) -> Minute {
   claim span.from < result <= span.to
