@@ -1,5 +1,5 @@
 // Who holds each role at each minute.
-import ./minutes { Minute, Span }
+import ./minutes { Minute, Span, covers }
 import ./person { PersonId }
 import ./timeline { Timeline }
 
@@ -34,6 +34,26 @@ pub fn Calendar.assign(edit self, role: Role, span: Span, holder: PersonId?) {
   match role {
     :primary => @primary.set(span, holder)
     :backup => @backup.set(span, holder)
+  }
+}
+
+pub fn Calendar.assign_all(edit self, role: Role, spans: [Span], holder: PersonId) {
+  claim every minute: Minute {
+    @holder(role, minute)
+      == if covers(spans, minute) { some(holder) } else { (old self).holder(role, minute) }
+  }
+
+  claim identical(@rota(role.other()), (old self).rota(role.other()))
+
+  for at, span in spans {
+    invariant every minute: Minute {
+      @holder(role, minute)
+        == if covers(spans[..at], minute) { some(holder) } else { (old self).holder(role, minute) }
+    }
+
+    invariant identical(@rota(role.other()), (old self).rota(role.other()))
+
+    @assign(role, span, holder)
   }
 }
 

@@ -24,8 +24,16 @@ pub fn Span.has(self, minute: Minute) -> Bool { @from <= minute < @to }
 
 pub fn Span.length(self) -> Int { @to - @from }
 
+pub spec fn covers(spans: [Span], minute: Minute) -> Bool {
+  any span in spans { span.from <= minute < span.to }
+}
+
 // Adds a span to a list, and joins it to the last one if it begins where that ends.
 pub fn push_joined(edit spans: List<Span>, span: Span) {
+  claim every minute: Minute {
+    covers(spans, minute) == (covers(old spans, minute) or span.has(minute))
+  }
+
   if edit spans.last() is some(last) and last.to == span.from {
     last.to = span.to
   } else {

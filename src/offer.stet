@@ -1,8 +1,8 @@
 // Chooses who is offered an open stretch.
 import ./burden { Policy }
 import ./calendar { Calendar, Role }
-import ./minutes { Span }
-import ./person { Person, PersonId }
+import ./minutes { Minute, Span, covers }
+import ./person { Person, PersonId, is_free }
 
 pub data Offer {
   person: PersonId,
@@ -16,6 +16,17 @@ pub data Offer {
 // that nobody gets the hour that a vacation happens to leave, when someone else could do it all.
 fn Offer.rank(self) -> (Bool, Int, Int) { (@is_under_half, @burden, @cost) }
 
+// Whether the person isn't absent at this minute, and doesn't have the other role.
+pub spec fn can_take(
+  calendar: Calendar,
+  people: [Person],
+  id: PersonId,
+  role: Role,
+  minute: Minute,
+) -> Bool {
+  is_free(people, id, minute) and calendar.holder(role.other(), minute) != id
+}
+
 // Returns none if nobody is free for any of the stretch.
 pub fn best_offer(
   calendar: Calendar,
@@ -25,9 +36,37 @@ pub fn best_offer(
   role: Role,
   stretch: Span,
 ) -> Offer? {
+  claim if result is some(offer) {
+    every minute: Minute {
+      covers(offer.parts, minute)
+        == (stretch.has(minute) and can_take(calendar, people, offer.person, role, minute))
+    }
+  }
+
+  claim if result is none {
+    every id in 0..people.size {
+      every minute in stretch.from..stretch.to { not can_take(calendar, people, id, role, minute) }
+    }
+  }
+
   var best: Offer? = none
   for id, person in people {
-    parts = free_parts(calendar, person, id, role, stretch)
+    invariant if best is some(offer) {
+      every minute: Minute {
+        covers(offer.parts, minute)
+          == (stretch.has(minute) and can_take(calendar, people, offer.person, role, minute))
+      }
+    }
+
+    invariant if best is none {
+      every earlier in 0..id {
+        every minute in stretch.from..stretch.to {
+          not can_take(calendar, people, earlier, role, minute)
+        }
+      }
+    }
+
+    parts = free_parts(calendar, people, id, role, stretch)
     if parts.is_empty() { continue }
 
     is_under_half = 2 * parts.sum(part => part.length()) < stretch.length()
@@ -40,16 +79,26 @@ pub fn best_offer(
   best
 }
 
-// Lists the parts of `stretch` in which the person isn't absent, and doesn't have the other role.
 fn free_parts(
   calendar: Calendar,
-  person: Person,
+  people: [Person],
   id: PersonId,
   role: Role,
   stretch: Span,
 ) -> List<Span> {
+  claim every minute: Minute {
+    covers(result, minute) == (stretch.has(minute) and can_take(calendar, people, id, role, minute))
+  }
+
+  person = people[id]
   var parts = List<Span>(), from = stretch.from
   while from < stretch.to {
+    invariant stretch.from <= from <= stretch.to
+    invariant every minute: Minute {
+      covers(parts, minute)
+        == (stretch.from <= minute < from and can_take(calendar, people, id, role, minute))
+    }
+
     rest = Span { from, to: stretch.to }
     to = min(person.status_end(rest), calendar.crew_end(rest))
     if person.status_at(from) == :free and calendar.holder(role.other(), from) != id {

@@ -3,23 +3,103 @@ import ./burden { Policy }
 import ./calendar { Calendar, Role }
 import ./cut
 import ./input { Input }
-import ./minutes { Span }
-import ./offer
-import ./person { Person }
+import ./minutes { Minute, Span, covers }
+import ./offer { can_take }
+import ./person { Person, PersonId, is_free }
+
+// Whether each change opens nothing and moves nothing, but gives an open minute of `span` to
+// someone who can take it.
+spec fn only_fills(before: Calendar, after: Calendar, people: [Person], span: Span) -> Bool {
+  every role: Role {
+    every minute: Minute {
+      if after.holder(role, minute) != before.holder(role, minute) {
+        span.has(minute)
+          and before.holder(role, minute) is none
+          and after.holder(role, minute) is some(id)
+          and can_take(after, people, id, role, minute)
+      }
+    }
+  }
+}
+
+// Whether the role is only open where nobody can take it, from `from` up to `to`.
+spec fn is_full(
+  calendar: Calendar,
+  people: [Person],
+  role: Role,
+  from: Minute,
+  to: Minute,
+) -> Bool {
+  every minute in from..to {
+    if calendar.holder(role, minute) is none {
+      every id in 0..people.size { not can_take(calendar, people, id, role, minute) }
+    }
+  }
+}
 
 // `ahead` runs from now to the end of the new calendar.
 pub fn repair(given: Input, ahead: Span) -> Calendar {
+  // Past duty is never rewritten.
+  claim every role: Role {
+    every minute: Minute {
+      if minute < ahead.from {
+        result.holder(role, minute) == given.calendar.holder(role, minute)
+      }
+    }
+  }
+
+  // Nobody is on call while they're absent, or is their own backup.
+  claim every role: Role {
+    every minute in ahead.from..ahead.to {
+      if result.holder(role, minute) is some(id) {
+        is_free(given.people, id, minute) and result.holder(role.other(), minute) != id
+      }
+    }
+  }
+
+  // What was published and is still valid doesn't move.
+  claim every role: Role {
+    every minute in ahead.from..ahead.to {
+      if cut.is_valid(given.calendar, given.people, role, minute) {
+        result.holder(role, minute) == given.calendar.holder(role, minute)
+      }
+    }
+  }
+
+  // A role is left open only if everyone is absent or has the other role.
+  claim every role: Role { is_full(result, given.people, role, ahead.from, ahead.to) }
+
+  // The pager is never left with nobody while someone is free.
+  claim every minute in ahead.from..ahead.to {
+    every id in 0..given.people.size {
+      if is_free(given.people, id, minute) {
+        result.holder(:primary, minute) is not none or result.holder(:backup, minute) is not none
+      }
+    }
+  }
+
   var calendar = given.calendar
   cut.cut_broken(edit calendar, given.people, ahead)
+  spec kept = calendar
 
   // Turns that were cut no longer count, and those that stay count before they've been served.
   var burdens = given.policy.totals(given.people, calendar).map(total => total.weighted)
   var primary_end = ahead.from, backup_end = ahead.from
   while backup_end < ahead.to {
+    invariant ahead.from <= backup_end <= primary_end <= ahead.to
+    invariant only_fills(kept, calendar, given.people, ahead)
+    invariant is_full(calendar, given.people, :primary, ahead.from, primary_end)
+    invariant is_full(calendar, given.people, :backup, ahead.from, backup_end)
+
     backup_shift = next_shift(given, calendar, :backup, Span { from: backup_end, to: ahead.to })
 
     // At each minute the primary is chosen first, in case only one person is free.
     while primary_end < backup_shift.to {
+      invariant backup_end <= primary_end <= ahead.to
+      invariant only_fills(kept, calendar, given.people, ahead)
+      invariant is_full(calendar, given.people, :primary, ahead.from, primary_end)
+      invariant is_full(calendar, given.people, :backup, ahead.from, backup_end)
+
       shift = next_shift(given, calendar, :primary, Span { from: primary_end, to: ahead.to })
       fill(edit calendar, edit burdens, given.people, given.policy, :primary, shift)
       primary_end = shift.to
@@ -45,13 +125,20 @@ fn fill(
   role: Role,
   shift: Span,
 ) {
+  claim only_fills(old calendar, calendar, people, shift)
+  claim is_full(calendar, people, role, shift.from, shift.to)
+
   var from = shift.from
   while from < shift.to {
+    invariant shift.from <= from <= shift.to
+    invariant only_fills(old calendar, calendar, people, shift)
+    invariant is_full(calendar, people, role, shift.from, from)
+
     stretch = Span { from, to: calendar.rota(role).run_end(Span { from, to: shift.to }) }
     if calendar.holder(role, from) is none
         and offer.best_offer(calendar, people, burdens, policy, role, stretch) is some(taken) {
+      calendar.assign_all(role, taken.parts, taken.person)
       for part in taken.parts {
-        calendar.assign(role, part, taken.person)
         burdens[taken.person] += policy.weigh(people[taken.person], role, part).weighted
       }
     } else {
