@@ -67,10 +67,25 @@ pub fn Calendar.crew_end(self, span: Span) -> Minute {
   min(@primary.piece_end(span), @backup.piece_end(span))
 }
 
+spec fn Calendar.has_turn(self, turn: Turn) -> Bool {
+  every minute in turn.span.from..turn.span.to { @holder(turn.role, minute) == turn.person }
+}
+
 // Lists a role's turns in order. Two that were assigned separately stay separate.
 pub fn Calendar.turns(self, role: Role, span: Span) -> List<Turn> {
+  claim every turn in result { @has_turn(turn) and turn.role == role }
+  claim every minute in span.from..span.to {
+    @holder(role, minute) is none or any turn in result { turn.span.has(minute) }
+  }
+
   var turns = List<Turn>(), from = span.from
   while from < span.to {
+    invariant span.from <= from <= span.to
+    invariant every turn in turns { @has_turn(turn) and turn.role == role }
+    invariant every minute in span.from..from {
+      @holder(role, minute) is none or any turn in turns { turn.span.has(minute) }
+    }
+
     to = @rota(role).piece_end(Span { from, to: span.to })
     if @holder(role, from) is some(person) {
       turns.push(Turn { role, person, span: Span { from, to } })
@@ -90,8 +105,19 @@ fn Calendar.is_gap(self, role: Role, minute: Minute) -> Bool {
 
 // Lists the stretches in which a role isn't covered, in order.
 pub fn Calendar.gaps(self, role: Role, span: Span) -> List<Span> {
+  claim every minute: Minute {
+    is_covered =
+      @holder(role, minute) is some(id) and (role == :primary or @holder(:primary, minute) != id)
+    covers(result, minute) == (span.has(minute) and not is_covered)
+  }
+
   var gaps = List<Span>(), from = span.from
   while from < span.to {
+    invariant span.from <= from <= span.to
+    invariant every minute: Minute {
+      covers(gaps, minute) == (span.from <= minute < from and @is_gap(role, minute))
+    }
+
     to = @crew_end(Span { from, to: span.to })
     if @is_gap(role, from) { minutes.push_joined(edit gaps, Span { from, to }) }
     from = to

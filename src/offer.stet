@@ -49,6 +49,18 @@ pub fn best_offer(
     }
   }
 
+  // Nobody who could take half of the stretch is passed over for someone with a greater burden.
+  claim if result is some(offer) {
+    every id in 0..people.size {
+      if 2 * free_parts(calendar, people, id, role, stretch).sum(part => part.length())
+          >= stretch.length() {
+        burdens.get(offer.person) is some(least)
+          and burdens.get(id) is some(other)
+          and least <= other
+      }
+    }
+  }
+
   var best: Offer? = none
   for id, person in people {
     invariant if best is some(offer) {
@@ -63,6 +75,17 @@ pub fn best_offer(
         every minute in stretch.from..stretch.to {
           not can_take(calendar, people, earlier, role, minute)
         }
+      }
+    }
+
+    invariant if best is some(offer) { burdens.get(offer.person) == offer.burden }
+    invariant every earlier in 0..id {
+      if 2 * free_parts(calendar, people, earlier, role, stretch).sum(part => part.length())
+          >= stretch.length() {
+        best is some(offer)
+          and not offer.is_under_half
+          and burdens.get(earlier) is some(other)
+          and offer.burden <= other
       }
     }
 

@@ -1,5 +1,5 @@
 // A member of the team: what their clock shows, and when they can't be on call.
-import ./minutes { Minute, Offset, Span }
+import ./minutes { Minute, Offset, Span, all_time }
 import ./timeline { Timeline }
 
 // A position in the team's list of people.
@@ -33,6 +33,18 @@ pub fn Person.local_piece(self, span: Span) -> Span {
 }
 
 pub fn Person.mark(edit self, period: Period, status: Status) {
+  // Marking one absence never undoes another, and covers every minute of its own.
+  claim every minute in all_time.from..all_time.to {
+    is_inside = match period {
+      :exact(span) => span.has(minute)
+      :local(span) => span.has(minute + @offsets.at(minute))
+    }
+
+    if status != :free {
+      (@status_at(minute) == :free) == ((old self).status_at(minute) == :free and not is_inside)
+    }
+  }
+
   match period {
     :exact(span) => @status.set(span, status)
     :local(span) => @local_status.set(span, status)

@@ -1,5 +1,4 @@
 import ./helpers { at }
-import ./minutes { all_time }
 
 fn day(text: Str) -> Period { :local(minutes.parse_day(text) else panic("that's a date")) }
 
