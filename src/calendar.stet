@@ -45,16 +45,7 @@ pub fn Calendar.assign_all(edit self, role: Role, spans: [Span], holder: PersonI
 
   claim identical(@rota(role.other()), (old self).rota(role.other()))
 
-  for at, span in spans {
-    invariant every minute: Minute {
-      @holder(role, minute)
-        == if covers(spans[..at], minute) { some(holder) } else { (old self).holder(role, minute) }
-    }
-
-    invariant identical(@rota(role.other()), (old self).rota(role.other()))
-
-    @assign(role, span, holder)
-  }
+  for span in spans { @assign(role, span, holder) }
 }
 
 // Returns a minute of `span`, or its end, up to which neither role changes hands.
@@ -80,12 +71,6 @@ pub fn Calendar.turns(self, role: Role, span: Span) -> List<Turn> {
 
   var turns = List<Turn>(), from = span.from
   while from < span.to {
-    invariant span.from <= from <= span.to
-    invariant every turn in turns { @has_turn(turn) and turn.role == role }
-    invariant every minute in span.from..from {
-      @holder(role, minute) is none or any turn in turns { turn.span.has(minute) }
-    }
-
     to = @rota(role).piece_end(Span { from, to: span.to })
     if @holder(role, from) is some(person) {
       turns.push(Turn { role, person, span: Span { from, to } })
@@ -113,11 +98,6 @@ pub fn Calendar.gaps(self, role: Role, span: Span) -> List<Span> {
 
   var gaps = List<Span>(), from = span.from
   while from < span.to {
-    invariant span.from <= from <= span.to
-    invariant every minute: Minute {
-      covers(gaps, minute) == (span.from <= minute < from and @is_gap(role, minute))
-    }
-
     to = @crew_end(Span { from, to: span.to })
     if @is_gap(role, from) { minutes.push_joined(edit gaps, Span { from, to }) }
     from = to

@@ -34,7 +34,6 @@ fn cut_role(edit calendar: Calendar, people: [Person], role: Role, ahead: Span) 
 
   var from = ahead.from
   while from < ahead.to {
-    invariant ahead.from <= from <= ahead.to
     invariant identical(calendar.rota(role.other()), (old calendar).rota(role.other()))
     invariant every minute: Minute {
       is_cut = ahead.from <= minute < from and not is_valid(old calendar, people, role, minute)

@@ -63,21 +63,6 @@ pub fn best_offer(
 
   var best: Offer? = none
   for id, person in people {
-    invariant if best is some(offer) {
-      every minute: Minute {
-        covers(offer.parts, minute)
-          == (stretch.has(minute) and can_take(calendar, people, offer.person, role, minute))
-      }
-    }
-
-    invariant if best is none {
-      every earlier in 0..id {
-        every minute in stretch.from..stretch.to {
-          not can_take(calendar, people, earlier, role, minute)
-        }
-      }
-    }
-
     invariant if best is some(offer) { burdens.get(offer.person) == offer.burden }
     invariant every earlier in 0..id {
       if 2 * free_parts(calendar, people, earlier, role, stretch).sum(part => part.length())
@@ -117,10 +102,6 @@ fn free_parts(
   var parts = List<Span>(), from = stretch.from
   while from < stretch.to {
     invariant stretch.from <= from <= stretch.to
-    invariant every minute: Minute {
-      covers(parts, minute)
-        == (stretch.from <= minute < from and can_take(calendar, people, id, role, minute))
-    }
 
     rest = Span { from, to: stretch.to }
     to = min(person.status_end(rest), calendar.crew_end(rest))

@@ -3,12 +3,11 @@ import ./burden { Policy }
 import ./calendar { Calendar, Role }
 import ./cut
 import ./input { Input }
-import ./minutes { Minute, Span, covers }
+import ./minutes { Minute, Span }
 import ./offer { can_take }
-import ./person { Person, PersonId, is_free }
+import ./person { Person, is_free }
 
-// Whether each change opens nothing and moves nothing, but gives an open minute of `span` to
-// someone who can take it.
+// Whether all that has changed is that open minutes of `span` went to people who can take them.
 spec fn only_fills(before: Calendar, after: Calendar, people: [Person], span: Span) -> Bool {
   every role: Role {
     every minute: Minute {
@@ -132,6 +131,8 @@ fn fill(
   while from < shift.to {
     invariant shift.from <= from <= shift.to
     invariant only_fills(old calendar, calendar, people, shift)
+
+    // `from` only moves past a stretch that's taken, or that nobody can take any of.
     invariant is_full(calendar, people, role, shift.from, from)
 
     stretch = Span { from, to: calendar.rota(role).run_end(Span { from, to: shift.to }) }
