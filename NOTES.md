@@ -18,3 +18,23 @@
 6. An open stretch is offered first to whoever carries the least burden, with nights and holidays
    weighted by their own clock.
 7. Everyone is told of every change to their turns.
+
+## Other rules
+- The new calendar begins at `--now` or at the first published line, whichever is earlier, so any
+  time between now and the first published turn is filled too.
+- An early `--until` cuts nothing off: all that was published is still mended and printed.
+- A calendar that has already ended is refused unless `--until` is given.
+- Without `--now`, the minute that's under way counts as past.
+- A turn that's under way can be cut from now on. Its past part stands, even if it broke a rule.
+- Gaps in the past are printed but never filled, and don't affect the exit code.
+- Someone who was published in both roles stays primary, and the backup is offered to others. In the
+  past, both turns stand and the backup is reported as a gap as well.
+- If burdens tie, the stretch goes to whoever it would weigh least on, and then to the first by name.
+- A handover moves to an open stretch's edge if it would cut off under a quarter of an interval.
+- Nothing stops one person from getting several shifts in a row, if they still carry the least.
+- A person's own turns may overlap, and count once.
+- A name that has no `person` line is refused, so someone who has left keeps theirs.
+- A second `person`, `leaves` or `carried` line for the same name is refused, and so are a repeated
+  setting and two clock changes at the same moment.
+- The report's burdens, nights and holidays cover the whole calendar, rounded to the nearest hour.
+- Times are whole minutes in the years 1 to 9998, and `carried` is at most a trillion.

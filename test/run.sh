@@ -27,6 +27,18 @@ expect_exit 0 "$PROGRAM" team published --now 2027-01-06T00:00Z
 head -n 2 out | diff published -
 expect_text out 'no changes'
 
+# README.md's example has to print the lines that it shows.
+project=$(dirname "$0")/..
+expect_exit 0 "$PROGRAM" "$project/example/team.txt" "$project/example/calendar.txt" \
+  --now 2027-01-06T12:00Z --until 2027-01-15T08:00Z
+sed -nE 's/^    (primary|backup|#)/\1/p' "$project/README.md" > shown
+test -s shown
+while IFS= read -r line; do expect_text out "$line"; done < shown
+
+echo 'away ben 2027-01-07' > vacation
+expect_exit 1 "$PROGRAM" team published vacation --now 2027-01-06T00:00Z
+expect_text out 'gap backup 2027-01-07T00:00Z 2027-01-08T00:00Z'
+
 expect_exit 2 "$PROGRAM" missing
 expect_text err 'no such file or folder'
 
