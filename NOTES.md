@@ -32,7 +32,8 @@
 - If burdens tie, the stretch goes to whoever it would weigh least on, and then to the first by name.
 - A handover moves to an open stretch's edge if it would cut off under a quarter of an interval.
 - Nothing stops one person from getting several shifts in a row, if they still carry the least.
-- A person's own turns may overlap, and count once.
+- A person's own turns may overlap, and count once. The one that begins first, or else the longer,
+  is printed whole, and the other only from where that ends.
 - A name that has no `person` line is refused, so someone who has left keeps theirs.
 - A second `person`, `leaves` or `carried` line for the same name is refused, and so are a repeated
   setting and two clock changes at the same moment.

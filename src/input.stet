@@ -49,14 +49,16 @@ pub fn assemble(lines: [Line]) -> Input {
 
 // People come first, since other lines name them. Timelines are then filled from early to late.
 // Leaving comes last, so that a vacation that was booked for after it doesn't hide it.
-fn order(said: Statement) -> (Minute, Str) {
+// Of two turns that begin together the longer comes first, so that it stays in one piece.
+fn order(said: Statement) -> (Minute, Int, Str) {
   match said {
-    :person(name, _) => (Int.min_value(), name)
-    :holiday(day, _) => (day.from, "")
-    :clock(_, from, _) => (from, "")
-    :away(_, :exact(span) | :local(span)) | :turn(_, _, span) | :gap(span) => (span.from, "")
-    :carried(_, _) | :night(_) | :weight(_, _) | :handover(_) => (0, "")
-    :leaves(_, _) => (Int.max_value(), "")
+    :person(name, _) => (Int.min_value(), 0, name)
+    :holiday(day, _) => (day.from, 0, "")
+    :clock(_, from, _) => (from, 0, "")
+    :away(_, :exact(span) | :local(span)) | :gap(span) => (span.from, 0, "")
+    :turn(_, _, span) => (span.from, -span.length(), "")
+    :carried(_, _) | :night(_) | :weight(_, _) | :handover(_) => (0, 0, "")
+    :leaves(_, _) => (Int.max_value(), 0, "")
   }
 }
 

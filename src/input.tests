@@ -57,3 +57,11 @@ test "what can only be said once is refused the second time" {
   expect complaint("person ana Z\nclock ana 2027-01-04T00:00Z +01:00\nclock ana 2027-01-04 Z")
     == "in:3: ana's clock change at 2027-01-04T00:00Z is already given at in:2"
 }
+
+test "a turn that's also listed in part stays whole, in either order" {
+  whole = "primary ana 2027-01-06T00:00Z 2027-01-08T00:00Z"
+  start = "primary ana 2027-01-06T00:00Z 2027-01-07T00:00Z"
+  given = input_of("person ana Z\n{each("{whole}\n{start}", "{start}\n{whole}")}")
+  expect given.calendar.turns(:primary, all_time).map(turn => turn.span)
+    == [between("2027-01-06T00:00Z", "2027-01-08T00:00Z")]
+}

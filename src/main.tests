@@ -179,6 +179,39 @@ test "the whole output matches a slow model" (seed: u32) with scenarios {
   })
 }
 
+// With so few names and times, lines often tie, overlap, repeat or contradict each other.
+fn crowded_line(edit rng: random.Rng) -> Text {
+  name = if rng.below(4) == 0 { "ben" } else { "ana" }
+  first = rng.below(3)
+  last = first + rng.below(3)
+  times = "{stamp(48 * first)} {stamp(48 * last + 48)}"
+  match rng.below(12) {
+    0 => "away {name} {times}"
+    1 => "away {name} {model.date(first)} {model.date(last)}"
+    2 => "leaves {name} {stamp(48 * last)}"
+    3 => "leaves {name} {model.date(last)}"
+    4 => "clock {name} {stamp(48 * first)} +0{last}:00"
+    5 => "holiday {model.date(first)} {if last == first { "" } else { name }}"
+    6 => "gap primary {times}"
+    7 => "backup {name} {times}"
+    else => "primary {name} {times}"
+  }
+}
+
+test "the order of the lines changes neither the output nor the exit code" (seed: u32)
+    with scenarios {
+  var rng = random.new(seed)
+  var lines = List.filled_by(2 + rng.below(6), _ => crowded_line(edit rng))
+  lines.extend(["person ana +01:00", "person ben -08:00", "person cho Z"])
+  rng.shuffle(edit lines)
+  with_tool(() => {
+    command = "- --now {stamp(24)} --until {stamp(tick_count)}"
+    forward = run_command(command, input: lines.join("\n"))
+    backward = run_command(command, input: lines.reversed().join("\n"))
+    expect (forward.stdout, forward.exit_code) == (backward.stdout, backward.exit_code)
+  })
+}
+
 // Changes one byte of an input that has every kind of line, or cuts the input off there.
 test "damaged input is refused or repaired, and never crashes the program" (
   position: u16,

@@ -24,7 +24,7 @@ pub data World {
   handover: (Int, Int),
 }
 
-fn date(day: Int) -> Text { "2027-01-{(4 + day).zero_pad(2)}" }
+pub fn date(day: Int) -> Text { "2027-01-{(4 + day).zero_pad(2)}" }
 
 fn clock_face(ticks: Int) -> Text { "{(ticks / 2).zero_pad(2)}:{(ticks % 2 * 30).zero_pad(2)}" }
 
