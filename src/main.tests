@@ -126,17 +126,17 @@ fn printed_facts(world: World, output: Str) -> List<Text> {
   var facts = List<Text>(), id = -1
   for line in output.lines() {
     match line.words().list() {
-      [] | ["#"] | ["#", "Changes" | "no", ..] => {}
-      ["#", name, "burden", hours, ..] => {
+      [] | ["#"] | ["#", "Changes", ..] => {}
+      ["#", "no", "changes"] => facts.push("p{id} has no changes")
+      ["#", _, "burden", ..] => {
         id += 1
-        facts.push("{name} {hours}")
+        facts.push(line)
       }
-      ["#", sign, role, from, "to", to, ..] => for tick in ticks_between(
-        from,
-        to,
-        world.members[id].offsets,
-      ) {
-        facts.push("{tick} p{id} {sign} {role}")
+      ["#", sign, role, from, "to", to, ..] => {
+        reason = line.cut_text(to).1 else panic("the line has that word")
+        for tick in ticks_between(from, to, world.members[id].offsets) {
+          facts.push("{tick} p{id} {sign} {role}{reason}")
+        }
       }
       [kind, name, from, to] => for tick in ticks_between(from, to, [0; tick_count]) {
         facts.push("{tick} {kind} {name}")
@@ -148,19 +148,47 @@ fn printed_facts(world: World, output: Str) -> List<Text> {
   facts.sorted()
 }
 
+fn model_summary(world: World, rotas: model.Rotas, id: Int) -> Text {
+  duty = rotas.flat_map(
+    rota => List.filled_by(tick_count, tick => tick).filter(tick => rota[tick] == id)
+  )
+  hours = [
+    world.burden(rotas, id),
+    world.burden(world.published, id),
+    duty.count(tick => world.is_night(id, tick)),
+    duty.count(tick => world.members[id].is_holiday[tick]),
+  ].map(ticks => (ticks + 1) / 2)
+  "# p{id}: burden {hours[0]} (was {hours[1]}), nights {hours[2]}h, holidays {hours[3]}h"
+}
+
 fn model_facts(world: World, rotas: model.Rotas) -> List<Text> {
-  var facts = List.filled_by(world.members.size, id => "p{id}: {(world.burden(rotas, id) + 1) / 2}")
+  var facts = List.filled_by(world.members.size, id => model_summary(world, rotas, id))
+  var is_changed = List.filled(world.members.size, false)
   for index, role in roles {
-    for tick, holder in rotas[index] {
+    for tick in world.start..world.end {
+      holder = rotas[index][tick]
       if holder is some(id) { facts.push("{tick} {role} p{id}") }
       if holder is none or (index == 1 and holder == rotas[0][tick]) {
         facts.push("{tick} gap {role}")
       }
 
-      if holder == world.published[index][tick] { continue }
-      if holder is some(id) { facts.push("{tick} p{id} + {role}") }
-      if world.published[index][tick] is some(id) { facts.push("{tick} p{id} - {role}") }
+      was = world.published[index][tick]
+      if holder == was { continue }
+      if holder is some(id) {
+        facts.push("{tick} p{id} + {role}{was.map(other => " (for p{other})") else ""}")
+        is_changed[id] = true
+      }
+
+      if was is some(id) {
+        reason = world.members[id].absences[tick] else "already primary"
+        facts.push("{tick} p{id} - {role} ({reason})")
+        is_changed[id] = true
+      }
     }
+  }
+
+  for id, has_changes in is_changed {
+    if not has_changes { facts.push("p{id} has no changes") }
   }
 
   facts.sorted()
@@ -170,10 +198,10 @@ test "the whole output matches a slow model" (seed: u32) with scenarios {
   var rng = random.new(seed)
   world = model.random_world(edit rng)
   rotas = world.repaired()
-  has_gap = rotas.any(rota => rota[world.now..].has(none))
+  has_gap = rotas.any(rota => rota[world.now..world.end].has(none))
+  until = world.until.map(tick => " --until {stamp(tick)}") else ""
   with_tool(() => {
-    result =
-      run_command("- --now {stamp(world.now)} --until {stamp(tick_count)}", input: world.text)
+    result = run_command("- --now {stamp(world.now)}{until}", input: world.text)
     expect printed_facts(world, result.stdout) == model_facts(world, rotas)
     expect result.exit_code == if has_gap { 1 } else { 0 }
   })

@@ -6,8 +6,8 @@ pub const tick_count = 240
 pub const roles: [Str; 2] = ["primary", "backup"]
 
 pub data Member {
-  offsets: List<Int>,  // These three have an item for each tick.
-  is_absent: List<Bool>,
+  offsets: List<Int>,     // These three have an item for each tick.
+  absences: List<Text?>,  // This is the reason that the person is given.
   is_holiday: List<Bool>,
   carried: Int,
 }
@@ -20,8 +20,19 @@ pub data World {
   members: List<Member>,
   published: Rotas,
   now: Int,
-  night: (Int, Int),
-  handover: (Int, Int),
+  until: Int?,
+  start: Int,  // The new calendar runs from here to `end`.
+  end: Int,
+  settings: Settings,
+}
+
+// These are README.md's defaults.
+pub data Settings {
+  night: (Int, Int) = (44, 14),
+  handover: (Int, Int) = (0, 48),
+  night_weight: Int = 2,
+  holiday_weight: Int = 2,
+  primary_weight: Int = 2,
 }
 
 pub fn date(day: Int) -> Text { "2027-01-{(4 + day).zero_pad(2)}" }
@@ -41,85 +52,170 @@ pub fn stamp(tick: Int, offset: Int = 0) -> Text {
   "{date(local.floor_div(48))}T{clock_face(local.floor_mod(48))}{offset_text(offset)}"
 }
 
-fn random_member(edit rng: random.Rng, name: Str, edit lines: List<Text>) -> Member {
+fn random_offsets(edit rng: random.Rng, name: Str, edit lines: List<Text>) -> List<Int> {
   first = rng.below(53) - 24
   second = if rng.below(4) == 0 { rng.below(53) - 24 } else { first + rng.below(5) - 2 }
-  change = rng.below(tick_count)
-  offsets = List.filled_by(tick_count, tick => if tick < change { first } else { second })
-  days = List.filled_by(tick_count, tick => (tick + offsets[tick]).floor_div(48))
+  is_by_date = rng.below(3) == 0
+  day = rng.below(5)
+  change = if is_by_date { 48 * day - second } else { rng.below(tick_count) }
+  when = if is_by_date { date(day) } else { stamp(change, first) }
   lines.push("person {name} {offset_text(first)}")
-  lines.push("clock {name} {stamp(change, first)} {offset_text(second)}")
+  lines.push("clock {name} {when} {offset_text(second)}")
+  List.filled_by(tick_count, tick => if tick < change { first } else { second })
+}
 
-  var is_absent = List.filled(tick_count, false)
+// `days` has the person's local day at each tick.
+fn random_absences(
+  edit rng: random.Rng,
+  name: Str,
+  days: [Int],
+  edit lines: List<Text>,
+) -> List<Text?> {
+  var absences = List.filled<Text?>(tick_count, none)
   for _ in 0..rng.below(4) {
     from = rng.below(tick_count)
     to = from + 1 + rng.below(60)
-    kind = rng.below(7)
+    kind = rng.below(4)
     lines.push(match kind {
-      0 => "leaves {name} {date(from / 48)}"
-      1 | 2 => "away {name} {date(from / 48)} {date(to / 48)}"
-      else => "away {name} {stamp(from, second)} {stamp(to)}"
+      0 => "away {name} {date(from / 48)}"
+      1 => "away {name} {date(from / 48)} {date(to / 48)}"
+      else => "away {name} {stamp(from, rng.below(53) - 24)} {stamp(to)}"
     })
 
     for tick, day in days {
-      is_absent[tick] = is_absent[tick] or match kind {
-        0 => day > from / 48
-        1 | 2 => from / 48 <= day <= to / 48
+      is_away = match kind {
+        0 => day == from / 48
+        1 => from / 48 <= day <= to / 48
         else => from <= tick < to
       }
-    }
 
-    if kind == 0 { break }
+      if is_away { absences[tick] = "away" }
+    }
   }
 
+  if rng.below(3) > 0 { return absences }
+  last = rng.below(tick_count)
+  kind = rng.below(6)
+  lines.push(match kind {
+    0 | 1 => "leaves {name} {date(last / 48)}"
+    2 | 3 => "leaves {name} {stamp(last)}"
+    4 => "leaves {name} 0001-01-01"
+    else => "leaves {name} 0001-01-01T00:00Z"
+  })
+
+  for tick, day in days {
+    has_left = match kind {
+      0 | 1 => day > last / 48
+      2 | 3 => tick >= last
+      else => true
+    }
+
+    if has_left { absences[tick] = "left the team" }
+  }
+
+  absences
+}
+
+fn random_member(edit rng: random.Rng, name: Str, edit lines: List<Text>) -> Member {
+  offsets = random_offsets(edit rng, name, edit lines)
+  days = List.filled_by(tick_count, tick => (tick + offsets[tick]).floor_div(48))
+  absences = random_absences(edit rng, name, days, edit lines)
   holiday = rng.below(7)
   carried = rng.below(2) * rng.below(200)
   lines.push("holiday {date(holiday)} {name}")
   lines.push("carried {name} {carried}")
-  Member { offsets, is_absent, is_holiday: days.map(day => day == holiday or day == 3), carried }
+  Member { offsets, absences, is_holiday: days.map(day => day == holiday or day == 3), carried }
 }
 
-fn random_rota(edit rng: random.Rng, role: Str, size: Int, edit lines: List<Text>) -> List<Int?> {
-  var rota = List<Int?>()
+// Some of the time is named by no line at all, and marks nothing in `is_listed`.
+fn random_rota(
+  edit rng: random.Rng,
+  role: Str,
+  size: Int,
+  edit is_listed: List<Bool>,
+  edit lines: List<Text>,
+) -> List<Int?> {
+  var rota = List.filled<Int?>(rng.below(2) * rng.below(150), none)
   end = rng.below(tick_count + 1)
   while rota.size < end {
-    to = min(rota.size + 1 + rng.below(70), end)
+    from = rota.size
+    to = min(from + 1 + rng.below(70), end)
     id = rng.below(size + 1)
-    if id < size { lines.push("{role} p{id} {stamp(rota.size)} {stamp(to)}") }
     rota.grow_to(to, if id < size { id } else { none })
+    if id == size and rng.below(2) == 0 { continue }
+
+    what = if id < size { "{role} p{id}" } else { "gap {role}" }
+    lines.push("{what} {stamp(from)} {stamp(to)}")
+    if rng.below(6) == 0 {
+      lines.push("{what} {stamp(from)} {stamp((from + to + 1) / 2)}")
+    }
+
+    for tick in from..to { is_listed[tick] = true }
   }
 
   rota.grow_to(tick_count, none)
   rota
 }
 
-pub fn random_world(edit rng: random.Rng) -> World {
-  dusk = rng.below(48)
-  night = (dusk, (dusk + 1 + rng.below(47)) % 48)
-  handover = (rng.below(tick_count), 2 + 2 * rng.below(60))
-  var lines: List<Text> = [
-    "night {clock_face(night.0)} {clock_face(night.1)}",
-    "handover {stamp(handover.0)} {handover.1 / 2}h",
-    "weight night 3",
-    "weight holiday 5",
-    "holiday {date(3)}",
-    "gap backup {stamp(0)} {stamp(1)}",  // This makes the calendar begin at the first tick.
-  ]
+fn random_weight(edit rng: random.Rng, name: Str, usual: Int, edit lines: List<Text>) -> Int {
+  if rng.below(4) == 0 { return usual }
+  weight = [1, 1, 2, 3, 5, 100, 1 + rng.below(100)][rng.below(7)]
+  lines.push("weight {name} {weight}")
+  weight
+}
 
+// Each setting is sometimes left to its default.
+fn random_settings(edit rng: random.Rng, edit lines: List<Text>) -> Settings {
+  var settings = Settings {}
+  if rng.below(4) > 0 {
+    dusk = rng.below(48)
+    settings.night = (dusk, (dusk + 1 + rng.below(47)) % 48)
+    lines.push("night {clock_face(dusk)} {clock_face(settings.night.1)}")
+  }
+
+  if rng.below(4) > 0 {
+    settings.handover = (rng.below(tick_count), 2 + 2 * rng.below(60))
+    lines.push("handover {stamp(settings.handover.0)} {settings.handover.1 / 2}h")
+  }
+
+  settings.night_weight = random_weight(edit rng, "night", settings.night_weight, edit lines)
+  settings.holiday_weight = random_weight(edit rng, "holiday", settings.holiday_weight, edit lines)
+  settings.primary_weight = random_weight(edit rng, "primary", settings.primary_weight, edit lines)
+  settings
+}
+
+pub fn random_world(edit rng: random.Rng) -> World {
+  var lines: List<Text> = ["holiday {date(3)}"], is_listed = List.filled(tick_count, false)
+  settings = random_settings(edit rng, edit lines)
   size = rng.below(7)
   members = List.filled_by(size, id => random_member(edit rng, "p{id}", edit lines))
-  published = roles.map(role => random_rota(edit rng, role, size, edit lines))
+  published = roles.map(role => random_rota(edit rng, role, size, edit is_listed, edit lines))
   rng.shuffle(edit lines)
-  World { text: lines.join("\n"), members, published, now: rng.below(150), night, handover }
+
+  now = rng.below(150)
+  start = is_listed[..now].find(true) else now
+  listed_end = (is_listed.find_last_where(it_is => it_is) else -1) + 1
+  until: Int? = match rng.below(3) {
+    0 if listed_end > now => none
+    1 => now + 1 + rng.below(tick_count - now)
+    else => tick_count
+  }
+
+  end = max(listed_end, until else 0)
+  World { text: lines.join("\n"), members, published, now, until, start, end, settings }
+}
+
+pub fn World.is_night(self, id: Int, tick: Int) -> Bool {
+  local = (tick + @members[id].offsets[tick]).floor_mod(48)
+  (dusk, dawn) = @settings.night
+  if dusk < dawn { dusk <= local < dawn } else { local >= dusk or local < dawn }
 }
 
 // In weighted half hours.
 fn World.weight(self, id: Int, role: Int, tick: Int) -> Int {
-  local = (tick + @members[id].offsets[tick]).floor_mod(48)
-  (dusk, dawn) = @night
-  is_night = if dusk < dawn { dusk <= local < dawn } else { local >= dusk or local < dawn }
-  (if role == 0 { 2 } else { 1 }) * (if is_night { 3 } else { 1 })
-    * (if @members[id].is_holiday[tick] { 5 } else { 1 })
+  (if role == 0 { @settings.primary_weight } else { 1 })
+    * (if @is_night(id, tick) { @settings.night_weight } else { 1 })
+    * (if @members[id].is_holiday[tick] { @settings.holiday_weight } else { 1 })
 }
 
 pub fn World.burden(self, rotas: Rotas, id: Int) -> Int {
@@ -136,7 +232,7 @@ pub fn World.burden(self, rotas: Rotas, id: Int) -> Int {
 fn World.offer(self, edit rotas: Rotas, role: Int, stretch: [Int]) -> Bool {
   var offers = List<(Bool, Int, Int, Int, List<Int>)>()
   for id, member in @members {
-    free = stretch.filter(tick => not member.is_absent[tick] and rotas[1 - role][tick] != id)
+    free = stretch.filter(tick => member.absences[tick] is none and rotas[1 - role][tick] != id)
     cost = stretch.sum(tick => @weight(id, role, tick))
     if free.size > 0 {
       offers.push((free.size * 2 < stretch.size, @burden(rotas, id), cost, id, free))
@@ -150,14 +246,14 @@ fn World.offer(self, edit rotas: Rotas, role: Int, stretch: [Int]) -> Bool {
 
 // Returns the tick at which each of a role's shifts ends.
 fn World.shift_ends(self, rota: [Int?]) -> List<Int> {
-  (anchor, interval) = @handover
+  (anchor, interval) = @settings.handover
   is_sliver = List.filled_by(tick_count + 1, length => 4 * length < interval)
   var ends = List<Int>()
-  for due in @now..tick_count {
+  for due in @now..@end {
     if (due - anchor) % interval != 0 or is_sliver[due - @now] { continue }
 
     before = rota[..due].reversed().find_where(holder => holder is not none) else due
-    after = rota[due..].find_where(holder => holder is not none) else (tick_count - due)
+    after = rota[due..].find_where(holder => holder is not none) else (@end - due)
     is_cut = before > 0 and after > 0
     ends.push(
       if is_cut and is_sliver[after] {
@@ -170,21 +266,21 @@ fn World.shift_ends(self, rota: [Int?]) -> List<Int> {
     )
   }
 
-  ends + [tick_count]
+  ends + [@end]
 }
 
 pub fn World.repaired(self) -> Rotas {
   var rotas = @published
-  for tick in @now..tick_count {
+  for tick in @now..@end {
     for edit rota in rotas {
-      if rota[tick] is some(id) and @members[id].is_absent[tick] { rota[tick] = none }
+      if rota[tick] is some(id) and @members[id].absences[tick] is not none { rota[tick] = none }
     }
 
     if rotas[1][tick] == rotas[0][tick] { rotas[1][tick] = none }
   }
 
   // A backup's shift is filled as soon as the primary's shifts have covered it.
-  ahead = List.filled_by(tick_count - @now, index => @now + index)
+  ahead = List.filled_by(@end - @now, index => @now + index)
   var shifts = List<(Int, Int, List<Int>)>()
   for role, rota in rotas {
     ends = @shift_ends(rota)
