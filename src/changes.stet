@@ -1,6 +1,6 @@
 // How a repair affects each person.
 import ./calendar { Calendar, Role }
-import ./minutes { Span }
+import ./minutes { Minute, Span }
 import ./person { Person, PersonId, Status }
 
 pub type Kind =
@@ -9,6 +9,34 @@ pub type Kind =
 
 pub data Change { kind: Kind, role: Role, span: Span }
 
+// Whether a list tells of this kind of change to a role at this minute.
+pub spec fn tells(list: [Change], kind: Kind, role: Role, minute: Minute) -> Bool {
+  any change in list {
+    change.kind == kind and change.role == role and change.span.has(minute)
+  }
+}
+
+// Whether that's just what happened to the person.
+pub spec fn happened(
+  before: Calendar,
+  after: Calendar,
+  people: [Person],
+  id: PersonId,
+  kind: Kind,
+  role: Role,
+  minute: Minute,
+) -> Bool {
+  was = before.holder(role, minute)
+  now = after.holder(role, minute)
+  match kind {
+    :gained(replaced) => now == id and was != id and replaced == was
+    :lost(reason) => was == id
+      and now != id
+      and people.get(id) is some(person)
+      and person.status_at(minute) == reason
+  }
+}
+
 // Returns each person's changes, in order of time.
 pub fn changes_by_person(
   before: Calendar,
@@ -16,10 +44,56 @@ pub fn changes_by_person(
   people: [Person],
   span: Span,
 ) -> List<List<Change>> {
+  // Everyone is told of each minute that they gain or lose, and of nothing else.
+  claim result.size == people.size
+  claim every id, list in result {
+    every kind: Kind {
+      every role: Role {
+        every minute: Minute {
+          tells(list, kind, role, minute)
+            == (span.has(minute) and happened(before, after, people, id, kind, role, minute))
+        }
+      }
+    }
+  }
+
+  claim every list in result {
+    every at in 1..list.size { list[at - 1].span.from <= list[at].span.from }
+  }
+
   var lists = List.filled(people.size, List<Change>())
-  for role in Role.all {
+  for index, role in Role.all {
+    invariant lists.size == people.size
+    invariant every id, list in lists {
+      every kind: Kind {
+        every told: Role {
+          every minute: Minute {
+            tells(list, kind, told, minute)
+              == (Int(told) < index
+                and span.has(minute)
+                and happened(before, after, people, id, kind, told, minute))
+          }
+        }
+      }
+    }
+
     var from = span.from
     while from < span.to {
+      invariant lists.size == people.size and span.from <= from <= span.to
+      invariant every id, list in lists {
+        every kind: Kind {
+          every told: Role {
+            every minute: Minute {
+              is_done = Int(told) < index or (told == role and minute < from)
+              tells(list, kind, told, minute)
+                == (is_done
+                  and span.has(minute)
+                  and happened(before, after, people, id, kind, told, minute))
+            }
+          }
+        }
+      }
+
       rest = Span { from, to: span.to }
       var to = min(before.rota(role).piece_end(rest), after.rota(role).piece_end(rest))
       was = before.holder(role, from)
@@ -44,6 +118,15 @@ pub fn changes_by_person(
 
 // A change that continues the last one is joined to it, to keep the list short.
 fn note(edit list: List<Change>, change: Change) {
+  claim every kind: Kind {
+    every role: Role {
+      every minute: Minute {
+        is_new = change.kind == kind and change.role == role and change.span.has(minute)
+        tells(list, kind, role, minute) == (tells(old list, kind, role, minute) or is_new)
+      }
+    }
+  }
+
   if edit list.last() is some(last)
       and (last.kind, last.role, last.span.to) == (change.kind, change.role, change.span.from) {
     last.span.to = change.span.to

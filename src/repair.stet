@@ -38,12 +38,10 @@ spec fn is_full(
 
 // `ahead` runs from now to the end of the new calendar.
 pub fn repair(given: Input, ahead: Span) -> Calendar {
-  // Past duty is never rewritten.
+  // Past duty is never rewritten, and nor is anything else outside `ahead`.
   claim every role: Role {
     every minute: Minute {
-      if minute < ahead.from {
-        result.holder(role, minute) == given.calendar.holder(role, minute)
-      }
+      ahead.has(minute) or result.holder(role, minute) == given.calendar.holder(role, minute)
     }
   }
 
@@ -61,6 +59,15 @@ pub fn repair(given: Input, ahead: Span) -> Calendar {
     every minute in ahead.from..ahead.to {
       if cut.is_valid(given.calendar, given.people, role, minute) {
         result.holder(role, minute) == given.calendar.holder(role, minute)
+      }
+    }
+  }
+
+  // Someone who's free stays on call. That's why a turn that they lose is "already primary".
+  claim every role: Role {
+    every minute in ahead.from..ahead.to {
+      if given.calendar.holder(role, minute) is some(id) and is_free(given.people, id, minute) {
+        result.holder(role, minute) == id or result.holder(:primary, minute) == id
       }
     }
   }
