@@ -1,7 +1,9 @@
 // How much a stretch of duty weighs on the person who has it.
+part proofs/burden
+
 import ./calendar { Calendar, Role }
 import ./minutes { Minute, Span, all_time, per_day, per_hour }
-import ./person { Person }
+import ./person { Person, PersonId }
 
 // With this limit, the burden of both roles for all time still fits in an Int.
 pub const max_weight = 100
@@ -28,6 +30,53 @@ pub fn Burden.add(edit self, more: Burden) {
   @holidays += more.holidays
 }
 
+// What one minute weighs, by README.md's rule. There's no duty outside `all_time`.
+pub spec fn Policy.weight_at(self, person: Person, role: Role, minute: Minute) -> Int {
+  if not all_time.has(minute) { return 0 }
+  local = minute + person.offsets.at(minute)
+  time_of_day = local.floor_mod(per_day)
+  is_night = if @night.from < @night.to {
+    @night.from <= time_of_day < @night.to
+  } else {
+    time_of_day >= @night.from or time_of_day < @night.to
+  }
+
+  (if role == :primary { Int(@primary_weight) } else { 1 })
+    * (if is_night { Int(@night_weight) } else { 1 })
+    * (if person.holidays.at(local) { Int(@holiday_weight) } else { 1 })
+}
+
+pub spec fn Policy.weight_of(self, person: Person, role: Role, from: Minute, to: Minute) -> Int {
+  range_list(from, to).sum(minute => @weight_at(person, role, minute))
+}
+
+// What all the minutes before `end` weigh in which someone has a role.
+pub spec fn Policy.duty(
+  self,
+  people: [Person],
+  calendar: Calendar,
+  id: PersonId,
+  role: Role,
+  end: Minute,
+) -> Int {
+  person = people.get(id) else return 0
+  range_list(all_time.from, end).sum(minute => {
+    if all_time.has(minute) and calendar.holder(role, minute) == id {
+      @weight_at(person, role, minute)
+    } else {
+      0
+    }
+  })
+}
+
+// Someone's burden, added up a minute at a time.
+pub spec fn Policy.burden_of(self, people: [Person], calendar: Calendar, id: PersonId) -> Int {
+  person = people.get(id) else return 0
+  person.carried_hours * per_hour
+    + @duty(people, calendar, id, :primary, all_time.to)
+    + @duty(people, calendar, id, :backup, all_time.to)
+}
+
 fn minutes_until(time_of_day: Int, local: Minute) -> Int {
   per_day - (local - time_of_day).floor_mod(per_day)
 }
@@ -42,8 +91,17 @@ fn Night.minutes_to_edge(self, local: Minute) -> Int {
 }
 
 pub fn Policy.weigh(self, person: Person, role: Role, span: Span) -> Burden {
+  claim if all_time.includes(span) {
+    result.weighted == @weight_of(person, role, span.from, span.to)
+  }
+
   var burden = Burden {}, from = span.from
   while from < span.to {
+    invariant span.from <= from <= span.to
+    invariant if all_time.includes(span) {
+      burden.weighted == @weight_of(person, role, span.from, from)
+    }
+
     local = person.local_piece(Span { from, to: span.to })
     length = min(person.holidays.piece_end(local) - local.from, @night.minutes_to_edge(local.from))
 
@@ -58,6 +116,13 @@ pub fn Policy.weigh(self, person: Person, role: Role, span: Span) -> Burden {
       burden.holidays += length
     }
 
+    prove if all_time.includes(span) {
+      @weight_of(person, role, span.from, from + length) == burden.weighted + weight * length
+    } by {
+      prove every minute in from..from + length { @weight_at(person, role, minute) == weight }
+      even_weight(self, person, role, span.from, from, from + length, weight)
+    }
+
     burden.weighted += weight * length
     from += length
   }
@@ -67,12 +132,42 @@ pub fn Policy.weigh(self, person: Person, role: Role, span: Span) -> Burden {
 
 // Returns each person's burden: what they carried before, and all their turns, past and to come.
 pub fn Policy.totals(self, people: [Person], calendar: Calendar) -> List<Burden> {
+  claim result.size == people.size
+  claim every id, total in result { total.weighted == @burden_of(people, calendar, id) }
+
   var totals = people.map(person => Burden { weighted: person.carried_hours * per_hour })
-  for role in Role.all {
-    for turn in calendar.turns(role, all_time) {
-      totals[turn.person].add(@weigh(people[turn.person], role, turn.span))
-    }
+  @add_turns(edit totals, people, calendar, :primary)
+  @add_turns(edit totals, people, calendar, :backup)
+  totals
+}
+
+fn Policy.add_turns(
+  self,
+  edit totals: List<Burden>,
+  people: [Person],
+  calendar: Calendar,
+  role: Role,
+) {
+  claim totals.size == old totals.size
+  claim every id, total in totals {
+    total.weighted == (old totals)[id].weighted + @duty(people, calendar, id, role, all_time.to)
   }
 
-  totals
+  turns = calendar.turns(role, all_time)
+  spec var end = all_time.from
+  for at, turn in turns {
+    invariant end == if at == 0 { all_time.from } else { turns[at - 1].span.to }
+    invariant totals.size == old totals.size
+    invariant every id, total in totals {
+      total.weighted == (old totals)[id].weighted + @duty(people, calendar, id, role, end)
+    }
+
+    prove every minute in end..turn.span.from { calendar.holder(role, minute) is none }
+    proof one_holder(self, people, calendar, role, end, turn.span.from, none)
+    proof one_holder(self, people, calendar, role, turn.span.from, turn.span.to, turn.person)
+    totals[turn.person].add(@weigh(people[turn.person], role, turn.span))
+    spec end = turn.span.to
+  }
+
+  proof one_holder(self, people, calendar, role, end, all_time.to, none)
 }

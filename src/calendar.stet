@@ -64,7 +64,14 @@ spec fn Calendar.has_turn(self, turn: Turn) -> Bool {
 
 // Lists a role's turns in order. Two that were assigned separately stay separate.
 pub fn Calendar.turns(self, role: Role, span: Span) -> List<Turn> {
-  claim every turn in result { @has_turn(turn) and turn.role == role }
+  claim every turn in result {
+    @has_turn(turn) and turn.role == role and span.includes(turn.span)
+  }
+
+  claim every j in 0..result.size {
+    every i in 0..j { result[i].span.to <= result[j].span.from }
+  }
+
   claim every minute in span.from..span.to {
     @holder(role, minute) is none or any turn in result { turn.span.has(minute) }
   }

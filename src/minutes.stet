@@ -22,6 +22,8 @@ pub data Span { from: Minute, to: Minute } where -far < from < to < far
 
 pub fn Span.has(self, minute: Minute) -> Bool { @from <= minute < @to }
 
+pub fn Span.includes(self, part: Span) -> Bool { @from <= part.from and part.to <= @to }
+
 pub fn Span.length(self) -> Int { @to - @from }
 
 pub spec fn covers(spans: [Span], minute: Minute) -> Bool {
