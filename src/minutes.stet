@@ -30,6 +30,13 @@ pub spec fn covers(spans: [Span], minute: Minute) -> Bool {
   any span in spans { span.from <= minute < span.to }
 }
 
+// Whether the spans run from early to late, and none overlaps another.
+pub spec fn are_in_order(spans: [Span]) -> Bool {
+  every j in 0..spans.size {
+    every i in 0..j { spans[i].to <= spans[j].from }
+  }
+}
+
 // Adds a span to a list, and joins it to the last one if it begins where that ends.
 pub fn push_joined(edit spans: List<Span>, span: Span) {
   claim every minute: Minute {

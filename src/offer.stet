@@ -1,4 +1,6 @@
 // Chooses who is offered an open stretch.
+part proofs/offer
+
 import ./burden { Policy }
 import ./calendar { Calendar, Role }
 import ./minutes { Minute, Span, covers }
@@ -27,6 +29,39 @@ pub spec fn can_take(
   is_free(people, id, minute) and calendar.holder(role.other(), minute) != id
 }
 
+// How many of the stretch's minutes before `end` the person can take.
+spec fn free_minutes(
+  calendar: Calendar,
+  people: [Person],
+  id: PersonId,
+  role: Role,
+  stretch: Span,
+  end: Minute,
+) -> Int {
+  range_list(stretch.from, end)
+    .count(minute => stretch.has(minute) and can_take(calendar, people, id, role, minute))
+}
+
+// Whether `chosen` may have the stretch ahead of `other`. Being free for half of it counts first,
+// and then the lesser burden.
+pub spec fn goes_before(
+  calendar: Calendar,
+  people: [Person],
+  burdens: [Int],
+  role: Role,
+  stretch: Span,
+  chosen: PersonId,
+  other: PersonId,
+) -> Bool {
+  mine = free_minutes(calendar, people, chosen, role, stretch, stretch.to)
+  theirs = free_minutes(calendar, people, other, role, stretch, stretch.to)
+  if theirs == 0 { return true }
+
+  length = stretch.to - stretch.from
+  if (2 * mine >= length) != (2 * theirs >= length) { return 2 * mine >= length }
+  burdens.get(chosen) is some(least) and burdens.get(other) is some(rival) and least <= rival
+}
+
 // Returns none if nobody is free for any of the stretch.
 pub fn best_offer(
   calendar: Calendar,
@@ -49,28 +84,29 @@ pub fn best_offer(
     }
   }
 
-  // Nobody who could take half of the stretch is passed over for someone with a greater burden.
+  claim if result is some(offer) {
+    not offer.parts.is_empty() and minutes.are_in_order(offer.parts)
+  }
+
   claim if result is some(offer) {
     every id in 0..people.size {
-      if 2 * free_parts(calendar, people, id, role, stretch).sum(part => part.length())
-          >= stretch.length() {
-        burdens.get(offer.person) is some(least)
-          and burdens.get(id) is some(other)
-          and least <= other
-      }
+      goes_before(calendar, people, burdens, role, stretch, offer.person, id)
     }
   }
 
   var best: Offer? = none
   for id, person in people {
-    invariant if best is some(offer) { burdens.get(offer.person) == offer.burden }
+    invariant if best is some(offer) {
+      burdens.get(offer.person) == offer.burden
+        and offer.is_under_half
+          == (2 * free_minutes(calendar, people, offer.person, role, stretch, stretch.to)
+            < stretch.length())
+    }
+
     invariant every earlier in 0..id {
-      if 2 * free_parts(calendar, people, earlier, role, stretch).sum(part => part.length())
-          >= stretch.length() {
-        best is some(offer)
-          and not offer.is_under_half
-          and burdens.get(earlier) is some(other)
-          and offer.burden <= other
+      match best {
+        some(offer) => goes_before(calendar, people, burdens, role, stretch, offer.person, earlier)
+        none => free_minutes(calendar, people, earlier, role, stretch, stretch.to) == 0
       }
     }
 
@@ -98,13 +134,21 @@ fn free_parts(
     covers(result, minute) == (stretch.has(minute) and can_take(calendar, people, id, role, minute))
   }
 
+  claim minutes.are_in_order(result)
+  claim result.sum(part => part.length())
+    == free_minutes(calendar, people, id, role, stretch, stretch.to)
+
   person = people[id]
   var parts = List<Span>(), from = stretch.from
   while from < stretch.to {
     invariant stretch.from <= from <= stretch.to
+    invariant minutes.are_in_order(parts) and every part in parts { part.to <= from }
+    invariant parts.sum(part => part.length())
+      == free_minutes(calendar, people, id, role, stretch, from)
 
     rest = Span { from, to: stretch.to }
     to = min(person.status_end(rest), calendar.crew_end(rest))
+    proof all_or_none(calendar, people, id, role, stretch, from, to)
     if person.status_at(from) == :free and calendar.holder(role.other(), from) != id {
       minutes.push_joined(edit parts, Span { from, to })
     }
