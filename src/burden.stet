@@ -77,6 +77,11 @@ pub spec fn Policy.burden_of(self, people: [Person], calendar: Calendar, id: Per
     + @duty(people, calendar, id, :backup, all_time.to)
 }
 
+pub spec fn Policy.are_burdens(self, burdens: [Int], people: [Person], calendar: Calendar) -> Bool {
+  burdens.size == people.size
+    and every id, burden in burdens { burden == @burden_of(people, calendar, id) }
+}
+
 fn minutes_until(time_of_day: Int, local: Minute) -> Int {
   per_day - (local - time_of_day).floor_mod(per_day)
 }

@@ -37,17 +37,6 @@ pub fn Calendar.assign(edit self, role: Role, span: Span, holder: PersonId?) {
   }
 }
 
-pub fn Calendar.assign_all(edit self, role: Role, spans: [Span], holder: PersonId) {
-  claim every minute: Minute {
-    @holder(role, minute)
-      == if covers(spans, minute) { some(holder) } else { (old self).holder(role, minute) }
-  }
-
-  claim identical(@rota(role.other()), (old self).rota(role.other()))
-
-  for span in spans { @assign(role, span, holder) }
-}
-
 // Returns a minute of `span`, or its end, up to which neither role changes hands.
 pub fn Calendar.crew_end(self, span: Span) -> Minute {
   claim span.from < result <= span.to

@@ -8,6 +8,7 @@ import ./person { Person, PersonId, is_free }
 
 pub data Offer {
   person: PersonId,
+  stretch: Span,
   parts: List<Span>,  // All of the stretch that the person is free for.
   is_under_half: Bool,
   burden: Int,
@@ -78,6 +79,10 @@ pub fn best_offer(
     }
   }
 
+  claim if result is some(offer) {
+    offer.stretch == stretch and every part in offer.parts { stretch.includes(part) }
+  }
+
   claim if result is none {
     every id in 0..people.size {
       every minute in stretch.from..stretch.to { not can_take(calendar, people, id, role, minute) }
@@ -97,6 +102,10 @@ pub fn best_offer(
   var best: Offer? = none
   for id, person in people {
     invariant if best is some(offer) {
+      offer.stretch == stretch and every part in offer.parts { stretch.includes(part) }
+    }
+
+    invariant if best is some(offer) {
       burdens.get(offer.person) == offer.burden
         and offer.is_under_half
           == (2 * free_minutes(calendar, people, offer.person, role, stretch, stretch.to)
@@ -115,7 +124,7 @@ pub fn best_offer(
 
     is_under_half = 2 * parts.sum(part => part.length()) < stretch.length()
     cost = policy.weigh(person, role, stretch).weighted
-    offer = Offer { person: id, parts, is_under_half, burden: burdens[id], cost }
+    offer = Offer { person: id, stretch, parts, is_under_half, burden: burdens[id], cost }
     if best is some(rival) and rival.rank() <= offer.rank() { continue }
     best = offer
   }
@@ -134,7 +143,7 @@ fn free_parts(
     covers(result, minute) == (stretch.has(minute) and can_take(calendar, people, id, role, minute))
   }
 
-  claim minutes.are_in_order(result)
+  claim minutes.are_in_order(result) and every part in result { stretch.includes(part) }
   claim result.sum(part => part.length())
     == free_minutes(calendar, people, id, role, stretch, stretch.to)
 
@@ -142,7 +151,8 @@ fn free_parts(
   var parts = List<Span>(), from = stretch.from
   while from < stretch.to {
     invariant stretch.from <= from <= stretch.to
-    invariant minutes.are_in_order(parts) and every part in parts { part.to <= from }
+    invariant minutes.are_in_order(parts)
+      and every part in parts { stretch.from <= part.from and part.to <= from }
     invariant parts.sum(part => part.length())
       == free_minutes(calendar, people, id, role, stretch, from)
 

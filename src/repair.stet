@@ -3,8 +3,8 @@ import ./burden { Policy }
 import ./calendar { Calendar, Role }
 import ./cut
 import ./input { Input }
-import ./minutes { Minute, Span }
-import ./offer { can_take }
+import ./minutes { Minute, Span, all_time, covers }
+import ./offer { Offer, can_take }
 import ./person { Person, is_free }
 
 // Whether all that has changed is that open minutes of `span` went to people who can take them.
@@ -38,6 +38,8 @@ spec fn is_full(
 
 // `ahead` runs from now to the end of the new calendar.
 pub fn repair(given: Input, ahead: Span) -> Calendar {
+  require all_time.includes(ahead)
+
   // Past duty is never rewritten, and nor is anything else outside `ahead`.
   claim every role: Role {
     every minute: Minute {
@@ -84,6 +86,20 @@ pub fn repair(given: Input, ahead: Span) -> Calendar {
     }
   }
 
+  // Each stretch goes to whoever is first in line, by the true burdens at that moment.
+  claim never uses Calendar.assign except [cut.cut_broken, give]
+  claim before give(so_far, carried, _, _, role, taken) {
+    given.policy.are_burdens(carried, given.people, so_far)
+      and every minute: Minute {
+        covers(taken.parts, minute)
+          == (taken.stretch.has(minute)
+            and can_take(so_far, given.people, taken.person, role, minute))
+      }
+      and every id in 0..given.people.size {
+        offer.goes_before(so_far, given.people, carried, role, taken.stretch, taken.person, id)
+      }
+  }
+
   var calendar = given.calendar
   cut.cut_broken(edit calendar, given.people, ahead)
   spec kept = calendar
@@ -93,6 +109,7 @@ pub fn repair(given: Input, ahead: Span) -> Calendar {
   var primary_end = ahead.from, backup_end = ahead.from
   while backup_end < ahead.to {
     invariant ahead.from <= backup_end <= primary_end <= ahead.to
+    invariant given.policy.are_burdens(burdens, given.people, calendar)
     invariant only_fills(kept, calendar, given.people, ahead)
     invariant is_full(calendar, given.people, :primary, ahead.from, primary_end)
     invariant is_full(calendar, given.people, :backup, ahead.from, backup_end)
@@ -102,6 +119,7 @@ pub fn repair(given: Input, ahead: Span) -> Calendar {
     // At each minute the primary is chosen first, in case only one person is free.
     while primary_end < backup_shift.to {
       invariant backup_end <= primary_end <= ahead.to
+      invariant given.policy.are_burdens(burdens, given.people, calendar)
       invariant only_fills(kept, calendar, given.people, ahead)
       invariant is_full(calendar, given.people, :primary, ahead.from, primary_end)
       invariant is_full(calendar, given.people, :backup, ahead.from, backup_end)
@@ -131,12 +149,15 @@ fn fill(
   role: Role,
   shift: Span,
 ) {
+  proved require all_time.includes(shift) and policy.are_burdens(burdens, people, calendar)
+  claim policy.are_burdens(burdens, people, calendar)
   claim only_fills(old calendar, calendar, people, shift)
   claim is_full(calendar, people, role, shift.from, shift.to)
 
   var from = shift.from
   while from < shift.to {
     invariant shift.from <= from <= shift.to
+    invariant policy.are_burdens(burdens, people, calendar)
     invariant only_fills(old calendar, calendar, people, shift)
 
     // `from` only moves past a stretch that's taken, or that nobody can take any of.
@@ -145,12 +166,56 @@ fn fill(
     stretch = Span { from, to: calendar.rota(role).run_end(Span { from, to: shift.to }) }
     if calendar.holder(role, from) is none
         and offer.best_offer(calendar, people, burdens, policy, role, stretch) is some(taken) {
-      calendar.assign_all(role, taken.parts, taken.person)
-      for part in taken.parts {
-        burdens[taken.person] += policy.weigh(people[taken.person], role, part).weighted
-      }
+      give(edit calendar, edit burdens, people, policy, role, taken)
     } else {
       from = stretch.to
     }
+  }
+}
+
+fn give(
+  edit calendar: Calendar,
+  edit burdens: List<Int>,
+  people: [Person],
+  policy: Policy,
+  role: Role,
+  taken: Offer,
+) {
+  proved require policy.are_burdens(burdens, people, calendar)
+  proved require minutes.are_in_order(taken.parts)
+    and every part in taken.parts { all_time.includes(part) }
+  proved require every minute: Minute {
+    if covers(taken.parts, minute) { calendar.holder(role, minute) is none }
+  }
+
+  claim policy.are_burdens(burdens, people, calendar)
+  claim identical(calendar.rota(role.other()), (old calendar).rota(role.other()))
+  claim every minute: Minute {
+    calendar.holder(role, minute)
+      == if covers(taken.parts, minute) {
+        some(taken.person)
+      } else {
+        (old calendar).holder(role, minute)
+      }
+  }
+
+  for at, part in taken.parts {
+    invariant policy.are_burdens(burdens, people, calendar)
+    invariant identical(calendar.rota(role.other()), (old calendar).rota(role.other()))
+    invariant every minute: Minute {
+      calendar.holder(role, minute)
+        == if covers(taken.parts[..at], minute) {
+          some(taken.person)
+        } else {
+          (old calendar).holder(role, minute)
+        }
+    }
+
+    spec earlier = calendar
+    calendar.assign(role, part, taken.person)
+    burdens[taken.person] += policy.weigh(people[taken.person], role, part).weighted
+    proof burden.span_given(
+      policy, people, earlier, calendar, role, part, taken.person, all_time.to,
+    )
   }
 }

@@ -46,3 +46,41 @@ proof fn even_weight(
     even_weight(policy, person, role, start, from, to - 1, weight)
   }
 }
+
+// Giving someone an open span adds its weight to their duty in that role, and changes no other.
+pub proof fn span_given(
+  policy: Policy,
+  people: [Person],
+  before: Calendar,
+  after: Calendar,
+  role: Role,
+  span: Span,
+  taker: PersonId,
+  end: Minute,
+) {
+  require all_time.includes(span), all_time.from <= end <= all_time.to
+  require identical(after.rota(role.other()), before.rota(role.other()))
+  require every minute in span.from..span.to { before.holder(role, minute) is none }
+  require every minute: Minute {
+    after.holder(role, minute)
+      == if span.has(minute) { some(taker) } else { before.holder(role, minute) }
+  }
+
+  claim every id, person in people {
+    every counted: Role {
+      policy.duty(people, after, id, counted, end)
+        == policy.duty(people, before, id, counted, end)
+          + if id == taker and counted == role {
+            policy.weight_of(person, role, span.from, min(span.to, end))
+          } else {
+            0
+          }
+    }
+  }
+
+  decreases end - all_time.from
+
+  if end > all_time.from {
+    span_given(policy, people, before, after, role, span, taker, end - 1)
+  }
+}
