@@ -1,4 +1,6 @@
 // Mends and extends a calendar: cuts out what's broken, and then fills all that's open.
+part proofs/repair
+
 import ./burden { Policy }
 import ./calendar { Calendar, Role }
 import ./cut
@@ -39,6 +41,7 @@ spec fn is_full(
 // `ahead` runs from now to the end of the new calendar.
 pub fn repair(given: Input, ahead: Span) -> Calendar {
   require all_time.includes(ahead)
+  claim terminates
 
   // Past duty is never rewritten, and nor is anything else outside `ahead`.
   claim every role: Role {
@@ -156,6 +159,7 @@ fn fill(
 
   var from = shift.from
   while from < shift.to {
+    decreases (shift.to - from, open_minutes(calendar, role, shift, shift.to))
     invariant shift.from <= from <= shift.to
     invariant policy.are_burdens(burdens, people, calendar)
     invariant only_fills(old calendar, calendar, people, shift)
@@ -166,7 +170,9 @@ fn fill(
     stretch = Span { from, to: calendar.rota(role).run_end(Span { from, to: shift.to }) }
     if calendar.holder(role, from) is none
         and offer.best_offer(calendar, people, burdens, policy, role, stretch) is some(taken) {
+      spec earlier = calendar
       give(edit calendar, edit burdens, people, policy, role, taken)
+      proof fewer_open(earlier, calendar, role, shift, taken.parts[0].from, shift.to)
     } else {
       from = stretch.to
     }
