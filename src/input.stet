@@ -1,9 +1,12 @@
 // Puts the lines of all the files together. Their order never matters.
+part proofs/input
+
 import ./burden { Policy }
 import ./calendar { Calendar, Role, Turn }
 import ./handover { Handover }
-import ./minutes { Minute, Span, all_time }
-import ./person { Person, PersonId }
+import ./meaning
+import ./minutes { Minute, Offset, Span, all_time }
+import ./person { Person, PersonId, Status }
 import ./statement { Statement }
 
 // `place` is the file and the line number, for messages.
@@ -40,25 +43,54 @@ pub fn read_line(take place: Text, text: [u8]) -> Line? {
 }
 
 pub fn assemble(lines: [Line]) -> Input {
+  // The result says all that the lines say, and no more.
+  claim if succeeds { meaning.is_the_team(lines, result.people) }
+  claim if succeeds {
+    every member in result.people { meaning.has_absences(lines, member) }
+  }
+
+  claim if succeeds {
+    every member in result.people { meaning.has_clock(lines, member) }
+  }
+
   refuse_repeats(lines)
 
   var builder = Builder {}
-  for line in lines.sorted_by(line => order(line.statement)) { builder.add(line) }
+  sorted = lines.sorted_by(line => order(line.statement))
+  prove meaning.has_no_repeats(sorted)
+  for at, line in sorted {
+    invariant meaning.is_the_team(sorted[..at], builder.input.people)
+    invariant builder.has_ids()
+    invariant every member in builder.input.people { is_built(sorted[..at], member) }
+
+    spec earlier = builder.input
+    prove is_next(sorted[..at], line) and sorted[..at + 1] == sorted[..at] + [line]
+    builder.add(line)
+    proof team_kept(sorted[..at], line, earlier.people, builder.input.people)
+  }
+
+  prove have_same_lines(sorted, lines)
+  prove every member in builder.input.people {
+    meaning.has_absences(lines, member) and meaning.has_clock(lines, member)
+  } by {
+    member_done(sorted, lines, member)
+  }
+
   builder.input
 }
 
 // People come first, since other lines name them. Timelines are then filled from early to late.
 // Leaving comes last, so that a vacation that was booked for after it doesn't hide it.
 // Of two turns that begin together the longer comes first, so that it stays in one piece.
-fn order(said: Statement) -> (Minute, Int, Str) {
+fn order(said: Statement) -> (Int, Minute, Int, Str) {
   match said {
-    :person(name, _) => (Int.min_value(), 0, name)
-    :holiday(day, _) => (day.from, 0, "")
-    :clock(_, from, _) => (from, 0, "")
-    :away(_, :exact(span) | :local(span)) | :gap(span) => (span.from, 0, "")
-    :turn(_, _, span) => (span.from, -span.length(), "")
-    :carried(_, _) | :night(_) | :weight(_, _) | :handover(_) => (0, 0, "")
-    :leaves(_, _) => (Int.max_value(), 0, "")
+    :person(name, _) => (0, 0, 0, name)
+    :holiday(day, _) => (1, day.from, 0, "")
+    :clock(_, from, _) => (1, from, 0, "")
+    :away(_, :exact(span) | :local(span)) | :gap(span) => (1, span.from, 0, "")
+    :turn(_, _, span) => (1, span.from, -span.length(), "")
+    :carried(_, _) | :night(_) | :weight(_, _) | :handover(_) => (1, 0, 0, "")
+    :leaves(_, _) => (2, 0, 0, "")
   }
 }
 
@@ -77,8 +109,15 @@ fn subject(said: Statement) -> Text? {
 }
 
 fn refuse_repeats(lines: [Line]) {
+  claim if succeeds { meaning.has_no_repeats(lines) }
+
   var places = Map<Text, Text>()
-  for line in lines {
+  for at, line in lines {
+    invariant meaning.has_no_repeats(lines[..at])
+    invariant every seen in lines[..at] {
+      if subject(seen.statement) is some(text) { places.has(text) }
+    }
+
     settled = subject(line.statement) else continue
     if places.get(settled) is some(earlier) {
       fail BadLine { place: line.place, message: "{settled} is already given at {earlier}" }
@@ -89,6 +128,12 @@ fn refuse_repeats(lines: [Line]) {
 }
 
 fn Builder.add(edit self, line: Line) {
+  proved require @has_ids() and not (line.statement is :person(name, _) and @ids.has(name))
+  claim if succeeds { @has_ids() }
+  claim if succeeds {
+    is_team_updated(line.statement, old @input.people, @input.people)
+  }
+
   match line.statement {
     :person(name, offset) => {
       @ids[name] = @input.people.size

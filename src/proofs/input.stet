@@ -1,0 +1,138 @@
+// What holds while the lines are being put together.
+part of input
+
+spec fn Builder.has_ids(self) -> Bool {
+  every id, member in @input.people { @ids.get(member.name) == id } and every name, id in @ids {
+    @input.people.get(id) is some(member) and member.name == name
+  }
+}
+
+spec fn marks(said: Statement, name: Str, status: Status, is_local: Bool, minute: Minute) -> Bool {
+  match meaning.absence_in(said, name, status) {
+    some(:exact(span)) => not is_local and span.has(minute)
+    some(:local(span)) => is_local and span.has(minute)
+    none => false
+  }
+}
+
+spec fn marked(lines: [Line], name: Str, is_local: Bool, minute: Minute) -> Status {
+  if any line in lines { marks(line.statement, name, :left, is_local, minute) } { return :left }
+  if any line in lines { marks(line.statement, name, :away, is_local, minute) } {
+    :away
+  } else {
+    :free
+  }
+}
+
+// A later line may change the clock, so exact and local absences are kept apart until the end.
+spec fn has_marks(lines: [Line], member: Person) -> Bool {
+  every minute: Minute {
+    member.status.at(minute) == marked(lines, member.name, false, minute)
+      and member.local_status.at(minute) == marked(lines, member.name, true, minute)
+  }
+}
+
+// What one line does to someone who's already on the team.
+spec fn is_updated(said: Statement, before: Person, after: Person) -> Bool {
+  after.name == before.name
+    and every minute: Minute {
+      after.offsets.at(minute)
+        == if said is :clock(name, from, offset)
+            and name == before.name
+            and from <= minute < all_time.to {
+              offset
+            } else {
+              before.offsets.at(minute)
+            }
+    }
+    and every minute: Minute {
+      after.status.at(minute)
+        == if marks(said, before.name, :left, false, minute) {
+          :left
+        } else if marks(said, before.name, :away, false, minute) {
+          :away
+        } else {
+          before.status.at(minute)
+        }
+    }
+    and every minute: Minute {
+      after.local_status.at(minute)
+        == if marks(said, before.name, :left, true, minute) {
+          :left
+        } else if marks(said, before.name, :away, true, minute) {
+          :away
+        } else {
+          before.local_status.at(minute)
+        }
+    }
+}
+
+spec fn is_new(member: Person, name: Str, offset: Offset) -> Bool {
+  member.name == name and every minute: Minute {
+    member.offsets.at(minute) == offset
+      and member.status.at(minute) == :free
+      and member.local_status.at(minute) == :free
+  }
+}
+
+spec fn is_team_updated(said: Statement, before: [Person], after: [Person]) -> Bool {
+  after.size == before.size + (if said is :person(_, _) { 1 } else { 0 })
+    and every id, member in before { is_updated(said, member, after[id]) }
+    and if said is :person(name, offset) { is_new(after[before.size], name, offset) } else { true }
+}
+
+// `line` comes next after `done`, in the order that lines are added.
+spec fn is_next(done: [Line], line: Line) -> Bool {
+  every earlier in done {
+    not meaning.repeats(earlier.statement, line.statement)
+      and order(earlier.statement) <= order(line.statement)
+  }
+}
+
+proof fn member_kept(done: [Line], line: Line, before: Person, after: Person) {
+  require is_next(done, line), is_updated(line.statement, before, after)
+  require not (line.statement is :person(name, _) and name == before.name)
+  claim if has_marks(done, before) { has_marks(done + [line], after) }
+  claim if meaning.has_clock(done, before) { meaning.has_clock(done + [line], after) }
+}
+
+proof fn member_added(done: [Line], line: Line, member: Person) {
+  require is_next(done, line)
+  require line.statement is :person(name, offset) and is_new(member, name, offset)
+  claim is_built(done + [line], member)
+}
+
+spec fn is_built(lines: [Line], member: Person) -> Bool {
+  opaque
+  has_marks(lines, member) and meaning.has_clock(lines, member)
+}
+
+proof fn team_kept(done: [Line], line: Line, before: [Person], after: [Person]) {
+  require is_next(done, line), is_team_updated(line.statement, before, after)
+  require meaning.is_the_team(done, before), every member in before { is_built(done, member) }
+  claim meaning.is_the_team(done + [line], after)
+  claim every member in after { is_built(done + [line], member) }
+
+  prove every id in 0..before.size { is_built(done + [line], after[id]) } by {
+    member_kept(done, line, before[id], after[id])
+  }
+
+  if line.statement is :person(_, _) { member_added(done, line, after[before.size]) }
+}
+
+spec fn have_same_lines(one: [Line], other: [Line]) -> Bool {
+  every line in one {
+    any same in other { same.statement == line.statement }
+  }
+    and every line in other {
+      any same in one { same.statement == line.statement }
+    }
+}
+
+proof fn member_done(sorted: [Line], lines: [Line], member: Person) {
+  require have_same_lines(sorted, lines), is_built(sorted, member)
+  claim meaning.has_absences(lines, member)
+  claim meaning.has_clock(lines, member)
+
+  prove has_marks(lines, member)
+}
