@@ -46,12 +46,10 @@ pub fn assemble(lines: [Line]) -> Input {
   // The result says all that the lines say, and no more.
   claim if succeeds { meaning.is_the_team(lines, result.people) }
   claim if succeeds {
-    every member in result.people { meaning.has_absences(lines, member) }
+    every member in result.people { meaning.describes(lines, member) }
   }
 
-  claim if succeeds {
-    every member in result.people { meaning.has_clock(lines, member) }
-  }
+  claim if succeeds { meaning.has_settings(lines, result.policy, result.handover) }
 
   refuse_repeats(lines)
 
@@ -61,18 +59,18 @@ pub fn assemble(lines: [Line]) -> Input {
   for at, line in sorted {
     invariant meaning.is_the_team(sorted[..at], builder.input.people)
     invariant builder.has_ids()
+    invariant meaning.has_settings(sorted[..at], builder.input.policy, builder.input.handover)
     invariant every member in builder.input.people { is_built(sorted[..at], member) }
 
     spec earlier = builder.input
     prove is_next(sorted[..at], line) and sorted[..at + 1] == sorted[..at] + [line]
     builder.add(line)
     proof team_kept(sorted[..at], line, earlier.people, builder.input.people)
+    proof settings_kept(sorted[..at], line, earlier, builder.input)
   }
 
   prove have_same_lines(sorted, lines)
-  prove every member in builder.input.people {
-    meaning.has_absences(lines, member) and meaning.has_clock(lines, member)
-  } by {
+  prove every member in builder.input.people { meaning.describes(lines, member) } by {
     member_done(sorted, lines, member)
   }
 
@@ -134,6 +132,8 @@ fn Builder.add(edit self, line: Line) {
     is_team_updated(line.statement, old @input.people, @input.people)
   }
 
+  claim if succeeds { are_settings_updated(line.statement, old @input, @input) }
+
   match line.statement {
     :person(name, offset) => {
       @ids[name] = @input.people.size
@@ -145,16 +145,52 @@ fn Builder.add(edit self, line: Line) {
     :leaves(name, period) => @input.people[@id(name, line)].mark(period, :left)
     :turn(role, name, span) => @add_turn(Turn { role, person: @id(name, line), span }, line.place)
     :gap(span) => @publish(span)
-    :holiday(day, []) => for edit member in @input.people { member.holidays.set(day, true) }
-    :holiday(day, names) => for name in names {
-      @input.people[@id(name, line)].holidays.set(day, true)
-    }
+    :holiday(day, names) => @add_holiday(day, names, line)
     :carried(name, hours) => @input.people[@id(name, line)].carried_hours = hours
     :handover(handover) => @input.handover = handover
     :night(night) => @input.policy.night = night
     :weight(:night, weight) => @input.policy.night_weight = weight
     :weight(:holiday, weight) => @input.policy.holiday_weight = weight
     :weight(:primary, weight) => @input.policy.primary_weight = weight
+  }
+}
+
+fn Builder.add_holiday(edit self, day: Span, names: [Text], line: Line) {
+  proved require @has_ids()
+  claim identical(self, Builder {
+    ..old self,
+    input: Input { ..old @input, people: @input.people },
+  })
+
+  claim @input.people.size == old @input.people.size
+  claim if succeeds {
+    every id, member in old @input.people {
+      adds_holiday(
+        member,
+        @input.people[id],
+        day,
+        names.is_empty() or any name in names { name == member.name },
+      )
+    }
+  }
+
+  if names.is_empty() {
+    for edit member in @input.people { member.holidays.set(day, true) }
+    return
+  }
+
+  for at, name in names {
+    invariant identical(self, Builder {
+      ..old self,
+      input: Input { ..old @input, people: @input.people },
+    })
+
+    invariant @input.people.size == old @input.people.size
+    invariant every id, member in old @input.people {
+      adds_holiday(member, @input.people[id], day, any done in names[..at] { done == member.name })
+    }
+
+    @input.people[@id(name, line)].holidays.set(day, true)
   }
 }
 

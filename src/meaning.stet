@@ -1,5 +1,7 @@
 // What a set of lines means, by README.md's table. Only claims use this, and nothing here depends
 // on the order of the lines.
+import ./burden { Night, Policy }
+import ./handover { Handover }
 import ./input { Line }
 import ./minutes { Minute, all_time }
 import ./person { Period, Person, Status }
@@ -96,4 +98,56 @@ pub spec fn has_clock(lines: [Line], member: Person) -> Bool {
       }
     }
   }
+}
+
+// Whether a line makes this local minute a holiday for this name.
+pub spec fn gives_holiday(said: Statement, name: Str, local: Minute) -> Bool {
+  said is :holiday(day, names)
+    and day.from <= local < day.to
+    and (names.is_empty() or any named in names { named == name })
+}
+
+pub spec fn has_holidays(lines: [Line], member: Person) -> Bool {
+  every local: Minute {
+    member.holidays.at(local)
+      == any line in lines { gives_holiday(line.statement, member.name, local) }
+  }
+}
+
+pub spec fn has_carried(lines: [Line], member: Person) -> Bool {
+  every line in lines {
+    if line.statement is :carried(name, hours) and name == member.name {
+      member.carried_hours == hours
+    }
+  }
+    and (member.carried_hours == 0
+      or any line in lines { line.statement is :carried(name, _) and name == member.name })
+}
+
+// Whether each setting is as its line gives it, or else is README.md's default.
+pub spec fn has_settings(lines: [Line], policy: Policy, handover: Handover) -> Bool {
+  every line in lines {
+    match line.statement {
+      :night(night) => policy.night == night
+      :handover(given) => handover == given
+      :weight(:night, weight) => policy.night_weight == weight
+      :weight(:holiday, weight) => policy.holiday_weight == weight
+      :weight(:primary, weight) => policy.primary_weight == weight
+      else => true
+    }
+  }
+    and (policy.night == Night { from: 22 * 60, to: 7 * 60 }
+      or any line in lines { line.statement is :night(_) })
+    and (handover == Handover { anchor: 0, interval: 24 * 60 }
+      or any line in lines { line.statement is :handover(_) })
+    and (policy.night_weight == 2 or any line in lines { line.statement is :weight(:night, _) })
+    and (policy.holiday_weight == 2 or any line in lines { line.statement is :weight(:holiday, _) })
+    and (policy.primary_weight == 2 or any line in lines { line.statement is :weight(:primary, _) })
+}
+
+pub spec fn describes(lines: [Line], member: Person) -> Bool {
+  has_absences(lines, member)
+    and has_clock(lines, member)
+    and has_holidays(lines, member)
+    and has_carried(lines, member)
 }

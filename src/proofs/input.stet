@@ -35,6 +35,16 @@ spec fn has_marks(lines: [Line], member: Person) -> Bool {
 // What one line does to someone who's already on the team.
 spec fn is_updated(said: Statement, before: Person, after: Person) -> Bool {
   after.name == before.name
+    and after.carried_hours
+      == (if said is :carried(name, hours) and name == before.name {
+        hours
+      } else {
+        before.carried_hours
+      })
+    and every local: Minute {
+      after.holidays.at(local)
+        == (before.holidays.at(local) or meaning.gives_holiday(said, before.name, local))
+    }
     and every minute: Minute {
       after.offsets.at(minute)
         == if said is :clock(name, from, offset)
@@ -68,8 +78,9 @@ spec fn is_updated(said: Statement, before: Person, after: Person) -> Bool {
 }
 
 spec fn is_new(member: Person, name: Str, offset: Offset) -> Bool {
-  member.name == name and every minute: Minute {
+  member.name == name and member.carried_hours == 0 and every minute: Minute {
     member.offsets.at(minute) == offset
+      and not member.holidays.at(minute)
       and member.status.at(minute) == :free
       and member.local_status.at(minute) == :free
   }
@@ -79,6 +90,25 @@ spec fn is_team_updated(said: Statement, before: [Person], after: [Person]) -> B
   after.size == before.size + (if said is :person(_, _) { 1 } else { 0 })
     and every id, member in before { is_updated(said, member, after[id]) }
     and if said is :person(name, offset) { is_new(after[before.size], name, offset) } else { true }
+}
+
+spec fn adds_holiday(before: Person, after: Person, day: Span, is_theirs: Bool) -> Bool {
+  identical(after, Person { ..before, holidays: after.holidays }) and every local: Minute {
+    after.holidays.at(local) == (before.holidays.at(local) or (is_theirs and day.has(local)))
+  }
+}
+
+spec fn are_settings_updated(said: Statement, before: Input, after: Input) -> Bool {
+  (after.policy, after.handover) == match said {
+    :handover(handover) => (before.policy, handover)
+    :night(night) => (Policy { ..before.policy, night }, before.handover)
+    :weight(:night, night_weight) => (Policy { ..before.policy, night_weight }, before.handover)
+    :weight(:holiday, holiday_weight) =>
+      (Policy { ..before.policy, holiday_weight }, before.handover)
+    :weight(:primary, primary_weight) =>
+      (Policy { ..before.policy, primary_weight }, before.handover)
+    else => (before.policy, before.handover)
+  }
 }
 
 // `line` comes next after `done`, in the order that lines are added.
@@ -94,6 +124,8 @@ proof fn member_kept(done: [Line], line: Line, before: Person, after: Person) {
   require not (line.statement is :person(name, _) and name == before.name)
   claim if has_marks(done, before) { has_marks(done + [line], after) }
   claim if meaning.has_clock(done, before) { meaning.has_clock(done + [line], after) }
+  claim if meaning.has_holidays(done, before) { meaning.has_holidays(done + [line], after) }
+  claim if meaning.has_carried(done, before) { meaning.has_carried(done + [line], after) }
 }
 
 proof fn member_added(done: [Line], line: Line, member: Person) {
@@ -104,7 +136,10 @@ proof fn member_added(done: [Line], line: Line, member: Person) {
 
 spec fn is_built(lines: [Line], member: Person) -> Bool {
   opaque
-  has_marks(lines, member) and meaning.has_clock(lines, member)
+  has_marks(lines, member)
+    and meaning.has_clock(lines, member)
+    and meaning.has_holidays(lines, member)
+    and meaning.has_carried(lines, member)
 }
 
 proof fn team_kept(done: [Line], line: Line, before: [Person], after: [Person]) {
@@ -120,6 +155,12 @@ proof fn team_kept(done: [Line], line: Line, before: [Person], after: [Person]) 
   if line.statement is :person(_, _) { member_added(done, line, after[before.size]) }
 }
 
+proof fn settings_kept(done: [Line], line: Line, before: Input, after: Input) {
+  require is_next(done, line), are_settings_updated(line.statement, before, after)
+  require meaning.has_settings(done, before.policy, before.handover)
+  claim meaning.has_settings(done + [line], after.policy, after.handover)
+}
+
 spec fn have_same_lines(one: [Line], other: [Line]) -> Bool {
   every line in one {
     any same in other { same.statement == line.statement }
@@ -131,8 +172,7 @@ spec fn have_same_lines(one: [Line], other: [Line]) -> Bool {
 
 proof fn member_done(sorted: [Line], lines: [Line], member: Person) {
   require have_same_lines(sorted, lines), is_built(sorted, member)
-  claim meaning.has_absences(lines, member)
-  claim meaning.has_clock(lines, member)
+  claim meaning.describes(lines, member)
 
   prove has_marks(lines, member)
 }
