@@ -50,6 +50,8 @@ pub fn assemble(lines: [Line]) -> Input {
   }
 
   claim if succeeds { meaning.has_settings(lines, result.policy, result.handover) }
+  claim if succeeds { meaning.has_turns(lines, result.people, result.calendar) }
+  claim if succeeds { meaning.is_published(lines, result.published) }
 
   refuse_repeats(lines)
 
@@ -58,7 +60,13 @@ pub fn assemble(lines: [Line]) -> Input {
   prove meaning.has_no_repeats(sorted)
   for at, line in sorted {
     invariant meaning.is_the_team(sorted[..at], builder.input.people)
-    invariant builder.has_ids()
+    invariant builder.has_ids() and builder.has_latest_turns()
+    invariant every _, (latest, _) in builder.latest_turns {
+      any done in sorted[..at] { done.statement is :turn(_, _, span) and span == latest.span }
+    }
+
+    invariant meaning.has_turns(sorted[..at], builder.input.people, builder.input.calendar)
+    invariant meaning.is_published(sorted[..at], builder.input.published)
     invariant meaning.has_settings(sorted[..at], builder.input.policy, builder.input.handover)
     invariant every member in builder.input.people { is_built(sorted[..at], member) }
 
@@ -67,6 +75,8 @@ pub fn assemble(lines: [Line]) -> Input {
     builder.add(line)
     proof team_kept(sorted[..at], line, earlier.people, builder.input.people)
     proof settings_kept(sorted[..at], line, earlier, builder.input)
+    proof turns_kept(sorted[..at], line, earlier, builder.input)
+    proof published_kept(sorted[..at], line, earlier.published, builder.input.published)
   }
 
   prove have_same_lines(sorted, lines)
@@ -127,7 +137,24 @@ fn refuse_repeats(lines: [Line]) {
 
 fn Builder.add(edit self, line: Line) {
   proved require @has_ids() and not (line.statement is :person(name, _) and @ids.has(name))
-  claim if succeeds { @has_ids() }
+  proved require @has_latest_turns()
+  proved require if line.statement is :turn(_, _, span) {
+    every _, (latest, _) in @latest_turns { latest.span.from <= span.from }
+  }
+
+  claim if succeeds { @has_ids() and @has_latest_turns() }
+  claim if succeeds {
+    every role, (latest, _) in @latest_turns {
+      (old @latest_turns).get(role)?.0 == latest
+        or (line.statement is :turn(_, _, span) and span == latest.span)
+    }
+  }
+
+  claim if succeeds { is_calendar_updated(line.statement, old @input, @input) }
+  claim if succeeds {
+    is_published_updated(line.statement, old @input.published, @input.published)
+  }
+
   claim if succeeds {
     is_team_updated(line.statement, old @input.people, @input.people)
   }
@@ -205,6 +232,8 @@ fn Builder.publish(edit self, span: Span) {
 
 // A person's own turns may overlap, since past duty and the calendar may both list the same one.
 fn Builder.add_turn(edit self, turn: Turn, place: Str) {
+  @publish(turn.span)
+
   var from = turn.span.from
   if @latest_turns.get(turn.role) is some((latest, latest_place)) and from < latest.span.to {
     if latest.person != turn.person {
@@ -219,5 +248,4 @@ fn Builder.add_turn(edit self, turn: Turn, place: Str) {
   if from >= turn.span.to { return }
   @input.calendar.assign(turn.role, Span { from, to: turn.span.to }, turn.person)
   @latest_turns[turn.role] = (turn, place)
-  @publish(turn.span)
 }

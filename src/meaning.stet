@@ -1,9 +1,10 @@
 // What a set of lines means, by README.md's table. Only claims use this, and nothing here depends
 // on the order of the lines.
 import ./burden { Night, Policy }
+import ./calendar { Calendar, Role }
 import ./handover { Handover }
 import ./input { Line }
-import ./minutes { Minute, all_time }
+import ./minutes { Minute, Span, all_time }
 import ./person { Period, Person, Status }
 import ./statement { Statement }
 
@@ -150,4 +151,39 @@ pub spec fn describes(lines: [Line], member: Person) -> Bool {
     and has_clock(lines, member)
     and has_holidays(lines, member)
     and has_carried(lines, member)
+}
+
+// Whether each turn's line holds for all of its minutes, and nobody has a minute without a line.
+pub spec fn has_turns(lines: [Line], people: [Person], calendar: Calendar) -> Bool {
+  every line in lines {
+    if line.statement is :turn(role, name, span) {
+      every minute in span.from..span.to { holder_name(people, calendar, role, minute) == name }
+    }
+  }
+    and every role: Role {
+      every minute: Minute {
+        calendar.holder(role, minute) is none or any line in lines {
+          line.statement is :turn(listed, _, span) and listed == role and span.has(minute)
+        }
+      }
+    }
+}
+
+spec fn holder_name(people: [Person], calendar: Calendar, role: Role, minute: Minute) -> Text? {
+  people.get(try calendar.holder(role, minute))?.name
+}
+
+// The time that a line publishes, as a turn or as a gap.
+pub spec fn listed_span(said: Statement) -> Span? {
+  if said is :turn(_, _, span) | :gap(span) { span } else { none }
+}
+
+// Whether `published` reaches from the first turn or gap to the last, and no further.
+pub spec fn is_published(lines: [Line], published: Span?) -> Bool {
+  whole = published else return every line in lines { listed_span(line.statement) is none }
+  every line in lines {
+    if listed_span(line.statement) is some(span) { whole.includes(span) }
+  }
+    and any line in lines { listed_span(line.statement)?.from == whole.from }
+    and any line in lines { listed_span(line.statement)?.to == whole.to }
 }

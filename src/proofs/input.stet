@@ -7,6 +7,20 @@ spec fn Builder.has_ids(self) -> Bool {
   }
 }
 
+// Whether each role's latest turn stands whole in the calendar, with nothing after it.
+spec fn Builder.has_latest_turns(self) -> Bool {
+  every role: Role {
+    every minute: Minute {
+      holder = @input.calendar.holder(role, minute)
+      match @latest_turns.get(role) {
+        some((latest, _)) => minute < latest.span.from
+          or holder == if minute < latest.span.to { some(latest.person) } else { none }
+        none => holder is none
+      }
+    }
+  }
+}
+
 spec fn marks(said: Statement, name: Str, status: Status, is_local: Bool, minute: Minute) -> Bool {
   match meaning.absence_in(said, name, status) {
     some(:exact(span)) => not is_local and span.has(minute)
@@ -111,6 +125,29 @@ spec fn are_settings_updated(said: Statement, before: Input, after: Input) -> Bo
   }
 }
 
+// A turn takes no minute from anyone else.
+spec fn is_calendar_updated(said: Statement, before: Input, after: Input) -> Bool {
+  every role: Role {
+    every minute: Minute {
+      was = before.calendar.holder(role, minute)
+      now = after.calendar.holder(role, minute)
+      if said is :turn(listed, name, span) and listed == role and span.has(minute) {
+        now is some(id) and after.people.get(id)?.name == name and (was is none or was == now)
+      } else {
+        now == was
+      }
+    }
+  }
+}
+
+spec fn is_published_updated(said: Statement, before: Span?, after: Span?) -> Bool {
+  span = meaning.listed_span(said) else return after == before
+  so_far = before else span
+  after is some(whole)
+    and whole.from == min(so_far.from, span.from)
+    and whole.to == max(so_far.to, span.to)
+}
+
 // `line` comes next after `done`, in the order that lines are added.
 spec fn is_next(done: [Line], line: Line) -> Bool {
   every earlier in done {
@@ -159,6 +196,18 @@ proof fn settings_kept(done: [Line], line: Line, before: Input, after: Input) {
   require is_next(done, line), are_settings_updated(line.statement, before, after)
   require meaning.has_settings(done, before.policy, before.handover)
   claim meaning.has_settings(done + [line], after.policy, after.handover)
+}
+
+proof fn turns_kept(done: [Line], line: Line, before: Input, after: Input) {
+  require is_calendar_updated(line.statement, before, after)
+  require every id, member in before.people { after.people.get(id)?.name == member.name }
+  require meaning.has_turns(done, before.people, before.calendar)
+  claim meaning.has_turns(done + [line], after.people, after.calendar)
+}
+
+proof fn published_kept(done: [Line], line: Line, before: Span?, after: Span?) {
+  require is_published_updated(line.statement, before, after), meaning.is_published(done, before)
+  claim meaning.is_published(done + [line], after)
 }
 
 spec fn have_same_lines(one: [Line], other: [Line]) -> Bool {
