@@ -92,6 +92,8 @@ pub fn Calendar.gaps(self, role: Role, span: Span) -> List<Span> {
     covers(result, minute) == (span.has(minute) and not is_covered)
   }
 
+  claim every gap in result { span.includes(gap) }
+
   var gaps = List<Span>(), from = span.from
   while from < span.to {
     to = @crew_end(Span { from, to: span.to })

@@ -25,6 +25,20 @@ pub data Input {
 // Returns the span of the new calendar. It has all that was published, and leaves out no time from
 // `now` to `until`. Returns none if nothing is left to plan.
 pub fn Input.span(self, now: Minute, until: Minute?) -> Span? {
+  claim (result is not none)
+    == ((until is some(end) and now < end) or (@published is some(listed) and now < listed.to))
+  claim if result is some(span) {
+    span.has(now) and (until is none or (until is some(end) and end <= span.to))
+  }
+
+  claim if result is some(span) and @published is some(listed) { span.includes(listed) }
+
+  // It reaches no further than that.
+  claim if result is some(span) {
+    (span.from == now or span.from == @published?.from)
+      and (span.to == until or span.to == @published?.to)
+  }
+
   from = min(now, @published?.from else now)
   to = max(until else now, @published?.to else now)
   if now < to { Span { from, to } } else { none }

@@ -82,6 +82,16 @@ test "a gap in the past is reported, but isn't a failure" with scenarios {
   })
 }
 
+test "someone who has left is still gone in the last minute there is" with scenarios {
+  last_minute = "9998-12-31T23:58Z 9998-12-31T23:59Z"
+  leaver =
+    "person ana {each("-23:59", "+23:59")}\nleaves ana {each("2027-01-06", "2027-01-06T09:00Z")}"
+  with_tool(() => {
+    result = run_command("- --now 9998-12-31T23:58Z", input: "{leaver}\nprimary ana {last_minute}")
+    expect calendar_in(result) == "gap primary {last_minute}\ngap backup {last_minute}\n"
+  })
+}
+
 test "bad input prints no calendar" with scenarios {
   with_tool(() => {
     expect run_command("x") == refusal(`"x": no such file or folder`)

@@ -68,6 +68,8 @@ pub fn parse_offset(text: Str) -> Offset? {
 
 // Reads 2027-01-06 as the local minutes of that day.
 pub fn parse_day(text: Str) -> Span? {
+  claim if result is some(day) { day.from.floor_mod(24 * 60) == 0 and day.length() == 24 * 60 }
+
   midnight = (try time.Date.parse(text)).day_number() * per_day
   if all_time.has(midnight) { Span { from: midnight, to: midnight + per_day } } else { none }
 }

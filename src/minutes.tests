@@ -5,6 +5,13 @@ test "a time is read with its offset" {
   expect parse_day("1970-01-02") == Span { from: 1440, to: 2880 }
 }
 
+// These numbers come from Python's datetime, so they don't depend on `format`.
+test "dates are counted through leap years and centuries" {
+  expect parse("2027-01-06T09:00Z") == 29_987_100
+  expect parse("2028-02-29T23:59-08:00") == 30_591_839
+  expect parse("2100-03-01T00:00+05:45") == 68_458_695
+}
+
 test "a time that's malformed, or has no offset, is refused" {
   expect parse(
     each(

@@ -3,25 +3,72 @@ import ./burden { Burden }
 import ./calendar { Calendar, Role }
 import ./changes { Change }
 import ./input { Input }
-import ./minutes { Span, per_hour }
-import ./person { Person }
+import ./minutes { Minute, Span, per_hour }
+import ./person { Person, PersonId }
 
-// Writes the turns and the gaps in order of time, as lines that the next run can read.
-pub fn calendar_text(calendar: Calendar, people: [Person], span: Span) -> Text {
-  var rows = List<(Span, Text)>()
-  for role in Role.all {
-    for turn in calendar.turns(role, span) {
-      rows.push((turn.span, "{role.name} {people[turn.person].name}"))
+// One line of the new calendar. It's a gap if it has no holder.
+pub data Row { role: Role, holder: PersonId?, span: Span }
+
+pub spec fn shows(rows: [Row], role: Role, holder: PersonId?, minute: Minute) -> Bool {
+  any row in rows {
+    row.role == role and row.holder == holder and row.span.has(minute)
+  }
+}
+
+// Lists the turns and the gaps in order of time.
+pub fn calendar_rows(calendar: Calendar, span: Span) -> List<Row> {
+  claim every row in result { span.includes(row.span) }
+
+  // Each minute is shown with its holders, and with nobody else.
+  claim every role: Role {
+    every minute in span.from..span.to {
+      every id: PersonId {
+        shows(result, role, id, minute) == (calendar.holder(role, minute) == id)
+      }
     }
-
-    for gap in calendar.gaps(role, span) { rows.push((gap, "gap {role.name}")) }
   }
 
-  rows.sort_by_int(row => row.0.from)
+  // It's shown as a gap just if it lacks a primary, or a different backup.
+  claim every minute in span.from..span.to {
+    primary = calendar.holder(:primary, minute)
+    backup = calendar.holder(:backup, minute)
+    shows(result, :primary, none, minute) == (primary is none)
+      and shows(result, :backup, none, minute) == (backup is none or backup == primary)
+  }
 
+  var rows = role_rows(calendar, :primary, span) + role_rows(calendar, :backup, span)
+  rows.sort_by_int(row => row.span.from)
+  rows
+}
+
+fn role_rows(calendar: Calendar, role: Role, span: Span) -> List<Row> {
+  claim every row in result { row.role == role and span.includes(row.span) }
+  claim every minute in span.from..span.to {
+    every id: PersonId {
+      shows(result, role, id, minute) == (calendar.holder(role, minute) == id)
+    }
+  }
+
+  claim every minute in span.from..span.to {
+    holder = calendar.holder(role, minute)
+    shows(result, role, none, minute)
+      == (holder is none or (role == :backup and holder == calendar.holder(:primary, minute)))
+  }
+
+  calendar.turns(role, span).map(turn => Row { role, holder: turn.person, span: turn.span })
+    + calendar.gaps(role, span).map(gap => Row { role, holder: none, span: gap })
+}
+
+// Writes the calendar as lines that the next run can read.
+pub fn calendar_text(calendar: Calendar, people: [Person], span: Span) -> Text {
   var text = ""
-  for (when, what) in rows {
-    text.add("{what} {minutes.format(when.from)} {minutes.format(when.to)}\n")
+  for row in calendar_rows(calendar, span) {
+    what = match row.holder {
+      some(id) => "{row.role.name} {people[id].name}"
+      none => "gap {row.role.name}"
+    }
+
+    text.add("{what} {minutes.format(row.span.from)} {minutes.format(row.span.to)}\n")
   }
 
   text

@@ -39,10 +39,60 @@ table Keyword | operands: Str {
   handover    | "TIME INTERVAL"
 }
 
+spec fn is_between(span: Span, from: Str, to: Str) -> Bool {
+  minutes.parse(from) == span.from and minutes.parse(to) == span.to
+}
+
+// Whether a statement is what these words say, by README.md's table. It takes the reading of each
+// date, time and offset as given, and leaves out a handover's interval.
+spec fn is_meant(said: Statement, words: [Str]) -> Bool {
+  match (said, words) {
+    (:person(name, offset), ["person", who, by]) =>
+      name == who and minutes.parse_offset(by) == offset
+    (:clock(name, from, offset), ["clock", who, when, by]) => name == who
+      and minutes.parse_offset(by) == offset
+      and (minutes.parse(when) == from
+        or (minutes.parse_day(when) is some(day) and day.from == from + offset))
+    (:away(name, :local(span)), ["away", who, day]) =>
+      name == who and minutes.parse_day(day) == span
+    (:away(name, :local(span)), ["away", who, first, last]) => name == who
+      and minutes.parse_day(first)?.from == span.from
+      and minutes.parse_day(last)?.to == span.to
+    (:away(name, :exact(span)), ["away", who, from, to]) =>
+      name == who and is_between(span, from, to)
+    // Someone who leaves is gone until the end of time, whatever their clock shows then.
+    (:leaves(name, :local(span)), ["leaves", who, last]) =>
+      name == who and minutes.parse_day(last)?.to == span.from and span.to >= all_time.to + per_day
+    (:leaves(name, :exact(span)), ["leaves", who, when]) =>
+      name == who and minutes.parse(when) == span.from and span.to >= all_time.to
+    (:turn(:primary, name, span), ["primary", who, from, to])
+      | (:turn(:backup, name, span), ["backup", who, from, to]) =>
+        name == who and is_between(span, from, to)
+    (:gap(span), ["gap", _, from, to]) => is_between(span, from, to)
+    (:holiday(span, names), ["holiday", day, ..]) => minutes.parse_day(day) == span
+      and names.size == words.size - 2
+      and every at, name in names { name == words[at + 2] }
+    (:carried(name, hours), ["carried", who, number]) =>
+      name == who and number.parse_digits(10) == hours
+    (:night(night), ["night", from, to]) =>
+      minutes.parse_time_of_day(from) == night.from and minutes.parse_time_of_day(to) == night.to
+    (:weight(weighted, weight), ["weight", name, number]) =>
+      weighted.name == name and number.parse_digits(10) == Int(weight)
+    (:handover(handover), ["handover", anchor, _]) => minutes.parse(anchor) == handover.anchor
+    else => false
+  }
+}
+
 // Returns none for a line that's blank, or only a comment.
 pub fn parse(line: [u8]) -> Statement? {
   text = line.utf8() else fail Malformed { message: "the line isn't UTF-8" }
-  words = text.cut('#').0.words().list()
+  read_words(text.cut('#').0.words().list())
+}
+
+fn read_words(words: [Str]) -> Statement? {
+  claim if succeeds { (result is none) == words.is_empty() }
+  claim if succeeds and result is some(said) { is_meant(said, words) }
+
   first = try words.first()
   keyword = Keyword.from_name(first)
     else fail expected("one of {Keyword.all.map(known => known.name).join(", ")}", first)
