@@ -78,6 +78,12 @@ pub fn Calendar.turns(self, role: Role, span: Span) -> List<Turn> {
   turns
 }
 
+pub spec fn Calendar.is_covered(self, minute: Minute) -> Bool {
+  @holder(:primary, minute) is some(first)
+    and @holder(:backup, minute) is some(second)
+    and first != second
+}
+
 // Nobody can back themselves up, so that counts as a gap too.
 fn Calendar.is_gap(self, role: Role, minute: Minute) -> Bool {
   holder = @holder(role, minute)
@@ -102,4 +108,12 @@ pub fn Calendar.gaps(self, role: Role, span: Span) -> List<Span> {
   }
 
   gaps
+}
+
+pub fn Calendar.gap_count(self, span: Span) -> Int {
+  claim (result > 0) == any minute in span.from..span.to { not @is_covered(minute) }
+
+  gaps = @gaps(:primary, span) + @gaps(:backup, span)
+  prove if gaps.first() is some(gap) { span.has(gap.from) and not @is_covered(gap.from) }
+  gaps.size
 }

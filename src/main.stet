@@ -4,7 +4,7 @@
 import cli
 import io
 import system
-import ./calendar { Role }
+import ./changes
 import ./input { BadLine, Line }
 import ./minutes { Minute, Span }
 import ./repair
@@ -54,6 +54,41 @@ fn read_lines(files: Files) -> List<Line> {
 }
 
 fn run(options: Options) {
+  // The rules of a repair hold inside the span that it's given, so that has to be the right one.
+  claim before repair.repair(mended, ahead) {
+    last input.assemble returned given
+      and identical(mended, given)
+      and (options.now?.minute == ahead.from
+        or (options.now is none and last present returned minute and minute == ahead.from))
+      and ahead.to
+        == max(options.until?.minute else ahead.from, given.published?.to else ahead.from)
+  }
+
+  // The repaired calendar is the one that's written, from now or from its first published line.
+  claim before report.calendar_text(shown, people, span) {
+    last repair.repair(given, ahead) returned repaired
+      and identical(shown, repaired)
+      and identical(people, given.people)
+      and span.from == min(ahead.from, given.published?.from else ahead.from)
+      and span.to == ahead.to
+  }
+
+  // The changes are those from the published calendar to that one.
+  claim before changes.changes_by_person(from, to, people, span) {
+    last repair.repair(given, ahead) returned repaired
+      and identical((from, to, span), (given.calendar, repaired, ahead))
+      and identical(people, given.people)
+  }
+
+  // Once the output is written, the run succeeds just if no gap lies ahead.
+  claim if succeeds or fails :gaps_remain(_) {
+    report.calendar_text called
+      and changes.changes_by_person called
+      and io.write_stdout returned _
+      and last repair.repair(_, ahead) returned repaired
+      and (succeeds) == every minute in ahead.from..ahead.to { repaired.is_covered(minute) }
+  }
+
   now = options.now?.minute else present()
   until = options.until?.minute
   if until is some(end) and end <= now {
@@ -77,7 +112,7 @@ fn run(options: Options) {
     fail Failure.write_failed("the output is incomplete: {e.text()}")
   }
 
-  gap_count = Role.all.sum(role => calendar.gaps(role, ahead).size)
+  gap_count = calendar.gap_count(ahead)
   if gap_count > 0 {
     fail Failure.gaps_remain("nobody is free to fill {gap_count.with_noun("gap", "gaps")}")
   }
