@@ -217,6 +217,20 @@ test "the whole output matches a slow model" (seed: u32) with scenarios {
   })
 }
 
+test "any output reads back as a calendar that needs no change" (seed: u32) with scenarios {
+  var rng = random.new(seed)
+  world = model.random_world(edit rng)
+  others = world.text.lines().filter(line => line.cut(' ').0 is not "primary" | "backup" | "gap")
+  command = "- --now {stamp(world.now)} --until {stamp(world.end)}"
+  with_tool(() => {
+    first = run_command(command, input: world.text)
+    second = run_command(command, input: "{others.join("\n")}\n{first.stdout}")
+    expect first.exit_code < 2 and second.exit_code == first.exit_code
+    expect calendar_in(second) == calendar_in(first)
+    expect second.stdout.count("no changes") == world.members.size
+  })
+}
+
 // With so few names and times, lines often tie, overlap, repeat or contradict each other.
 fn crowded_line(edit rng: random.Rng) -> Text {
   name = if rng.below(4) == 0 { "ben" } else { "ana" }

@@ -51,3 +51,30 @@ test "a turn that nobody had, and one that was doubled, are both described" {
     "#   + primary 2027-01-07T00:00Z to 2027-01-09T00:00Z",
   ]
 }
+
+test "covering for two colleagues in a row is two changes, and so is losing a turn for two reasons" {
+  lines = changes_in("""
+    person ana Z
+    person ben Z
+    person cho Z
+    away ana 2027-01-06
+    leaves ana 2027-01-06
+    leaves ben 2027-01-01
+    primary ana 2027-01-06T00:00Z 2027-01-08T00:00Z
+    primary ben 2027-01-08T00:00Z 2027-01-09T00:00Z
+    """)
+  expect lines.lines().filter(line => line.starts_with("#   ")) == [
+    "#   - primary 2027-01-06T00:00Z to 2027-01-07T00:00Z (away)",
+    "#   - primary 2027-01-07T00:00Z to 2027-01-08T00:00Z (left the team)",
+    "#   - primary 2027-01-08T00:00Z to 2027-01-09T00:00Z (left the team)",
+    "#   + primary 2027-01-06T00:00Z to 2027-01-08T00:00Z (for ana)",
+    "#   + primary 2027-01-08T00:00Z to 2027-01-09T00:00Z (for ben)",
+  ]
+}
+
+// The model counts in half hours, so it can't see where the rounding turns.
+test rounded_hours {
+  29 => 0
+  30 => 1
+  89 => 1
+}
