@@ -124,6 +124,7 @@ pub fn Policy.weigh(self, person: Person, role: Role, span: Span) -> Burden {
     prove if all_time.includes(span) {
       @weight_of(person, role, span.from, from + length) == burden.weighted + weight * length
     } by {
+      // The piece ends before the clock changes, night falls or ends, or a holiday does.
       prove every minute in from..from + length { @weight_at(person, role, minute) == weight }
       even_weight(self, person, role, span.from, from, from + length, weight)
     }
@@ -162,11 +163,11 @@ fn Policy.add_turns(
   spec var end = all_time.from
   for at, turn in turns {
     invariant end == if at == 0 { all_time.from } else { turns[at - 1].span.to }
-    invariant totals.size == old totals.size
     invariant every id, total in totals {
       total.weighted == (old totals)[id].weighted + @duty(people, calendar, id, role, end)
     }
 
+    // The time between two turns is nobody's.
     prove every minute in end..turn.span.from { calendar.holder(role, minute) is none }
     proof one_holder(self, people, calendar, role, end, turn.span.from, none)
     proof one_holder(self, people, calendar, role, turn.span.from, turn.span.to, turn.person)

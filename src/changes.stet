@@ -63,23 +63,8 @@ pub fn changes_by_person(
 
   var lists = List.filled(people.size, List<Change>())
   for index, role in Role.all {
-    invariant lists.size == people.size
-    invariant every id, list in lists {
-      every kind: Kind {
-        every told: Role {
-          every minute: Minute {
-            tells(list, kind, told, minute)
-              == (Int(told) < index
-                and span.has(minute)
-                and happened(before, after, people, id, kind, told, minute))
-          }
-        }
-      }
-    }
-
     var from = span.from
     while from < span.to {
-      invariant lists.size == people.size and span.from <= from <= span.to
       invariant every id, list in lists {
         every kind: Kind {
           every told: Role {

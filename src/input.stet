@@ -135,7 +135,6 @@ fn refuse_repeats(lines: [Line]) {
 
   var places = Map<Text, Text>()
   for at, line in lines {
-    invariant meaning.has_no_repeats(lines[..at])
     invariant every seen in lines[..at] {
       if subject(seen.statement) is some(text) { places.has(text) }
     }
@@ -221,12 +220,6 @@ fn Builder.add_holiday(edit self, day: Span, names: [Text], line: Line) {
   }
 
   for at, name in names {
-    invariant identical(self, Builder {
-      ..old self,
-      input: Input { ..old @input, people: @input.people },
-    })
-
-    invariant @input.people.size == old @input.people.size
     invariant every id, member in old @input.people {
       adds_holiday(member, @input.people[id], day, any done in names[..at] { done == member.name })
     }

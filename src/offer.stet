@@ -102,10 +102,6 @@ pub fn best_offer(
   var best: Offer? = none
   for id, person in people {
     invariant if best is some(offer) {
-      offer.stretch == stretch and every part in offer.parts { stretch.includes(part) }
-    }
-
-    invariant if best is some(offer) {
       burdens.get(offer.person) == offer.burden
         and offer.is_under_half
           == (2 * free_minutes(calendar, people, offer.person, role, stretch, stretch.to)
@@ -150,7 +146,6 @@ fn free_parts(
   person = people[id]
   var parts = List<Span>(), from = stretch.from
   while from < stretch.to {
-    invariant stretch.from <= from <= stretch.to
     invariant minutes.are_in_order(parts)
       and every part in parts { stretch.from <= part.from and part.to <= from }
     invariant parts.sum(part => part.length())

@@ -125,7 +125,6 @@ pub fn repair(given: Input, ahead: Span) -> Calendar {
       invariant given.policy.are_burdens(burdens, given.people, calendar)
       invariant only_fills(kept, calendar, given.people, ahead)
       invariant is_full(calendar, given.people, :primary, ahead.from, primary_end)
-      invariant is_full(calendar, given.people, :backup, ahead.from, backup_end)
 
       shift = next_shift(given, calendar, :primary, Span { from: primary_end, to: ahead.to })
       fill(edit calendar, edit burdens, given.people, given.policy, :primary, shift)
@@ -160,9 +159,6 @@ fn fill(
   var from = shift.from
   while from < shift.to {
     decreases (shift.to - from, open_minutes(calendar, role, shift, shift.to))
-    invariant shift.from <= from <= shift.to
-    invariant policy.are_burdens(burdens, people, calendar)
-    invariant only_fills(old calendar, calendar, people, shift)
 
     // `from` only moves past a stretch that's taken, or that nobody can take any of.
     invariant is_full(calendar, people, role, shift.from, from)
@@ -205,18 +201,7 @@ fn give(
       }
   }
 
-  for at, part in taken.parts {
-    invariant policy.are_burdens(burdens, people, calendar)
-    invariant identical(calendar.rota(role.other()), (old calendar).rota(role.other()))
-    invariant every minute: Minute {
-      calendar.holder(role, minute)
-        == if covers(taken.parts[..at], minute) {
-          some(taken.person)
-        } else {
-          (old calendar).holder(role, minute)
-        }
-    }
-
+  for part in taken.parts {
     spec earlier = calendar
     calendar.assign(role, part, taken.person)
     burdens[taken.person] += policy.weigh(people[taken.person], role, part).weighted

@@ -165,12 +165,6 @@ proof fn member_kept(done: [Line], line: Line, before: Person, after: Person) {
   claim if meaning.has_carried(done, before) { meaning.has_carried(done + [line], after) }
 }
 
-proof fn member_added(done: [Line], line: Line, member: Person) {
-  require is_next(done, line)
-  require line.statement is :person(name, offset) and is_new(member, name, offset)
-  claim is_built(done + [line], member)
-}
-
 spec fn is_built(lines: [Line], member: Person) -> Bool {
   opaque
   has_marks(lines, member)
@@ -188,8 +182,6 @@ proof fn team_kept(done: [Line], line: Line, before: [Person], after: [Person]) 
   prove every id in 0..before.size { is_built(done + [line], after[id]) } by {
     member_kept(done, line, before[id], after[id])
   }
-
-  if line.statement is :person(_, _) { member_added(done, line, after[before.size]) }
 }
 
 proof fn settings_kept(done: [Line], line: Line, before: Input, after: Input) {
