@@ -48,6 +48,14 @@ test "two people can't have the same role at once" {
 
 test "a misspelled name is refused, so that no absence is missed" {
   expect complaint("person ana Z\naway anna 2027-01-04") == "in:2: no person line names anna"
+  line = each(
+    "leaves anna 2027-01-04",
+    "clock anna 2027-01-04 Z",
+    "holiday 2027-01-04 ana anna",
+    "carried anna 1",
+    "backup anna 2027-01-04T00:00Z 2027-01-05T00:00Z",
+  )
+  expect complaint("person ana Z\n{line}") == "in:2: no person line names anna"
 }
 
 test "what can only be said once is refused the second time" {

@@ -1,7 +1,7 @@
 // These tests run the real main on a simulated machine.
 import random
 import tasks
-import server/scenarios { CommandResult, run_command, start_command }
+import server/scenarios { CommandResult, run_command, start_command, write_file }
 import ./model { World, roles, stamp, tick_count }
 
 const team = "person ana +01:00\nperson ben -08:00\n"
@@ -228,6 +228,21 @@ test "any output reads back as a calendar that needs no change" (seed: u32) with
     expect first.exit_code < 2 and second.exit_code == first.exit_code
     expect calendar_in(second) == calendar_in(first)
     expect second.stdout.count("no changes") == world.members.size
+  })
+}
+
+test "each line may be in a file of its own" (seed: u32) with scenarios {
+  var rng = random.new(seed)
+  world = model.random_world(edit rng)
+  options = "--now {stamp(world.now)} --until {stamp(world.end)}"
+  with_tool(() => {
+    var names = ""
+    for index, line in world.text.lines() {
+      write_file("line{index}", line)
+      names.add("line{index} ")
+    }
+
+    expect run_command("{names}{options}") == run_command("- {options}", input: world.text)
   })
 }
 
