@@ -56,16 +56,41 @@ stretch goes to the person with the least burden among those who are free for at
 or failing that, for any of it. They take all that they can, and the rest is offered again.
 
 ## What's proved, and what's tested
-These are proved for every minute, whenever a repair finishes:
-- Past duty is unchanged.
+These are proved for every minute, for any input that's accepted. A proof says nothing about a run
+that crashes or runs out of memory, and only tests show that good input is accepted.
+
+**The input**
+- Each line means what the table says, in any order. A person is absent for just the minutes of
+  their `away` lines, and from their `leaves` line on, for good. Turns, clocks, holidays, carried
+  burdens, the night and the weights are as given, or else are the defaults.
+- Only tested: reading the files, splitting a line into words, reading one date, time, offset or
+  interval, and which input is refused.
+
+**The repair**
+- It covers the time from now to `--until` or the end of what's published, whichever is later, and
+  it comes to an end. Past duty is unchanged.
 - From now on, nobody is on call while absent or after leaving, and nobody is their own backup.
 - A published minute stays with its holder, unless they're absent then, or are backup to themselves.
 - From now on, a role is left open only if everyone is absent or has the other role.
-- The turns that are listed agree with the new calendar and leave none of it out. The gaps that are
-  listed are exactly the minutes with no primary, or with no different backup.
-- Given the burdens, nobody who could take half of a stretch is passed over for someone with more.
+- Each stretch goes to whoever has the least burden among those who are free for half of it, or
+  failing that, for any of it, and they take all that they can. Those burdens are the true ones at
+  that moment: what was carried, and every minute of duty, weighted by that person's own clock.
+- Only tested: how open time is divided into stretches, the order in which they're filled, and ties.
 
-The rest is only tested: reading the files, working out the burdens, dividing time at handovers,
-the lists of changes, printing, and that a repair finishes. Besides examples, the whole output is
-compared with a slow model's on random teams. A run with 200 people, ten years of past duty and
-three years to plan takes under a second.
+**The output**
+- The new calendar runs from now or the first published line, whichever is earlier, to the end of
+  the repair. Its rows give each minute's holders and nobody else. They give a gap for exactly the
+  minutes with no primary, or with no different backup.
+- Each person's list has exactly the minutes that they gain or lose, in order of time, with whom
+  they cover for, or why they lost the turn.
+- Once the output is written, the run succeeds just if no gap lies ahead.
+- Only tested: turning those rows, lists and outcomes into text and exit codes, the figures beside
+  each name, and where one row or change ends and the next begins. So is that the order of the lines
+  never changes the output.
+
+That a repair lies within the years 1 to 9998 is checked on every run.
+
+Besides examples, the tests compare the output with a slow model's on random teams and settings,
+including each figure and reason. The model works in half hours, over five days. Other tests reorder
+the lines, spread them over files, damage them, and read the output back in. A run with 200 people,
+ten years of past duty and three years to plan takes under a second.
