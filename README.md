@@ -63,8 +63,8 @@ that crashes or runs out of memory, and only tests show that good input is accep
 - Each line means what the table says, in any order. A person is absent for just the minutes of
   their `away` lines, and from their `leaves` line on, for good. Turns, clocks, holidays, carried
   burdens, the night and the weights are as given, or else are the defaults.
-- Only tested: reading the files, splitting a line into words, reading one date, time, offset or
-  interval, and which input is refused.
+- Only tested: reading the options, the present time and the files, splitting a line into words,
+  reading one date, time, offset or interval, and which input is refused.
 
 **The repair**
 - It covers the time from now to `--until` or the end of what's published, whichever is later, and
