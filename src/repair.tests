@@ -71,3 +71,22 @@ test "a year's burden is even to within one turn" {
   ordinary_primary_day = (15 + 9 * 2) * 2 * 60
   expect totals.all(one => totals.all(other => one - other <= ordinary_primary_day))
 }
+
+// Cho flies from Seoul to Seattle on the morning of the 7th, and lands on the 6th again.
+const flight = """
+  person ana Z
+  person cho +09:00
+  clock cho 2027-01-07T10:00+09:00 -08:00
+  primary cho 2027-01-06T00:00Z 2027-01-09T00:00Z
+  """
+
+test "someone who has gone isn't called back when their clock returns to the day before" {
+  gone = each("leaves cho 2027-01-06", "away cho 2027-01-07 2027-01-20")
+  expect turns("{flight}\n{gone}", :primary).filter(turn => turn.starts_with("cho"))
+    == ["cho 06T00:00 06T15:00"]
+}
+
+test "an absence lasts until its last day is over for good" {
+  expect turns("{flight}\naway cho 2027-01-06", :primary).filter(turn => turn.starts_with("cho"))
+    == ["cho 07T08:00 09T00:00"]
+}
