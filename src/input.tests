@@ -1,4 +1,6 @@
+import random
 import ./helpers { at, between, input_of }
+import ./model { date, stamp }
 
 fn complaint(text: Str) -> Text {
   _ = input_of(text) catch e { return "{e.place}: {e.message}" }
@@ -72,4 +74,27 @@ test "a turn that's also listed in part stays whole, in either order" {
   given = input_of("person ana Z\n{each("{whole}\n{start}", "{start}\n{whole}")}")
   expect given.calendar.turns(:primary, all_time).map(turn => turn.span)
     == [between("2027-01-06T00:00Z", "2027-01-08T00:00Z")]
+}
+
+// The clock jumps by up to 22 hours each way, so it often passes a midnight twice.
+test "however a clock changes, an absence has no hole and nobody returns after leaving" (
+  seed: u32,
+) {
+  var rng = random.new(seed)
+  var text = "person ana Z\n"
+  for day in 0..5 {
+    offset = "{["+", "-"][rng.below(2)]}{rng.below(12).zero_pad(2)}:00"
+    text.add("clock ana {stamp(48 * day + rng.below(48))} {offset}\n")
+  }
+
+  first = date(1 + rng.below(2))
+  line = each("away ana {first}", "away ana {first} {date(3)}", "leaves ana {first}")
+  ana = input_of(text + line).people[0]
+  statuses = List.filled_by(7 * 48, tick => ana.status_at(at(stamp(tick))))
+  runs = statuses.chunks_by(status => status).map(run => run[0])
+  if line.starts_with("leaves") {
+    expect runs == [:free, :left]
+  } else {
+    expect runs == [:free, :away, :free]
+  }
 }

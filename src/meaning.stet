@@ -54,11 +54,8 @@ pub spec fn absence_in(said: Statement, name: Str, status: Status) -> Period? {
 // Whether a line has the person away, or gone, at this minute. Dates go by their own clock.
 pub spec fn is_booked(lines: [Line], member: Person, status: Status, minute: Minute) -> Bool {
   any line in lines {
-    match absence_in(line.statement, member.name, status) {
-      some(:exact(span)) => span.from <= minute < span.to
-      some(:local(span)) => span.from <= minute + member.offsets.at(minute) < span.to
-      none => false
-    }
+    absence_in(line.statement, member.name, status) is some(period)
+      and period.has(member.offsets, minute)
   }
 }
 

@@ -64,6 +64,11 @@ fn random_offsets(edit rng: random.Rng, name: Str, edit lines: List<Text>) -> Li
   List.filled_by(tick_count, tick => if tick < change { first } else { second })
 }
 
+// Whether a tick lies between the first and the last that fall on these days.
+fn is_within(days: [Int], tick: Int, first: Int, last: Int) -> Bool {
+  days[..tick + 1].any(day => day >= first) and days[tick..].any(day => day <= last)
+}
+
 // `days` has the person's local day at each tick.
 fn random_absences(
   edit rng: random.Rng,
@@ -82,10 +87,10 @@ fn random_absences(
       else => "away {name} {stamp(from, rng.below(53) - 24)} {stamp(to)}"
     })
 
-    for tick, day in days {
+    for tick in 0..tick_count {
       is_away = match kind {
-        0 => day == from / 48
-        1 => from / 48 <= day <= to / 48
+        0 => is_within(days, tick, from / 48, from / 48)
+        1 => is_within(days, tick, from / 48, to / 48)
         else => from <= tick < to
       }
 
@@ -103,9 +108,9 @@ fn random_absences(
     else => "leaves {name} 0001-01-01T00:00Z"
   })
 
-  for tick, day in days {
+  for tick in 0..tick_count {
     has_left = match kind {
-      0 | 1 => day > last / 48
+      0 | 1 => days[..tick + 1].any(day => day > last / 48)
       2 | 3 => tick >= last
       else => true
     }

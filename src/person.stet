@@ -10,6 +10,17 @@ pub type Status = free | away | left
 // Exact times are the same for everyone, while whole days depend on the person's clock.
 pub type Period = exact(Span) | local(Span)
 
+// Whether a minute is part of a period, on a clock with these offsets. A clock that goes back can
+// pass a midnight twice, so days begin the first time that it reaches them, and end the last time.
+pub spec fn Period.has(self, offsets: Timeline<Offset>, minute: Minute) -> Bool {
+  match self {
+    :exact(span) => span.from <= minute < span.to
+    :local(days) => (any earlier: Minute {
+      earlier <= minute and days.from <= earlier + offsets.at(earlier)
+    }) and (any later: Minute { minute <= later and later + offsets.at(later) < days.to })
+  }
+}
+
 pub data Person {
   name: Text,
   offsets: Timeline<Offset>,
