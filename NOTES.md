@@ -34,6 +34,8 @@
 - Nothing stops one person from getting several shifts in a row, if they still carry the least.
 - A person's own turns may overlap, and count once. The one that begins first, or else the longer,
   is printed whole, and the other only from where that ends.
+- If a clock goes back over a midnight, as on a flight to the west, an absence that's given by dates
+  begins the first time that the clock reaches them, and ends the last time that it leaves them.
 - A name that has no `person` line is refused, so someone who has left keeps theirs.
 - A second `person`, `leaves` or `carried` line for the same name is refused, and so are a repeated
   setting and two clock changes at the same moment.

@@ -5,7 +5,7 @@ import ./burden { Policy }
 import ./calendar { Calendar, Role, Turn }
 import ./handover { Handover }
 import ./meaning
-import ./minutes { Minute, Offset, Span, all_time }
+import ./minutes { Minute, Offset, Span, forever }
 import ./person { Person, PersonId, Status }
 import ./statement { Statement }
 
@@ -102,17 +102,19 @@ pub fn assemble(lines: [Line]) -> Input {
 }
 
 // People come first, since other lines name them. Timelines are then filled from early to late.
-// Leaving comes last, so that a vacation that was booked for after it doesn't hide it.
+// Absences follow the clocks that place them. Leaving comes last, so that a vacation that was
+// booked for after it doesn't hide it.
 // Of two turns that begin together the longer comes first, so that it stays in one piece.
 fn order(said: Statement) -> (Int, Minute, Int, Str) {
   match said {
     :person(name, _) => (0, 0, 0, name)
     :holiday(day, _) => (1, day.from, 0, "")
     :clock(_, from, _) => (1, from, 0, "")
-    :away(_, :exact(span) | :local(span)) | :gap(span) => (1, span.from, 0, "")
+    :gap(span) => (1, span.from, 0, "")
     :turn(_, _, span) => (1, span.from, -span.length(), "")
     :carried(_, _) | :night(_) | :weight(_, _) | :handover(_) => (1, 0, 0, "")
-    :leaves(_, _) => (2, 0, 0, "")
+    :away(_, :exact(span) | :local(span)) => (2, span.from, 0, "")
+    :leaves(_, _) => (3, 0, 0, "")
   }
 }
 
@@ -180,7 +182,7 @@ fn Builder.add(edit self, line: Line) {
       @input.people.push(Person(name, offset))
     }
     :clock(name, from, offset) =>
-      @input.people[@id(name, line)].offsets.set(Span { from, to: all_time.to }, offset)
+      @input.people[@id(name, line)].offsets.set(Span { from, to: forever }, offset)
     :away(name, period) => @input.people[@id(name, line)].mark(period, :away)
     :leaves(name, period) => @input.people[@id(name, line)].mark(period, :left)
     :turn(role, name, span) => @add_turn(Turn { role, person: @id(name, line), span }, line.place)

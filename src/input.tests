@@ -1,5 +1,6 @@
 import random
 import ./helpers { at, between, input_of }
+import ./minutes { all_time }
 import ./model { date, stamp }
 
 fn complaint(text: Str) -> Text {

@@ -43,7 +43,7 @@ pub spec fn is_the_team(lines: [Line], people: [Person]) -> Bool {
 }
 
 // The absence that a line gives this person, if it's one of this kind.
-pub spec fn absence_in(said: Statement, name: Str, status: Status) -> Period? {
+spec fn absence_in(said: Statement, name: Str, status: Status) -> Period? {
   match said {
     :away(named, period) if named == name and status == :away => period
     :leaves(named, period) if named == name and status == :left => period
@@ -52,11 +52,12 @@ pub spec fn absence_in(said: Statement, name: Str, status: Status) -> Period? {
 }
 
 // Whether a line has the person away, or gone, at this minute. Dates go by their own clock.
-pub spec fn is_booked(lines: [Line], member: Person, status: Status, minute: Minute) -> Bool {
-  any line in lines {
-    absence_in(line.statement, member.name, status) is some(period)
-      and period.has(member.offsets, minute)
-  }
+pub spec fn books(said: Statement, member: Person, status: Status, minute: Minute) -> Bool {
+  absence_in(said, member.name, status) is some(period) and period.has(member.offsets, minute)
+}
+
+spec fn is_booked(lines: [Line], member: Person, status: Status, minute: Minute) -> Bool {
+  any line in lines { books(line.statement, member, status, minute) }
 }
 
 // Whether the person is absent for all the minutes of their lines, and free for all the others.

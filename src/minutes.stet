@@ -14,6 +14,9 @@ pub const per_day = 24 * per_hour
 // The years 1 to 9998. With a year to spare at each end, any clock can show any of these minutes.
 pub const all_time = Span { from: -719_162 * per_day, to: 2_932_532 * per_day }
 
+// By now `all_time` has ended on every clock.
+pub const forever = all_time.to + per_day
+
 // This is well beyond `all_time`, and shows that arithmetic on a Span's minutes can't overflow.
 const far = 1 << 40
 

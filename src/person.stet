@@ -1,5 +1,5 @@
 // A member of the team: what their clock shows, and when they can't be on call.
-import ./minutes { Minute, Offset, Span, all_time }
+import ./minutes { Minute, Offset, Span, per_day }
 import ./timeline { Timeline }
 
 // A position in the team's list of people.
@@ -26,8 +26,7 @@ pub data Person {
   offsets: Timeline<Offset>,
   status: Timeline<Status> = Timeline.new(:free),
   carried_hours: Int = 0,  // Weighted hours of duty that no turn records.
-  // These are looked up by the local minute, so a day is a whole day even if the clock changes.
-  local_status: Timeline<Status> = Timeline.new(:free),
+  // This is looked up by the local minute, so a day is a whole day even if the clock changes.
   holidays: Timeline<Bool> = Timeline.new(false),
 }
 
@@ -35,41 +34,64 @@ pub fn Person.new(take name: Text, offset: Offset) -> Person {
   Person { name, offsets: Timeline.new(offset) }
 }
 
-pub fn Person.local_time(self, minute: Minute) -> Minute { minute + @offsets.at(minute) }
-
 // Returns the local minutes of as much of the start of `span` as passes with no clock change.
 pub fn Person.local_piece(self, span: Span) -> Span {
   offset = @offsets.at(span.from)
   Span { from: span.from + offset, to: @offsets.piece_end(span) + offset }
 }
 
+// Returns the first minute at which the person's clock has reached `local`.
+fn Person.first_reaches(self, local: Minute) -> Minute {
+  claim result + @offsets.at(result) >= local
+  claim every minute: Minute { minute >= result or minute + @offsets.at(minute) < local }
+
+  var from = local - per_day
+  loop {
+    invariant every minute: Minute { minute >= from or minute + @offsets.at(minute) < local }
+
+    offset = @offsets.at(from)
+    to = @offsets.piece_end(Span { from, to: local + per_day })
+    if to + offset > local { return max(from, local - offset) }
+    from = to
+  }
+}
+
+// Returns the last minute at which the person's clock is still short of `local`.
+fn Person.last_before(self, local: Minute) -> Minute {
+  claim result + @offsets.at(result) < local
+  claim every minute: Minute { minute <= result or minute + @offsets.at(minute) >= local }
+
+  var from = local - per_day, last = from
+  while from < local + per_day {
+    invariant last + @offsets.at(last) < local
+    invariant every minute in last + 1..from { minute + @offsets.at(minute) >= local }
+
+    offset = @offsets.at(from)
+    to = @offsets.piece_end(Span { from, to: local + per_day })
+    if from + offset < local { last = min(to, local - offset) - 1 }
+    from = to
+  }
+
+  last
+}
+
+// Days are placed by the person's clock, so all of its changes have to be set first.
 pub fn Person.mark(edit self, period: Period, status: Status) {
-  // Marking one absence never undoes another, and covers every minute of its own.
-  claim every minute in all_time.from..all_time.to {
-    is_inside = match period {
-      :exact(span) => span.has(minute)
-      :local(span) => span.has(minute + @offsets.at(minute))
-    }
-
-    if status != :free {
-      (@status_at(minute) == :free) == ((old self).status_at(minute) == :free and not is_inside)
-    }
+  claim every minute: Minute {
+    @status_at(minute)
+      == if period.has(@offsets, minute) { status } else { (old self).status_at(minute) }
   }
 
-  match period {
-    :exact(span) => @status.set(span, status)
-    :local(span) => @local_status.set(span, status)
+  (from, to) = match period {
+    :exact(span) => (span.from, span.to)
+    :local(days) => (@first_reaches(days.from), @last_before(days.to) + 1)
   }
+
+  // A clock that jumps across the date line can skip a whole day.
+  if from < to { @status.set(Span { from, to }, status) }
 }
 
-pub fn Person.status_at(self, minute: Minute) -> Status {
-  claim (result == :free)
-    == (@status.at(minute) == :free and @local_status.at(@local_time(minute)) == :free)
-
-  exact = @status.at(minute)
-  local = @local_status.at(@local_time(minute))
-  if exact == :left or local == :free { exact } else { local }
-}
+pub fn Person.status_at(self, minute: Minute) -> Status { @status.at(minute) }
 
 // An id that's nobody's is never free.
 pub spec fn is_free(people: [Person], id: PersonId, minute: Minute) -> Bool {
@@ -77,10 +99,4 @@ pub spec fn is_free(people: [Person], id: PersonId, minute: Minute) -> Bool {
 }
 
 // Returns a minute of `span`, or its end, up to which the person's status stays the same.
-pub fn Person.status_end(self, span: Span) -> Minute {
-  claim span.from < result <= span.to
-  claim every minute in span.from..result { @status_at(minute) == @status_at(span.from) }
-
-  local_end = @local_status.piece_end(@local_piece(span))
-  min(@status.piece_end(span), local_end - @offsets.at(span.from))
-}
+pub fn Person.status_end(self, span: Span) -> Minute { @status.piece_end(span) }

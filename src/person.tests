@@ -1,4 +1,5 @@
 import ./helpers { at }
+import ./minutes { all_time }
 
 fn day(text: Str) -> Period { :local(minutes.parse_day(text) else panic("that's a date")) }
 
@@ -27,4 +28,11 @@ test "someone who has left isn't just away" {
   ana.mark(:exact(until_forever("2027-01-11T12:00Z")), :left)
   expect ana.status_at(at("2027-01-11T11:59Z")) == :away
   expect ana.status_at(at("2027-01-11T12:00Z")) == :left
+}
+
+test "a day off that the clock skips takes no time" {
+  var sina = Person("sina", -10 * 60)
+  sina.offsets.set(until_forever("2011-12-30T10:00Z"), 14 * 60)
+  sina.mark(day("2011-12-30"), :away)
+  expect sina.status.run_end(all_time) == all_time.to and sina.status_at(all_time.from) == :free
 }

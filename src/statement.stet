@@ -2,7 +2,7 @@
 import ./burden { Night, Weight, max_weight }
 import ./calendar { Role }
 import ./handover { Handover, Interval }
-import ./minutes { Minute, Offset, Span, all_time, per_day, per_hour }
+import ./minutes { Minute, Offset, Span, all_time, forever, per_day, per_hour }
 import ./person { Period }
 
 pub type Statement =
@@ -186,7 +186,6 @@ fn read_period(from: Str, to: Str) -> Period {
 }
 
 fn read_time_after(last: Str) -> Period {
-  forever = all_time.to + per_day
   if has_time_of_day(last) { return :exact(Span { from: read_time(last), to: forever }) }
   :local(Span { from: read_day(last).to, to: forever })
 }

@@ -21,31 +21,6 @@ spec fn Builder.has_latest_turns(self) -> Bool {
   }
 }
 
-spec fn marks(said: Statement, name: Str, status: Status, is_local: Bool, minute: Minute) -> Bool {
-  match meaning.absence_in(said, name, status) {
-    some(:exact(span)) => not is_local and span.has(minute)
-    some(:local(span)) => is_local and span.has(minute)
-    none => false
-  }
-}
-
-spec fn marked(lines: [Line], name: Str, is_local: Bool, minute: Minute) -> Status {
-  if any line in lines { marks(line.statement, name, :left, is_local, minute) } { return :left }
-  if any line in lines { marks(line.statement, name, :away, is_local, minute) } {
-    :away
-  } else {
-    :free
-  }
-}
-
-// A later line may change the clock, so exact and local absences are kept apart until the end.
-spec fn has_marks(lines: [Line], member: Person) -> Bool {
-  every minute: Minute {
-    member.status.at(minute) == marked(lines, member.name, false, minute)
-      and member.local_status.at(minute) == marked(lines, member.name, true, minute)
-  }
-}
-
 // What one line does to someone who's already on the team.
 spec fn is_updated(said: Statement, before: Person, after: Person) -> Bool {
   after.name == before.name
@@ -63,30 +38,21 @@ spec fn is_updated(said: Statement, before: Person, after: Person) -> Bool {
       after.offsets.at(minute)
         == if said is :clock(name, from, offset)
             and name == before.name
-            and from <= minute < all_time.to {
+            and from <= minute < forever {
               offset
             } else {
               before.offsets.at(minute)
             }
     }
+    and (said is :clock(_, _, _) or identical(after.offsets, before.offsets))
     and every minute: Minute {
-      after.status.at(minute)
-        == if marks(said, before.name, :left, false, minute) {
+      after.status_at(minute)
+        == if meaning.books(said, before, :left, minute) {
           :left
-        } else if marks(said, before.name, :away, false, minute) {
+        } else if meaning.books(said, before, :away, minute) {
           :away
         } else {
-          before.status.at(minute)
-        }
-    }
-    and every minute: Minute {
-      after.local_status.at(minute)
-        == if marks(said, before.name, :left, true, minute) {
-          :left
-        } else if marks(said, before.name, :away, true, minute) {
-          :away
-        } else {
-          before.local_status.at(minute)
+          before.status_at(minute)
         }
     }
 }
@@ -96,7 +62,6 @@ spec fn is_new(member: Person, name: Str, offset: Offset) -> Bool {
     member.offsets.at(minute) == offset
       and not member.holidays.at(minute)
       and member.status.at(minute) == :free
-      and member.local_status.at(minute) == :free
   }
 }
 
@@ -159,7 +124,7 @@ spec fn is_next(done: [Line], line: Line) -> Bool {
 proof fn member_kept(done: [Line], line: Line, before: Person, after: Person) {
   require is_next(done, line), is_updated(line.statement, before, after)
   require not (line.statement is :person(name, _) and name == before.name)
-  claim if has_marks(done, before) { has_marks(done + [line], after) }
+  claim if meaning.has_absences(done, before) { meaning.has_absences(done + [line], after) }
   claim if meaning.has_clock(done, before) { meaning.has_clock(done + [line], after) }
   claim if meaning.has_holidays(done, before) { meaning.has_holidays(done + [line], after) }
   claim if meaning.has_carried(done, before) { meaning.has_carried(done + [line], after) }
@@ -167,10 +132,7 @@ proof fn member_kept(done: [Line], line: Line, before: Person, after: Person) {
 
 spec fn is_built(lines: [Line], member: Person) -> Bool {
   opaque
-  has_marks(lines, member)
-    and meaning.has_clock(lines, member)
-    and meaning.has_holidays(lines, member)
-    and meaning.has_carried(lines, member)
+  meaning.describes(lines, member)
 }
 
 proof fn team_kept(done: [Line], line: Line, before: [Person], after: [Person]) {
@@ -215,5 +177,5 @@ proof fn member_done(sorted: [Line], lines: [Line], member: Person) {
   require have_same_lines(sorted, lines), is_built(sorted, member)
   claim meaning.describes(lines, member)
 
-  prove has_marks(lines, member)
+  prove meaning.has_absences(lines, member)
 }
