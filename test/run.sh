@@ -39,6 +39,21 @@ echo 'away ben 2027-01-07' > vacation
 expect_exit 1 "$PROGRAM" team published vacation --now 2027-01-06T00:00Z
 expect_text out 'gap backup 2027-01-07T00:00Z 2027-01-08T00:00Z'
 
+# The shell empties a file before the program reads it, so its turns mustn't be planned afresh.
+ln -s calendar link
+for files in 'calendar > calendar' 'link > calendar' '- < calendar > link' 'calendar >> calendar'; do
+  cp published calendar
+  expect_exit 2 sh -c "\"\$PROGRAM\" --now 2027-01-06T00:00Z --until 2027-01-09T00:00Z team $files"
+  expect_text err 'is also the output'
+  case $files in
+    *'>>'*) diff published calendar ;;
+    *) test ! -s calendar ;;
+  esac
+done
+
+# Only a file can be overwritten. A device, such as a terminal, may be both input and output.
+"$PROGRAM" team published - --now 2027-01-06T00:00Z < /dev/null > /dev/null
+
 expect_exit 2 "$PROGRAM" missing
 expect_text err 'no such file or folder'
 
