@@ -20,7 +20,7 @@ It prints the new calendar, in UTC, and then each person's changes. Here's a par
     #   - primary 2027-01-11T13:00+09:00 to 2027-01-12T18:00+09:00 (away)
 
 The whole output can be the next run's calendar. Save it under a new name, since a shell's `>`
-empties a file before it's read.
+empties a file before it's read. A run whose output is one of its inputs is refused.
 
 `--now` is the present unless you give it, and all turns before it are past duty. Without `--until`,
 the calendar is mended but not extended. The exit code is 0 if every minute from now on is covered,

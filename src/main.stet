@@ -40,7 +40,20 @@ type Failure = gaps_remain(Text) | bad_input(Text) | write_failed(Text)
 // The minute that's under way has begun, so it counts as past.
 fn present() -> Minute { Clock.now().round_up(1m).seconds() / 60 }
 
+// A shell's `>` empties a file before it's read, which would pass for a calendar with no turns.
+fn refuse_output_as_input(files: Files) {
+  if io.stat("/dev/stdout")?.kind != :file { return }
+  for file in files {
+    if io.is_same_file(file.path() else "/dev/stdin", "/dev/stdout") {
+      message = "this is also the output. Save under a new name, and restore it if > emptied it"
+      fail BadLine { place: file.text(), message }
+    }
+  }
+}
+
 fn read_lines(files: Files) -> List<Line> {
+  refuse_output_as_input(files)
+
   var lines = List<Line>()
   for file in files {
     var number = 0
