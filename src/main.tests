@@ -106,6 +106,14 @@ test "bad input prints no calendar" with scenarios {
   })
 }
 
+test "a file whose lines end in a bare CR isn't taken for one long comment" with scenarios {
+  with_tool(() => {
+    vacations = "# Vacations\raway ana 2027-01-07\r"
+    expect run_command("team published - --now 2027-01-06T00:00Z", input: vacations)
+      == refusal("-:1: lines have to end with LF or CR LF")
+  })
+}
+
 test "without --now, the past ends with the minute that's under way" with scenarios {
   with_tool(() => {
     _ = tasks.sleep(Clock.now().round_up(1m) - Clock.now() + 10s)
