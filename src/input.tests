@@ -61,6 +61,19 @@ test "a misspelled name is refused, so that no absence is missed" {
   expect complaint("person ana Z\n{line}") == "in:2: no person line names anna"
 }
 
+// These are all of Unicode's line breaks, at which an editor may show a new line.
+test "a line that follows a comment is either read or refused, whatever the line break" {
+  before = each("#", "# Vacations", "holiday 2027-01-01 # New Year")
+  line_break =
+    each("\n", "\r\n", "\r\r\n", "\r", "\u{b}", "\u{c}", "\u{85}", "\u{2028}", "\u{2029}")
+  text = "person ana Z\n{before}{line_break}away ana 2027-01-07"
+  if line_break.ends_with("\n") {
+    expect input_of(text).people[0].status_at(at("2027-01-07T12:00Z")) == :away
+  } else {
+    expect complaint(text) == "in:2: lines have to end with LF or CR LF"
+  }
+}
+
 test "what can only be said once is refused the second time" {
   expect complaint("person ana Z\nperson ana +01:00") == "in:2: person ana is already given at in:1"
   expect complaint("person ana Z\nleaves ana 2027-01-04\nleaves ana 2027-01-05")
