@@ -40,4 +40,5 @@
 - A second `person`, `leaves` or `carried` line for the same name is refused, and so are a repeated
   setting and two clock changes at the same moment.
 - The report's burdens, nights and holidays cover the whole calendar, rounded to the nearest hour.
+- Lines end with LF or CR LF. Any other line break inside a line is refused, even in a comment.
 - Times are whole minutes in the years 1 to 9998, and `carried` is at most a trillion.

@@ -86,8 +86,15 @@ spec fn is_meant(said: Statement, words: [Str]) -> Bool {
 // Returns none for a line that's blank, or only a comment.
 pub fn parse(line: [u8]) -> Statement? {
   text = line.utf8() else fail Malformed { message: "the line isn't UTF-8" }
+  if text.trim().chars.any(c => is_line_break(c)) {
+    fail Malformed { message: "lines have to end with LF or CR LF" }
+  }
+
   read_words(text.cut('#').0.words().list())
 }
+
+// An editor may show a new line after any of these, and a comment would then hide that line.
+fn is_line_break(c: Char) -> Bool { c is '\n'..='\r' | '\u{85}' | '\u{2028}' | '\u{2029}' }
 
 fn read_words(words: [Str]) -> Statement? {
   claim if succeeds { (result is none) == words.is_empty() }
