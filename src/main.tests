@@ -123,6 +123,21 @@ test "without --now, the past ends with the minute that's under way" with scenar
   })
 }
 
+test "the time that passes while the input is typed is past duty too" with scenarios {
+  with_tool(() => {
+    _ = tasks.sleep(Clock.now().round_up(1m) - Clock.now() + 10s)
+    started = present()
+    process = start_command("team -")
+    _ = tasks.sleep(10m)
+    from = minutes.format(started)
+    to = minutes.format(started + 60)
+    process.type_text("primary ana {from} {to}\naway ana {from} {to}\n")
+    process.close_input()
+    expect process.wait_for_exit(1m) == 1
+    expect process.stdout().lines()[0] == "primary ana {from} {minutes.format(started + 10)}"
+  })
+}
+
 test "output that's lost is reported" with scenarios {
   with_tool(() => {
     process = start_command("team published --now 2027-01-06T00:00Z")
