@@ -77,6 +77,9 @@ fn run(options: Options) {
         == max(options.until?.minute else ahead.from, given.published?.to else ahead.from)
   }
 
+  // Input can be slow to arrive, and all the time that it took is past.
+  claim before present() { input.assemble returned _ }
+
   // The repaired calendar is the one that's written, from now or from its first published line.
   claim before report.calendar_text(shown, people, span) {
     last repair.repair(given, ahead) returned repaired
