@@ -24,7 +24,7 @@
   time between now and the first published turn is filled too.
 - An early `--until` cuts nothing off: all that was published is still mended and printed.
 - A calendar that has already ended is refused unless `--until` is given.
-- Without `--now`, the minute that's under way counts as past.
+- Without `--now`, the present is when the input ends, and the minute under way counts as past.
 - A turn that's under way can be cut from now on. Its past part stands, even if it broke a rule.
 - Gaps in the past are printed but never filled, and don't affect the exit code.
 - Someone who was published in both roles stays primary, and the backup is offered to others. In the

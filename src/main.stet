@@ -105,17 +105,17 @@ fn run(options: Options) {
       and (succeeds) == every minute in ahead.from..ahead.to { repaired.is_covered(minute) }
   }
 
-  now = options.now?.minute else present()
-  until = options.until?.minute
-  if until is some(end) and end <= now {
-    fail Failure.bad_input("--until has to be after {minutes.format(now)}")
-  }
-
   given = input.assemble(read_lines(options.files)) catch e {
     fail Failure.bad_input(match e {
       BadLine(bad) => "{bad.place}: {bad.message}"
       io.Error(reason) => "{reason}"
     })
+  }
+
+  now = options.now?.minute else present()
+  until = options.until?.minute
+  if until is some(end) and end <= now {
+    fail Failure.bad_input("--until has to be after {minutes.format(now)}")
   }
 
   span = given.span(now, until)
