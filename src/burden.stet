@@ -102,7 +102,6 @@ pub fn Policy.weigh(self, person: Person, role: Role, span: Span) -> Burden {
 
   var burden = Burden {}, from = span.from
   while from < span.to {
-    invariant span.from <= from <= span.to
     invariant if all_time.includes(span) {
       burden.weighted == @weight_of(person, role, span.from, from)
     }

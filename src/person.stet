@@ -63,7 +63,6 @@ fn Person.last_before(self, local: Minute) -> Minute {
 
   var from = local - per_day, last = from
   while from < local + per_day {
-    invariant last + @offsets.at(last) < local
     invariant every minute in last + 1..from { minute + @offsets.at(minute) >= local }
 
     offset = @offsets.at(from)

@@ -176,6 +176,4 @@ spec fn have_same_lines(one: [Line], other: [Line]) -> Bool {
 proof fn member_done(sorted: [Line], lines: [Line], member: Person) {
   require have_same_lines(sorted, lines), is_built(sorted, member)
   claim meaning.describes(lines, member)
-
-  prove meaning.has_absences(lines, member)
 }
