@@ -1,13 +1,25 @@
 # Notes
 
 ## Open questions about the spec
+- **Should nights and roles be evened out by themselves, and not just the total burden?** Today only
+  the total is, and a primary counts double. So in a team of three, one person is backup on all 365
+  days of a year, with every night and holiday, while the others have half of them off. With
+  `weight primary 1` three people rotate evenly, but of four, two are then always primary. Rotating
+  the roles would cure both, but would sometimes pass over whoever carries the least.
+- **Should there be a limit on shifts in a row, or on catching up?** By the spec, whoever has
+  carried the least is offered every open stretch until they catch up. So someone who joins five
+  people with a year of duty is primary for 122 days on end, and someone back from three weeks off
+  for 9. A `carried` line starts a newcomer level.
 - **May a valid backup be promoted when nobody else is free to be primary?** Today they stay backup,
   and the primary is reported as a gap. Promoting them would move a published turn and still leave
   a gap.
 - **Is a calendar that gives one role to two people at once something to mend?** Today it's refused,
   with both lines named, because nothing says which of them was meant.
-- **Should a newcomer catch up with everyone else's past duty?** By the spec they have carried the
-  least, so they're offered every open stretch until they have. A `carried` line starts them level.
+- **Should a turn that overlaps a `gap` line be refused?** Today the turn stands and the gap is
+  dropped, so a volunteer's line can fill one. But an old calendar then erases a gap in past duty.
+- **Should planning from nothing need an option of its own?** Today `--until` with no published
+  turns plans them all. A calendar that's empty by mistake, as after a failed command in a pipe,
+  looks the same.
 
 ## Rules that must always hold
 1. Every minute has one primary and a different backup, or it's reported as a gap.
@@ -31,10 +43,9 @@
   past, both turns stand and the backup is reported as a gap as well.
 - If burdens tie, the stretch goes to whoever it would weigh least on, and then to the first by name.
 - A handover moves to an open stretch's edge if it would cut off under a quarter of an interval.
-- Nothing stops one person from getting several shifts in a row, if they still carry the least.
 - A person's own turns may overlap, and count once. The one that begins first, or else the longer,
   is printed whole, and the other only from where that ends.
-- If a clock goes back over a midnight, as on a flight to the west, an absence that's given by dates
+- If a clock goes back over a midnight, as it may on a flight, an absence that's given by dates
   begins the first time that the clock reaches them, and ends the last time that it leaves them.
 - A name that has no `person` line is refused, so someone who has left keeps theirs.
 - A second `person`, `leaves` or `carried` line for the same name is refused, and so are a repeated

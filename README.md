@@ -55,14 +55,19 @@ Open time is divided at the handovers, and filled from early to late, the primar
 stretch goes to the person with the least burden among those who are free for at least half of it,
 or failing that, for any of it. They take all that they can, and the rest is offered again.
 
+Only the total burden is evened out, and nothing limits shifts in a row. In a team of three, that
+can make one person the backup every day, so give such a team `weight primary 1`. Give a newcomer a
+`carried` line, or they're on call until they've caught up.
+
 ## What's proved, and what's tested
 These are proved for every minute, for any input that's accepted. A proof says nothing about a run
 that crashes or runs out of memory, and only tests show that good input is accepted.
 
 **The input**
-- Each line means what the table says, in any order. A person is absent for just the minutes of
-  their `away` lines, and from their `leaves` line on, for good. Turns, clocks, holidays, carried
-  burdens, the night and the weights are as given, or else are the defaults.
+- A person is absent from the start of each `away` line to its end, and from their `leaves` line on,
+  for good, however their clock changes. They're free at all other times.
+- Turns, clocks, holidays, carried burdens, the night and the weights are as given, in any order, or
+  else are the defaults. A `gap` line only makes the calendar reach that far, and removes no turn.
 - Only tested: reading the options, the present time and the files, splitting a line into words,
   reading one date, time, offset or interval, and which input is refused.
 
