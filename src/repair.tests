@@ -72,6 +72,19 @@ test "a year's burden is even to within one turn" {
   expect totals.all(one => totals.all(other => one - other <= ordinary_primary_day))
 }
 
+// Plans `year` from nothing for a team on one clock, and returns each person's minutes of night.
+fn nights_in(year: Span, size: Int, clock: Str) -> List<Int> {
+  given = input_of(List.filled_by(size, id => "person p{id} {clock}").join("\n"))
+  given.policy.totals(given.people, repair(given, year)).map(total => total.nights)
+}
+
+test "three people share a year's nights, and so do six" {
+  year = between("2027-01-01T00:00Z", "2028-01-01T00:00Z")
+  expect nights_in(year, 3, "Z").map(nights => nights / 60).sorted() == [2187, 2187, 2196]
+  expect nights_in(year, 6, "Z").map(nights => nights / 60).sorted()
+    == [1089, 1089, 1098, 1098, 1098, 1098]
+}
+
 // Cho flies from Seoul to Seattle on the morning of the 7th, and lands on the 6th again.
 const flight = """
   person ana Z
