@@ -234,7 +234,8 @@ pub fn World.burden(self, rotas: Rotas, id: Int) -> Int {
   total
 }
 
-fn World.offer(self, edit rotas: Rotas, role: Int, stretch: [Int]) -> Bool {
+// Returns who is offered a stretch, and the ticks of it that they're free for.
+fn World.first_in_line(self, rotas: Rotas, role: Int, stretch: [Int]) -> (Int, List<Int>)? {
   var offers = List<(Bool, Int, Int, Int, List<Int>)>()
   for id, member in @members {
     free = stretch.filter(tick => member.absences[tick] is none and rotas[1 - role][tick] != id)
@@ -244,9 +245,32 @@ fn World.offer(self, edit rotas: Rotas, role: Int, stretch: [Int]) -> Bool {
     }
   }
 
-  (_, _, _, id, free) = offers.min() else return false
+  (_, _, _, id, free) = try offers.min()
+  (id, free)
+}
+
+fn World.offer(self, edit rotas: Rotas, role: Int, stretch: [Int]) -> Bool {
+  (id, free) = @first_in_line(rotas, role, stretch) else return false
   for tick in free { rotas[role][tick] = id }
   true
+}
+
+// Returns the two people who would be offered a shift, in that order, if they're to trade roles.
+fn World.traders(self, rotas: Rotas, shift: [Int]) -> (Int, Int)? {
+  if rotas.any(rota => shift.any(tick => rota[tick] is not none)) { return none }
+
+  (first, first_free) = try @first_in_line(rotas, 0, shift)
+  var supposed = rotas
+  for tick in first_free { supposed[0][tick] = first }
+  (second, second_free) = try @first_in_line(supposed, 1, shift)
+
+  latest = [first, second].map(id => rotas[0][..shift[0]].find_last_where(was => was == id) else -1)
+  excess = @burden(rotas, second) - @burden(rotas, first)
+  trades = first_free == shift
+    and second_free == shift
+    and latest[1] < latest[0]
+    and excess <= shift.sum(tick => @weight(first, 0, tick))
+  if trades { (first, second) } else { none }
 }
 
 // Returns the tick at which each of a role's shifts ends.
@@ -295,6 +319,14 @@ pub fn World.repaired(self) -> Rotas {
   }
 
   for (_, role, shift) in shifts.sorted() {
+    is_shared = role == 0 and shifts.any(other => other.1 == 1 and other.2 == shift)
+    if is_shared and @traders(rotas, shift) is some((first, second)) {
+      for tick in shift {
+        rotas[0][tick] = second
+        rotas[1][tick] = first
+      }
+    }
+
     for at, tick in shift {
       while rotas[role][tick] is none {
         length = shift[at..].find_where(later => rotas[role][later] is not none)

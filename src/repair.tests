@@ -1,5 +1,6 @@
+import random
 import ./helpers { between, input_of }
-import ./minutes { all_time }
+import ./minutes { all_time, per_day }
 
 const team = "person ana Z\nperson ben Z\nperson cho Z\nperson dev Z"
 
@@ -83,6 +84,15 @@ test "three people share a year's nights, and so do six" {
   expect nights_in(year, 3, "Z").map(nights => nights / 60).sorted() == [2187, 2187, 2196]
   expect nights_in(year, 6, "Z").map(nights => nights / 60).sorted()
     == [1089, 1089, 1098, 1098, 1098, 1098]
+}
+
+test "over any 365 days, on any one clock, nights differ by at most 18 hours" (seed: u32) {
+  var rng = random.new(seed)
+  from = rng.below(40_000 * per_day)
+  sign = if rng.below(2) == 0 { "+" } else { "-" }
+  clock = "{sign}{rng.below(24).zero_pad(2)}:{rng.below(60).zero_pad(2)}"
+  nights = nights_in(Span { from, to: from + 365 * per_day }, each(3, 6), clock)
+  expect nights.all(one => nights.all(other => one - other <= 18 * 60))
 }
 
 // Cho flies from Seoul to Seattle on the morning of the 7th, and lands on the 6th again.
