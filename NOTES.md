@@ -1,11 +1,6 @@
 # Notes
 
 ## Open questions about the spec
-- **Should nights and roles be evened out by themselves, and not just the total burden?** Today only
-  the total is, and a primary counts double. So in a team of three, one person is backup on all 365
-  days of a year, with every night and holiday, while the others have half of them off. With
-  `weight primary 1` three people rotate evenly, but of four, two are then always primary. Rotating
-  the roles would cure both, but would sometimes pass over whoever carries the least.
 - **Should there be a limit on shifts in a row, or on catching up?** By the spec, whoever has
   carried the least is offered every open stretch until they catch up. So someone who joins five
   people with a year of duty is primary for 122 days on end, and someone back from three weeks off
@@ -30,6 +25,10 @@
 6. An open stretch is offered first to whoever carries the least burden, with nights and holidays
    weighted by their own clock.
 7. Everyone is told of every change to their turns.
+8. A trade changes only which of a shift's two people is primary. It never leaves a gap, and never
+   moves a valid published turn or past duty.
+9. On the defaults, over a year planned from nothing, the night hours of three people on one clock
+   differ by no more than 18, and so do those of six.
 
 ## Other rules
 - The new calendar begins at `--now` or at the first published line, whichever is earlier, so any

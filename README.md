@@ -55,9 +55,21 @@ Open time is divided at the handovers, and filled from early to late, the primar
 stretch goes to the person with the least burden among those who are free for at least half of it,
 or failing that, for any of it. They take all that they can, and the rest is offered again.
 
-Only the total burden is evened out, and nothing limits shifts in a row. In a team of three, that
-can make one person the backup every day, so give such a team `weight primary 1`. Give a newcomer a
-`carried` line, or they're on call until they've caught up.
+A shift's two people take turns at being primary, which evens out their nights too. If a shift is
+wholly open in both roles, with the same start and end in each, the first to be offered it would be
+primary and the second backup. They trade roles if all of these hold:
+
+1. Both are free for the whole shift.
+2. The second has gone longer without being primary, by each one's latest minute as primary before
+   the shift in the new calendar. Someone who has never been primary has gone longest, and if
+   neither has, they don't trade.
+3. Before either takes the shift, the second's exact burden exceeds the first's by no more than the
+   shift would weigh on the first as primary.
+
+Each is charged for the role that they get.
+
+Nothing limits shifts in a row. Give a newcomer a `carried` line, or they're on call until they've
+caught up.
 
 ## What's proved, and what's tested
 These are proved for every minute, for any input that's accepted. A proof says nothing about a run

@@ -8,6 +8,7 @@ import ./input { Input }
 import ./minutes { Minute, Span, all_time, covers }
 import ./offer { Offer, can_take }
 import ./person { Person, is_free }
+import ./trade
 
 // Whether all that has changed is that open minutes of `span` went to people who can take them.
 spec fn only_fills(before: Calendar, after: Calendar, people: [Person], span: Span) -> Bool {
@@ -90,7 +91,7 @@ pub fn repair(given: Input, ahead: Span) -> Calendar {
   }
 
   // Each stretch goes to whoever is first in line, by the true burdens at that moment.
-  claim never uses Calendar.assign except [cut.cut_broken, give]
+  claim never uses Calendar.assign except [cut.cut_broken, give, trade.trade_if_due]
   claim before give(so_far, carried, _, _, role, taken) {
     given.policy.are_burdens(carried, given.people, so_far)
       and every minute: Minute {
@@ -117,7 +118,11 @@ pub fn repair(given: Input, ahead: Span) -> Calendar {
     invariant is_full(calendar, given.people, :primary, ahead.from, primary_end)
     invariant is_full(calendar, given.people, :backup, ahead.from, backup_end)
 
-    backup_shift = next_shift(given, calendar, :backup, Span { from: backup_end, to: ahead.to })
+    rest = Span { from: backup_end, to: ahead.to }
+    backup_shift = next_shift(given, calendar, :backup, rest)
+    may_trade = primary_end == backup_end
+      and next_shift(given, calendar, :primary, rest) == backup_shift
+      and calendar.is_open(backup_shift)
 
     // At each minute the primary is chosen first, in case only one person is free.
     while primary_end < backup_shift.to {
@@ -132,6 +137,10 @@ pub fn repair(given: Input, ahead: Span) -> Calendar {
     }
 
     fill(edit calendar, edit burdens, given.people, given.policy, :backup, backup_shift)
+    if may_trade {
+      trade.trade_if_due(edit calendar, edit burdens, given.people, given.policy, backup_shift)
+    }
+
     backup_end = backup_shift.to
   }
 

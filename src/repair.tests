@@ -29,19 +29,23 @@ test "a valid turn stays, however unfair it is" {
   expect turns("{team}\n{unfair}", :primary) == ["ana 06T00:00 09T00:00"]
 }
 
-test "a broken stretch goes to whoever had the easier past duty" {
-  expect turns(
+test "a broken stretch is offered first to whoever had the easier past duty" {
+  broken = """
+    person ana Z
+    person ben -08:00
+    person cho Z
+    primary ben 2027-01-04T09:00Z 2027-01-04T12:00Z
+    primary cho 2027-01-05T09:00Z 2027-01-05T13:00Z
+    primary ana 2027-01-06T00:00Z 2027-01-09T00:00Z
+    away ana 2027-01-06
     """
-      person ana Z
-      person ben -08:00
-      person cho Z
-      primary ben 2027-01-04T09:00Z 2027-01-04T12:00Z
-      primary cho 2027-01-05T09:00Z 2027-01-05T13:00Z
-      primary ana 2027-01-06T00:00Z 2027-01-09T00:00Z
-      away ana 2027-01-06
-      """,
-    :primary,
-  )[2..] == ["cho 06T00:00 07T00:00", "ana 07T00:00 09T00:00"]
+  backup = "person dev Z\nbackup dev 2027-01-06T00:00Z 2027-01-07T00:00Z"
+  expect turns("{broken}\n{backup}", :primary)[2..]
+    == ["cho 06T00:00 07T00:00", "ana 07T00:00 09T00:00"]
+
+  // With the backup open too, cho trades with ben, who has gone longer without being primary.
+  expect turns(broken, :primary)[2..] == ["ben 06T00:00 07T00:00", "ana 07T00:00 09T00:00"]
+  expect turns(broken, :backup)[0] == "cho 06T00:00 07T00:00"
 }
 
 test "what the first taker can't do is offered again" {

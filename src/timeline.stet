@@ -64,6 +64,17 @@ pub fn Timeline.run_start<T: Copy + Equal>(self, span: Span) -> Minute {
   }
 }
 
+// Whether it has held `one` before `end`, and hasn't held `other` from then until `end`.
+// This only looks back as far as the later of the two.
+pub fn Timeline.held_later<T: Copy + Equal>(self, one: T, other: T, end: Minute) -> Bool {
+  for step in reverse @steps[..@steps_by(end - 1)] {
+    if step.value == other { return false }
+    if step.value == one { return true }
+  }
+
+  @initial == one and @initial != other
+}
+
 // This moves all the later steps, so a long series of calls should go from early to late.
 pub fn Timeline.set<T: Copy + Equal>(edit self, span: Span, take value: T) {
   claim every minute: Minute {

@@ -16,6 +16,8 @@ test "a timeline agrees with a list that has a value for each minute" (
     expect timeline.run_end(Span { from, to: 20 }) == from + run
     differing = model[..from].find_last_where(earlier => earlier != value) else -1
     expect timeline.run_start(Span { from: 0, to: from + 1 }) == differing + 1
+    expect timeline.held_later(true, false, from + 1) == value
+    expect timeline.held_later(false, true, from + 1) == not value
   }
 }
 
