@@ -52,8 +52,8 @@ a primary's hour on a holiday night is 8. A person's burden counts their past du
 that they still have ahead.
 
 Open time is divided at the handovers, and filled from early to late, the primary first. Each
-stretch goes to the person with the least burden among those who are free for at least half of it,
-or failing that, for any of it. They take all that they can, and the rest is offered again.
+stretch is offered to the person with the least burden among those who are free for at least half of
+it, or failing that, for any of it. They take all that they can, and the rest is offered again.
 
 A shift's two people take turns at being primary, which evens out their nights too. If a shift is
 wholly open in both roles, with the same start and end in each, the first to be offered it would be
@@ -89,10 +89,16 @@ that crashes or runs out of memory, and only tests show that good input is accep
 - From now on, nobody is on call while absent or after leaving, and nobody is their own backup.
 - A published minute stays with its holder, unless they're absent then, or are backup to themselves.
 - From now on, a role is left open only if everyone is absent or has the other role.
-- Each stretch goes to whoever has the least burden among those who are free for half of it, or
-  failing that, for any of it, and they take all that they can. Those burdens are the true ones at
-  that moment: what was carried, and every minute of duty, weighted by that person's own clock.
-- Only tested: how open time is divided into stretches, the order in which they're filled, and ties.
+- Each stretch is offered to whoever has the least burden among those who are free for half of it,
+  or failing that, for any of it, and they take all that they can. Those burdens are the true ones
+  at that moment: what was carried, and every minute of duty, weighted by that person's own clock.
+- A trade swaps the two roles for a shift that was wholly open in both, and changes nothing else.
+  Of the shifts that are considered, it happens just where each role went whole to one person, and
+  the second and third conditions above hold.
+- Only tested: how open time is divided into shifts and stretches, the order in which they're
+  filled, ties, and that just the shifts with the same start and end in both roles are considered
+  for a trade. So is that three or six people on one clock, on the defaults, end 365 days planned
+  from nothing within 18 night hours of each other.
 
 **The output**
 - The new calendar runs from now or the first published line, whichever is earlier, to the end of

@@ -49,6 +49,10 @@ pub fn Calendar.crew_end(self, span: Span) -> Minute {
 
 // Returns who has the role for all of `span`, if anyone does.
 pub fn Calendar.sole_holder(self, role: Role, span: Span) -> PersonId? {
+  claim every id: PersonId {
+    (result == id) == every minute in span.from..span.to { @holder(role, minute) == id }
+  }
+
   if @rota(role).run_end(span) == span.to { @holder(role, span.from) } else { none }
 }
 

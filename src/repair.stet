@@ -90,7 +90,7 @@ pub fn repair(given: Input, ahead: Span) -> Calendar {
     }
   }
 
-  // Each stretch goes to whoever is first in line, by the true burdens at that moment.
+  // Each stretch is offered to whoever is first in line, by the true burdens at that moment.
   claim never uses Calendar.assign except [cut.cut_broken, give, trade.trade_if_due]
   claim before give(so_far, carried, _, _, role, taken) {
     given.policy.are_burdens(carried, given.people, so_far)
@@ -101,6 +101,17 @@ pub fn repair(given: Input, ahead: Span) -> Calendar {
       }
       and every id in 0..given.people.size {
         offer.goes_before(so_far, given.people, carried, role, taken.stretch, taken.person, id)
+      }
+  }
+
+  // Only a shift that was wholly open in both roles can be traded.
+  claim before trade.trade_if_due(_, _, people, policy, shift) {
+    identical((people, policy), (given.people[..], given.policy))
+      and ahead.includes(shift)
+      and every role: Role {
+        every minute in shift.from..shift.to {
+          not cut.is_valid(given.calendar, given.people, role, minute)
+        }
       }
   }
 
@@ -137,6 +148,7 @@ pub fn repair(given: Input, ahead: Span) -> Calendar {
     }
 
     fill(edit calendar, edit burdens, given.people, given.policy, :backup, backup_shift)
+    prove is_full(calendar, given.people, :backup, ahead.from, backup_shift.to)
     if may_trade {
       trade.trade_if_due(edit calendar, edit burdens, given.people, given.policy, backup_shift)
     }
@@ -215,7 +227,7 @@ fn give(
     calendar.assign(role, part, taken.person)
     burdens[taken.person] += policy.weigh(people[taken.person], role, part).weighted
     proof burden.span_given(
-      policy, people, earlier, calendar, role, part, taken.person, all_time.to,
+      policy, people, earlier, calendar, role, part, none, taken.person, all_time.to,
     )
   }
 }

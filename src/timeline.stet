@@ -9,6 +9,9 @@ pub type Timeline<T> { initial: T, steps: List<Step<T>> }
     every i in 0..j { @steps[i].from < @steps[j].from }
   }
 
+  // Some minute comes before the first step, so `initial` has been held.
+  claim every step in @steps { step.from > Int.min_value() }
+
 pub fn Timeline.new<T: Copy + Equal>(take value: T) -> Timeline<T> {
   claim every minute: Minute { result.at(minute) == value }
 
@@ -67,11 +70,22 @@ pub fn Timeline.run_start<T: Copy + Equal>(self, span: Span) -> Minute {
 // Whether it has held `one` before `end`, and hasn't held `other` from then until `end`.
 // This only looks back as far as the later of the two.
 pub fn Timeline.held_later<T: Copy + Equal>(self, one: T, other: T, end: Minute) -> Bool {
-  for step in reverse @steps[..@steps_by(end - 1)] {
+  claim result == any minute: Minute {
+    minute < end and @at(minute) == one and every later in minute..end { @at(later) != other }
+  }
+
+  for index in reverse 0..@steps_by(end - 1) {
+    invariant every minute: Minute {
+      if minute < end and @steps_by(minute) > index { @at(minute) != one and @at(minute) != other }
+    }
+
+    step = @steps[index]
+    prove @at(step.from) == step.value
     if step.value == other { return false }
     if step.value == one { return true }
   }
 
+  prove @at(min(@steps.first()?.from else end, end) - 1) == @initial
   @initial == one and @initial != other
 }
 

@@ -47,7 +47,8 @@ proof fn even_weight(
   }
 }
 
-// Giving someone an open span adds its weight to their duty in that role, and changes no other.
+// Giving someone a span adds its weight to their duty in that role, takes it off the duty of
+// anyone who had it, and changes no other.
 pub proof fn span_given(
   policy: Policy,
   people: [Person],
@@ -55,12 +56,13 @@ pub proof fn span_given(
   after: Calendar,
   role: Role,
   span: Span,
+  giver: PersonId?,
   taker: PersonId,
   end: Minute,
 ) {
   require all_time.includes(span), all_time.from <= end <= all_time.to
   require identical(after.rota(role.other()), before.rota(role.other()))
-  require every minute in span.from..span.to { before.holder(role, minute) is none }
+  require every minute in span.from..span.to { before.holder(role, minute) == giver }
   require every minute: Minute {
     after.holder(role, minute)
       == if span.has(minute) { some(taker) } else { before.holder(role, minute) }
@@ -68,19 +70,17 @@ pub proof fn span_given(
 
   claim every id, person in people {
     every counted: Role {
+      weight = policy.weight_of(person, role, span.from, min(span.to, end))
       policy.duty(people, after, id, counted, end)
         == policy.duty(people, before, id, counted, end)
-          + if id == taker and counted == role {
-            policy.weight_of(person, role, span.from, min(span.to, end))
-          } else {
-            0
-          }
+          + (if counted == role and taker == id { weight } else { 0 })
+          - (if counted == role and giver == id { weight } else { 0 })
     }
   }
 
   decreases end - all_time.from
 
   if end > all_time.from {
-    span_given(policy, people, before, after, role, span, taker, end - 1)
+    span_given(policy, people, before, after, role, span, giver, taker, end - 1)
   }
 }
