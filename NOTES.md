@@ -1,6 +1,11 @@
 # Notes
 
 ## Open questions about the spec
+- **Should six people's nights be within 18 hours in a leap year too?** The rule for trades fixes
+  every shift, and it misses that bound for some plans of 366 days that begin in the middle of a
+  shift. From 2028-01-01T05:00Z to 2029-01-01T05:00Z, six people on UTC end 23 hours apart, and the
+  worst case found is just under 24. Today the rule is followed as it was given, since meeting the
+  bound there would take a different one.
 - **Should there be a limit on shifts in a row, or on catching up?** By the spec, whoever has
   carried the least is offered every open stretch until they catch up. So someone who joins five
   people with a year of duty is primary for 122 days on end, and someone back from three weeks off
@@ -28,7 +33,7 @@
 8. A trade changes only which of a shift's two people is primary. It never leaves a gap, and never
    moves a valid published turn or past duty.
 9. On the defaults, over a year planned from nothing, the night hours of three people on one clock
-   differ by no more than 18, and so do those of six.
+   differ by no more than 18, and so do those of six, except as the first question above says.
 
 ## Other rules
 - The new calendar begins at `--now` or at the first published line, whichever is earlier, so any

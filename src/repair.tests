@@ -99,6 +99,19 @@ test "over any 365 days, on any one clock, nights differ by at most 18 hours" (s
   expect nights.all(one => nights.all(other => one - other <= 18 * 60))
 }
 
+test "a leap year's nights are as even, unless six people begin it in the middle of a shift" {
+  whole_shifts = between("2028-01-01T00:00Z", "2029-01-01T00:00Z")
+  expect nights_in(whole_shifts, 3, "Z").map(nights => nights / 60).sorted() == [2187, 2196, 2205]
+  expect nights_in(whole_shifts, 6, "Z").map(nights => nights / 60).sorted()
+    == [1089, 1098, 1098, 1098, 1098, 1107]
+
+  // The rule for trades leaves these six 23 hours apart. NOTES.md asks the owner about that.
+  part_shifts = between("2028-01-01T05:00Z", "2029-01-01T05:00Z")
+  expect nights_in(part_shifts, 3, "Z").map(nights => nights / 60).sorted() == [2187, 2196, 2205]
+  expect nights_in(part_shifts, 6, "Z").map(nights => nights / 60).sorted()
+    == [1089, 1093, 1093, 1098, 1103, 1112]
+}
+
 // Cho flies from Seoul to Seattle on the morning of the 7th, and lands on the 6th again.
 const flight = """
   person ana Z
