@@ -8,18 +8,8 @@
   bound there would take a different one.
 - **Should there be a limit on shifts in a row, or on catching up?** By the spec, whoever has
   carried the least is offered every open stretch until they catch up. So someone who joins five
-  people with a year of duty is primary for 122 days on end, and someone back from three weeks off
-  for 9. A `carried` line starts a newcomer level.
-- **May a valid backup be promoted when nobody else is free to be primary?** Today they stay backup,
-  and the primary is reported as a gap. Promoting them would move a published turn and still leave
-  a gap.
-- **Is a calendar that gives one role to two people at once something to mend?** Today it's refused,
-  with both lines named, because nothing says which of them was meant.
-- **Should a turn that overlaps a `gap` line be refused?** Today the turn stands and the gap is
-  dropped, so a volunteer's line can fill one. But an old calendar then erases a gap in past duty.
-- **Should planning from nothing need an option of its own?** Today `--until` with no published
-  turns plans them all. A calendar that's empty by mistake, as after a failed command in a pipe,
-  looks the same.
+  people with a year of duty is on call for 123 days on end, and one of five who's back from three
+  weeks off for 12. A `carried` line starts a newcomer level.
 
 ## Rules that must always hold
 1. Every minute has one primary and a different backup, or it's reported as a gap.
@@ -41,10 +31,14 @@
 - An early `--until` cuts nothing off: all that was published is still mended and printed.
 - A calendar that has already ended is refused unless `--until` is given.
 - Without `--now`, the present is when the input ends, and the minute under way counts as past.
+- `--until` with no published turns plans them all, since that's how a team starts.
 - A turn that's under way can be cut from now on. Its past part stands, even if it broke a rule.
 - Gaps in the past are printed but never filled, and don't affect the exit code.
 - Someone who was published in both roles stays primary, and the backup is offered to others. In the
   past, both turns stand and the backup is reported as a gap as well.
+- A valid backup is never promoted to fill a primary's gap.
+- Two people in one role at once are refused, with both lines named.
+- A turn stands over a `gap` line, even in the past.
 - If burdens tie, the stretch goes to whoever it would weigh least on, and then to the first by name.
 - A handover moves to an open stretch's edge if it would cut off under a quarter of an interval.
 - A person's own turns may overlap, and count once. The one that begins first, or else the longer,
