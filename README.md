@@ -37,6 +37,7 @@ whole day on that person's clock.
 | `person NAME +01:00` | Someone who is or was on the team, and their clock's offset |
 | `clock NAME TIME +02:00` | Their offset from that time on. With a DATE, from its start by the new offset |
 | `away NAME DATE [DATE]` | An absence, including its last day. Or give two TIMEs |
+| `joins NAME DATE` | Their first day, or the TIME at which they join. Until then they're absent |
 | `leaves NAME DATE` | Their last day. Or give the TIME at which they leave |
 | `holiday DATE [NAME...]` | A holiday for those people, or for everyone |
 | `primary NAME TIME TIME` | A turn, past or published, and likewise `backup` |

@@ -6,7 +6,7 @@ import ./calendar { Calendar, Role, Turn }
 import ./handover { Handover }
 import ./meaning
 import ./minutes { Minute, Offset, Span, forever }
-import ./person { Person, PersonId, Status }
+import ./person { Person, PersonId, Start, Status }
 import ./statement { Statement }
 
 // `place` is the file and the line number, for messages.
@@ -102,8 +102,8 @@ pub fn assemble(lines: [Line]) -> Input {
 }
 
 // People come first, since other lines name them. Timelines are then filled from early to late.
-// Absences follow the clocks that place them. Leaving comes last, so that a vacation that was
-// booked for after it doesn't hide it.
+// Absences follow the clocks that place them. Leaving comes next, so that a vacation that was
+// booked for after it doesn't hide it. Joining comes last, since it's checked against leaving.
 // Of two turns that begin together the longer comes first, so that it stays in one piece.
 fn order(said: Statement) -> (Int, Minute, Int, Str) {
   match said {
@@ -115,6 +115,7 @@ fn order(said: Statement) -> (Int, Minute, Int, Str) {
     :carried(_, _) | :night(_) | :weight(_, _) | :handover(_) => (1, 0, 0, "")
     :away(_, :exact(span) | :local(span)) => (2, span.from, 0, "")
     :leaves(_, _) => (3, 0, 0, "")
+    :joins(_, _) => (4, 0, 0, "")
   }
 }
 
@@ -123,6 +124,7 @@ fn subject(said: Statement) -> Text? {
   match said {
     :person(name, _) => "person {name}"
     :clock(name, from, _) => "{name}'s clock change at {minutes.format(from)}"
+    :joins(name, _) => "when {name} joins"
     :leaves(name, _) => "when {name} leaves"
     :carried(name, _) => "what {name} has carried"
     :night(_) => "the night"
@@ -184,6 +186,7 @@ fn Builder.add(edit self, line: Line) {
     :clock(name, from, offset) =>
       @input.people[@id(name, line)].offsets.set(Span { from, to: forever }, offset)
     :away(name, period) => @input.people[@id(name, line)].mark(period, :away)
+    :joins(name, start) => join(edit @input.people[@id(name, line)], start, line.place)
     :leaves(name, period) => @input.people[@id(name, line)].mark(period, :left)
     :turn(role, name, span) => @add_turn(Turn { role, person: @id(name, line), span }, line.place)
     :gap(span) => @publish(span)
@@ -194,6 +197,13 @@ fn Builder.add(edit self, line: Line) {
     :weight(:night, weight) => @input.policy.night_weight = weight
     :weight(:holiday, weight) => @input.policy.holiday_weight = weight
     :weight(:primary, weight) => @input.policy.primary_weight = weight
+  }
+}
+
+fn join(edit member: Person, start: Start, place: Str) {
+  member.join(start)
+  if member.joins is some(first) and member.status_at(first) == :left {
+    fail BadLine { place, message: "{member.name} has to join before they leave" }
   }
 }
 

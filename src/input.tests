@@ -52,6 +52,7 @@ test "two people can't have the same role at once" {
 test "a misspelled name is refused, so that no absence is missed" {
   expect complaint("person ana Z\naway anna 2027-01-04") == "in:2: no person line names anna"
   line = each(
+    "joins anna 2027-01-04",
     "leaves anna 2027-01-04",
     "clock anna 2027-01-04 Z",
     "holiday 2027-01-04 ana anna",
@@ -78,6 +79,8 @@ test "what can only be said once is refused the second time" {
   expect complaint("person ana Z\nperson ana +01:00") == "in:2: person ana is already given at in:1"
   expect complaint("person ana Z\nleaves ana 2027-01-04\nleaves ana 2027-01-05")
     == "in:3: when ana leaves is already given at in:2"
+  expect complaint("person ana Z\njoins ana 2027-01-04\njoins ana 2027-01-04")
+    == "in:3: when ana joins is already given at in:2"
   expect complaint("person ana Z\nclock ana 2027-01-04T00:00Z +01:00\nclock ana 2027-01-04 Z")
     == "in:3: ana's clock change at 2027-01-04T00:00Z is already given at in:2"
 }
@@ -111,4 +114,24 @@ test "however a clock changes, an absence has no hole and nobody returns after l
   } else {
     expect runs == [:free, :away, :free]
   }
+}
+
+test "someone is absent until their first day begins on their own clock, even if they're away" {
+  joins = each("joins ana 2027-01-07", "joins ana 2027-01-06T15:00Z")
+  ana = input_of("{joins}\nperson ana +09:00\naway ana 2027-01-06").people[0]
+  expect ana.status_at(all_time.from) == :not_joined
+  expect ana.status_at(at("2027-01-06T14:59Z")) == :not_joined
+  expect ana.status_at(at("2027-01-06T15:00Z")) == :free
+}
+
+test "someone has to join before they leave, if only by a minute" {
+  leaver = "person ana +01:00\nleaves ana {each("2027-01-06", "2027-01-06T23:00Z")}"
+  expect complaint("joins ana {each("2027-01-06", "2027-01-06T22:59Z")}\n{leaver}") == "none"
+  expect complaint("joins ana {each("2027-01-07", "2027-01-06T23:00Z", "9998-12-31")}\n{leaver}")
+    == "in:1: ana has to join before they leave"
+}
+
+test "someone may join on the first or the last date there is, on any clock" {
+  first = each("0001-01-01", "0001-01-01T00:00Z", "9998-12-31", "9998-12-31T23:59Z")
+  expect complaint("person ana {each("-23:59", "+23:59")}\njoins ana {first}") == "none"
 }

@@ -275,7 +275,7 @@ fn crowded_line(edit rng: random.Rng) -> Text {
   first = rng.below(3)
   last = first + rng.below(3)
   times = "{stamp(48 * first)} {stamp(48 * last + 48)}"
-  match rng.below(12) {
+  match rng.below(13) {
     0 => "away {name} {times}"
     1 => "away {name} {model.date(first)} {model.date(last)}"
     2 => "leaves {name} {stamp(48 * last)}"
@@ -284,6 +284,7 @@ fn crowded_line(edit rng: random.Rng) -> Text {
     5 => "holiday {model.date(first)} {if last == first { "" } else { name }}"
     6 => "gap primary {times}"
     7 => "backup {name} {times}"
+    8 => "joins {name} {model.date(first)}"
     else => "primary {name} {times}"
   }
 }
@@ -310,6 +311,7 @@ test "damaged input is refused or repaired, and never crashes the program" (
   var text = copy """
     {team}{published}clock ana 2027-01-07 +02:00
     away ana 2027-01-06 2027-01-07
+    joins ben 2027-01-05
     leaves ben 2027-01-07T12:00Z
     holiday 2027-01-06 ben
     carried ana 12

@@ -12,6 +12,7 @@ import ./statement { Statement }
 pub spec fn repeats(one: Statement, other: Statement) -> Bool {
   match (one, other) {
     (:person(a, _), :person(b, _))
+      | (:joins(a, _), :joins(b, _))
       | (:leaves(a, _), :leaves(b, _))
       | (:carried(a, _), :carried(b, _)) => a == b
     (:clock(a, a_from, _), :clock(b, b_from, _)) => a == b and a_from == b_from
@@ -60,11 +61,25 @@ spec fn is_booked(lines: [Line], member: Person, status: Status, minute: Minute)
   any line in lines { books(line.statement, member, status, minute) }
 }
 
+// Whether a line has the person join after this minute.
+pub spec fn defers(said: Statement, member: Person, minute: Minute) -> Bool {
+  said is :joins(name, start) and name == member.name and start.is_after(member.offsets, minute)
+}
+
+// Whether the person joins just when their line says, and has always been there if they have none.
+pub spec fn has_joining(lines: [Line], member: Person) -> Bool {
+  every minute: Minute {
+    member.joins_after(minute) == any line in lines { defers(line.statement, member, minute) }
+  }
+}
+
 // Whether the person is absent for all the minutes of their lines, and free for all the others.
 pub spec fn has_absences(lines: [Line], member: Person) -> Bool {
   every minute in all_time.from..all_time.to {
     member.status_at(minute)
-      == if is_booked(lines, member, :left, minute) {
+      == if member.joins_after(minute) {
+        :not_joined
+      } else if is_booked(lines, member, :left, minute) {
         :left
       } else if is_booked(lines, member, :away, minute) {
         :away
@@ -145,7 +160,8 @@ pub spec fn has_settings(lines: [Line], policy: Policy, handover: Handover) -> B
 }
 
 pub spec fn describes(lines: [Line], member: Person) -> Bool {
-  has_absences(lines, member)
+  has_joining(lines, member)
+    and has_absences(lines, member)
     and has_clock(lines, member)
     and has_holidays(lines, member)
     and has_carried(lines, member)

@@ -10,6 +10,7 @@ pub data Member {
   absences: List<Text?>,  // This is the reason that the person is given.
   is_holiday: List<Bool>,
   carried: Int,
+  joins: Int?,
 }
 
 // For each role, who has it at each tick.
@@ -121,15 +122,40 @@ fn random_absences(
   absences
 }
 
+// Returns the tick at which the person joins, if they're given one. It's before they leave.
+fn random_joining(
+  edit rng: random.Rng,
+  name: Str,
+  days: [Int],
+  absences: [Text?],
+  edit lines: List<Text>,
+) -> Int? {
+  if rng.below(3) > 0 { return none }
+  day = 1 + rng.below(3)
+  is_by_date = rng.below(3) == 0
+  first = if is_by_date {
+    (days.find_last_where(local => local < day) else -1) + 1
+  } else {
+    [48 * day, rng.below(tick_count)][rng.below(2)]
+  }
+
+  if absences[first] == "left the team" { return none }
+  lines.push("joins {name} {if is_by_date { date(day) } else { stamp(first) }}")
+  first
+}
+
 fn random_member(edit rng: random.Rng, name: Str, edit lines: List<Text>) -> Member {
   offsets = random_offsets(edit rng, name, edit lines)
   days = List.filled_by(tick_count, tick => (tick + offsets[tick]).floor_div(48))
-  absences = random_absences(edit rng, name, days, edit lines)
+  var absences = random_absences(edit rng, name, days, edit lines)
+  joins = random_joining(edit rng, name, days, absences, edit lines)
+  for tick in 0..(joins else 0) { absences[tick] = "not yet joined" }
   holiday = rng.below(7)
   carried = rng.below(2) * rng.below(200)
   lines.push("holiday {date(holiday)} {name}")
   lines.push("carried {name} {carried}")
-  Member { offsets, absences, is_holiday: days.map(day => day == holiday or day == 3), carried }
+  is_holiday = days.map(day => day == holiday or day == 3)
+  Member { offsets, absences, is_holiday, carried, joins }
 }
 
 // Some of the time is named by no line at all, and marks nothing in `is_listed`.

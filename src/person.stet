@@ -1,11 +1,11 @@
 // A member of the team: what their clock shows, and when they can't be on call.
-import ./minutes { Minute, Offset, Span, per_day }
+import ./minutes { Minute, Offset, Span, all_time, per_day }
 import ./timeline { Timeline }
 
 // A position in the team's list of people.
 pub type PersonId = Size
 
-pub type Status = free | away | left
+pub type Status = free | away | left | not_joined
 
 // Exact times are the same for everyone, while whole days depend on the person's clock.
 pub type Period = exact(Span) | local(Span)
@@ -21,10 +21,28 @@ pub spec fn Period.has(self, offsets: Timeline<Offset>, minute: Minute) -> Bool 
   }
 }
 
+// When someone joins: at an exact time, or at a local midnight.
+pub type Start = exact(Minute) | local(Minute)
+
+// Whether a minute comes before the start. Like an absence, that time ends only when a clock with
+// these offsets has reached the date for good.
+pub spec fn Start.is_after(self, offsets: Timeline<Offset>, minute: Minute) -> Bool {
+  match self {
+    :exact(first) => minute < first
+    :local(midnight) => any later: Minute {
+      minute <= later and later + offsets.at(later) < midnight
+    }
+  }
+}
+
+// On a clock that's ahead of UTC, the first date begins a little before `all_time` does.
+pub type Joining = Int where all_time.from - per_day < it <= all_time.to
+
 pub data Person {
   name: Text,
   offsets: Timeline<Offset>,
-  status: Timeline<Status> = Timeline.new(:free),
+  status: Timeline<Status> = Timeline.new(:free),  // This only applies once they've joined.
+  joins: Joining? = none,
   carried_hours: Int = 0,  // Weighted hours of duty that no turn records.
   // This is looked up by the local minute, so a day is a whole day even if the clock changes.
   holidays: Timeline<Bool> = Timeline.new(false),
@@ -77,8 +95,8 @@ fn Person.last_before(self, local: Minute) -> Minute {
 // Days are placed by the person's clock, so all of its changes have to be set first.
 pub fn Person.mark(edit self, period: Period, status: Status) {
   claim every minute: Minute {
-    @status_at(minute)
-      == if period.has(@offsets, minute) { status } else { (old self).status_at(minute) }
+    @status.at(minute)
+      == if period.has(@offsets, minute) { status } else { (old @status).at(minute) }
   }
 
   (from, to) = match period {
@@ -90,7 +108,21 @@ pub fn Person.mark(edit self, period: Period, status: Status) {
   if from < to { @status.set(Span { from, to }, status) }
 }
 
-pub fn Person.status_at(self, minute: Minute) -> Status { @status.at(minute) }
+// As with `mark`, all of the clock's changes have to be set first.
+pub fn Person.join(edit self, start: Start) {
+  claim every minute: Minute { @joins_after(minute) == start.is_after(@offsets, minute) }
+
+  @joins = match start {
+    :exact(first) => first
+    :local(midnight) => @last_before(midnight) + 1
+  }
+}
+
+pub fn Person.joins_after(self, minute: Minute) -> Bool { @joins is some(first) and minute < first }
+
+pub fn Person.status_at(self, minute: Minute) -> Status {
+  if @joins_after(minute) { :not_joined } else { @status.at(minute) }
+}
 
 // An id that's nobody's is never free.
 pub spec fn is_free(people: [Person], id: PersonId, minute: Minute) -> Bool {
@@ -98,4 +130,7 @@ pub spec fn is_free(people: [Person], id: PersonId, minute: Minute) -> Bool {
 }
 
 // Returns a minute of `span`, or its end, up to which the person's status stays the same.
-pub fn Person.status_end(self, span: Span) -> Minute { @status.piece_end(span) }
+pub fn Person.status_end(self, span: Span) -> Minute {
+  if @joins is some(first) and span.from < first { return min(first, span.to) }
+  @status.piece_end(span)
+}

@@ -130,3 +130,8 @@ test "an absence lasts until its last day is over for good" {
   expect turns("{flight}\naway cho 2027-01-06", :primary).filter(turn => turn.starts_with("cho"))
     == ["cho 07T08:00 09T00:00"]
 }
+
+test "a newcomer starts once their first day has begun for good" {
+  expect turns("{flight}\njoins cho 2027-01-07", :primary).filter(turn => turn.starts_with("cho"))
+    == ["cho 07T08:00 09T00:00"]
+}

@@ -108,6 +108,7 @@ fn describe_change(change: Change, person: Person, people: [Person]) -> Text {
     :gained(some(id)) => "+ {turn} (for {people[id].name})"
     :lost(:away) => "- {turn} (away)"
     :lost(:left) => "- {turn} (left the team)"
+    :lost(:not_joined) => "- {turn} (not yet joined)"
     :lost(:free) => "- {turn} (already primary)"
   }
 }

@@ -3,12 +3,13 @@ import ./burden { Night, Weight, max_weight }
 import ./calendar { Role }
 import ./handover { Handover, Interval }
 import ./minutes { Minute, Offset, Span, all_time, forever, per_day, per_hour }
-import ./person { Period }
+import ./person { Period, Start }
 
 pub type Statement =
   | person(name: Text, Offset)
   | clock(name: Text, from: Minute, Offset)
   | away(name: Text, Period)
+  | joins(name: Text, Start)
   | leaves(name: Text, Period)
   | turn(Role, name: Text, Span)
   | gap(Span)
@@ -28,6 +29,7 @@ table Keyword | operands: Str {
   person      | "NAME OFFSET"
   clock       | "NAME DATE-OR-TIME OFFSET"
   away        | "NAME DATE [LAST-DATE], or away NAME TIME TIME"
+  joins       | "NAME FIRST-DATE, or joins NAME TIME"
   leaves      | "NAME LAST-DATE, or leaves NAME TIME"
   primary     | "NAME TIME TIME"
   backup      | "NAME TIME TIME"
@@ -60,6 +62,10 @@ spec fn is_meant(said: Statement, words: [Str]) -> Bool {
       and minutes.parse_day(last)?.to == span.to
     (:away(name, :exact(span)), ["away", who, from, to]) =>
       name == who and is_between(span, from, to)
+    (:joins(name, :local(midnight)), ["joins", who, first]) =>
+      name == who and minutes.parse_day(first)?.from == midnight
+    (:joins(name, :exact(minute)), ["joins", who, when]) =>
+      name == who and minutes.parse(when) == minute
     // Someone who leaves is gone until the end of time, whatever their clock shows then.
     (:leaves(name, :local(span)), ["leaves", who, last]) =>
       name == who and minutes.parse_day(last)?.to == span.from and span.to >= all_time.to + per_day
@@ -109,6 +115,7 @@ fn read_words(words: [Str]) -> Statement? {
     (:clock, [name, from, offset]) => read_clock(name, from, read_offset(offset))
     (:away, [name, day]) => :away(name, :local(read_day(day)))
     (:away, [name, from, to]) => :away(name, read_period(from, to))
+    (:joins, [name, start]) => :joins(name, read_start(start))
     (:leaves, [name, last]) => :leaves(name, read_time_after(last))
     (:primary, [name, from, to]) => :turn(:primary, name, read_span(from, to))
     (:backup, [name, from, to]) => :turn(:backup, name, read_span(from, to))
@@ -190,6 +197,10 @@ fn read_period(from: Str, to: Str) -> Period {
   last = read_day(to)
   if last.from < first.from { fail expected("a date on or after {from}", to) }
   :local(Span { from: first.from, to: last.to })
+}
+
+fn read_start(first: Str) -> Start {
+  if has_time_of_day(first) { :exact(read_time(first)) } else { :local(read_day(first).from) }
 }
 
 fn read_time_after(last: Str) -> Period {
