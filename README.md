@@ -42,7 +42,7 @@ whole day on that person's clock.
 | `holiday DATE [NAME...]` | A holiday for those people, or for everyone |
 | `primary NAME TIME TIME` | A turn, past or published, and likewise `backup` |
 | `gap primary TIME TIME` | Time that nobody covered, and likewise `gap backup`. It's filled if it now can be |
-| `carried NAME 300` | Burden that no turn records, for old duty or to start a newcomer level |
+| `carried NAME 300` | Burden that no turn records, such as old duty |
 | `handover TIME 7d` | One handover, and the interval in `d` or `h`. By default, daily at 00:00Z |
 | `night 22:00 07:00` | The local hours that count as night. These are the default |
 | `weight night 2` | From 1 to 100, and likewise `holiday` and `primary`. Each is 2 by default |
@@ -51,6 +51,13 @@ whole day on that person's clock.
 An hour as backup on an ordinary day is a burden of 1, and the weights multiply that, so by default
 a primary's hour on a holiday night is 8. A person's burden counts their past duty and the turns
 that they still have ahead.
+
+Someone with a `joins` line also gets a head start, on top of any `carried`. Take everyone else who,
+at that moment, hasn't left, and either joined earlier or has no `joins` line. Those who are away
+count. The head start is the mean of their `carried`, their own head starts and their burden from
+duty before that moment, rounded down, or 0 if there's nobody. It's taken from the calendar as it
+stands: as given for `was`, as filled so far for an offer or a trade, and as finished for the new
+burden.
 
 Open time is divided at the handovers, and filled from early to late, the primary first. Each
 stretch is offered to the person with the least burden among those who are free for at least half of
@@ -69,8 +76,7 @@ primary and the second backup. They trade roles if all of these hold:
 
 Each is charged for the role that they get.
 
-Nothing limits shifts in a row. Give a newcomer a `carried` line, or they're on call until they've
-caught up.
+Nothing limits shifts in a row.
 
 ## What's proved, and what's tested
 These are proved for every minute, for any input that's accepted. A proof says nothing about a run

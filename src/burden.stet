@@ -69,7 +69,7 @@ pub spec fn Policy.duty(
   })
 }
 
-// Someone's burden, added up a minute at a time.
+// Someone's burden apart from any head start, added up a minute at a time.
 pub spec fn Policy.burden_of(self, people: [Person], calendar: Calendar, id: PersonId) -> Int {
   person = people.get(id) else return 0
   person.carried_hours * per_hour
@@ -135,35 +135,40 @@ pub fn Policy.weigh(self, person: Person, role: Role, span: Span) -> Burden {
   burden
 }
 
-// Returns each person's burden: what they carried before, and all their turns, past and to come.
+// Returns each person's burden apart from any head start: what they carried before, and all their
+// turns, past and to come.
 pub fn Policy.totals(self, people: [Person], calendar: Calendar) -> List<Burden> {
   claim result.size == people.size
   claim every id, total in result { total.weighted == @burden_of(people, calendar, id) }
 
   var totals = people.map(person => Burden { weighted: person.carried_hours * per_hour })
-  @add_turns(edit totals, people, calendar, :primary)
-  @add_turns(edit totals, people, calendar, :backup)
+  @add_turns(edit totals, people, calendar, :primary, all_time)
+  @add_turns(edit totals, people, calendar, :backup, all_time)
   totals
 }
 
-fn Policy.add_turns(
+pub fn Policy.add_turns(
   self,
   edit totals: List<Burden>,
   people: [Person],
   calendar: Calendar,
   role: Role,
+  span: Span,
 ) {
+  proved require all_time.includes(span)
   claim totals.size == old totals.size
   claim every id, total in totals {
-    total.weighted == (old totals)[id].weighted + @duty(people, calendar, id, role, all_time.to)
+    total.weighted - (old totals)[id].weighted
+      == @duty(people, calendar, id, role, span.to) - @duty(people, calendar, id, role, span.from)
   }
 
-  turns = calendar.turns(role, all_time)
-  spec var end = all_time.from
+  turns = calendar.turns(role, span)
+  spec var end = span.from
   for at, turn in turns {
-    invariant end == if at == 0 { all_time.from } else { turns[at - 1].span.to }
+    invariant end == if at == 0 { span.from } else { turns[at - 1].span.to }
     invariant every id, total in totals {
-      total.weighted == (old totals)[id].weighted + @duty(people, calendar, id, role, end)
+      total.weighted - (old totals)[id].weighted
+        == @duty(people, calendar, id, role, end) - @duty(people, calendar, id, role, span.from)
     }
 
     // The time between two turns is nobody's.
@@ -174,5 +179,5 @@ fn Policy.add_turns(
     spec end = turn.span.to
   }
 
-  proof one_holder(self, people, calendar, role, end, all_time.to, none)
+  proof one_holder(self, people, calendar, role, end, span.to, none)
 }

@@ -249,10 +249,23 @@ fn World.weight(self, id: Int, role: Int, tick: Int) -> Int {
     * (if @members[id].is_holiday[tick] { @settings.holiday_weight } else { 1 })
 }
 
-pub fn World.burden(self, rotas: Rotas, id: Int) -> Int {
-  var total = 2 * @members[id].carried
+fn World.head_start(self, rotas: Rotas, id: Int) -> Int {
+  first = @members[id].joins else return 0
+  var burdens = List<Int>()
+  for other, member in @members {
+    if (member.joins else -1) < first and member.absences[first] != "left the team" {
+      burdens.push(@burden(rotas, other, first))
+    }
+  }
+
+  if burdens.is_empty() { 0 } else { 2 * (burdens.sum() / (2 * burdens.size)) }
+}
+
+// This counts the duty before `end`.
+pub fn World.burden(self, rotas: Rotas, id: Int, end: Int = tick_count) -> Int {
+  var total = 2 * @members[id].carried + @head_start(rotas, id)
   for role, rota in rotas {
-    for tick, holder in rota {
+    for tick, holder in rota[..end] {
       if holder == id { total += @weight(id, role, tick) }
     }
   }

@@ -4,6 +4,7 @@ part proofs/repair
 import ./burden { Policy }
 import ./calendar { Calendar, Role }
 import ./cut
+import ./head_start { HeadStarts }
 import ./input { Input }
 import ./minutes { Minute, Span, all_time, covers }
 import ./offer { Offer, can_take }
@@ -105,7 +106,7 @@ pub fn repair(given: Input, ahead: Span) -> Calendar {
   }
 
   // Only a shift that was wholly open in both roles can be traded.
-  claim before trade.trade_if_due(_, _, people, policy, shift) {
+  claim before trade.trade_if_due(_, _, _, people, policy, shift) {
     identical((people, policy), (given.people[..], given.policy))
       and ahead.includes(shift)
       and every role: Role {
@@ -121,6 +122,7 @@ pub fn repair(given: Input, ahead: Span) -> Calendar {
 
   // Turns that were cut no longer count, and those that stay count before they've been served.
   var burdens = given.policy.totals(given.people, calendar).map(total => total.weighted)
+  var starts = HeadStarts(given.people)
   var primary_end = ahead.from, backup_end = ahead.from
   while backup_end < ahead.to {
     invariant ahead.from <= backup_end <= primary_end <= ahead.to
@@ -128,6 +130,9 @@ pub fn repair(given: Input, ahead: Span) -> Calendar {
     invariant only_fills(kept, calendar, given.people, ahead)
     invariant is_full(calendar, given.people, :primary, ahead.from, primary_end)
     invariant is_full(calendar, given.people, :backup, ahead.from, backup_end)
+
+    // Nothing before `backup_end` changes again, so these head starts are final.
+    starts.advance(given.policy, given.people, calendar, backup_end)
 
     rest = Span { from: backup_end, to: ahead.to }
     backup_shift = next_shift(given, calendar, :backup, rest)
@@ -143,14 +148,21 @@ pub fn repair(given: Input, ahead: Span) -> Calendar {
       invariant is_full(calendar, given.people, :primary, ahead.from, primary_end)
 
       shift = next_shift(given, calendar, :primary, Span { from: primary_end, to: ahead.to })
-      fill(edit calendar, edit burdens, given.people, given.policy, :primary, shift)
+      fill(edit calendar, edit burdens, starts, given.people, given.policy, :primary, shift)
       primary_end = shift.to
     }
 
-    fill(edit calendar, edit burdens, given.people, given.policy, :backup, backup_shift)
+    fill(edit calendar, edit burdens, starts, given.people, given.policy, :backup, backup_shift)
     prove is_full(calendar, given.people, :backup, ahead.from, backup_shift.to)
     if may_trade {
-      trade.trade_if_due(edit calendar, edit burdens, given.people, given.policy, backup_shift)
+      trade.trade_if_due(
+        edit calendar,
+        edit burdens,
+        starts,
+        given.people,
+        given.policy,
+        backup_shift,
+      )
     }
 
     backup_end = backup_shift.to
@@ -167,6 +179,7 @@ fn next_shift(given: Input, calendar: Calendar, role: Role, rest: Span) -> Span 
 fn fill(
   edit calendar: Calendar,
   edit burdens: List<Int>,
+  starts: HeadStarts,
   people: [Person],
   policy: Policy,
   role: Role,
@@ -185,8 +198,14 @@ fn fill(
     invariant is_full(calendar, people, role, shift.from, from)
 
     stretch = Span { from, to: calendar.rota(role).run_end(Span { from, to: shift.to }) }
-    if calendar.holder(role, from) is none
-        and offer.best_offer(calendar, people, burdens, policy, role, stretch) is some(taken) {
+    if calendar.holder(role, from) is not none {
+      from = stretch.to
+      continue
+    }
+
+    // Whoever joins after the stretch can't take any of it, so their head start can wait.
+    whole_burdens = starts.added_to(burdens, policy, people, calendar, stretch.to - 1)
+    if offer.best_offer(calendar, people, whole_burdens, policy, role, stretch) is some(taken) {
       spec earlier = calendar
       give(edit calendar, edit burdens, people, policy, role, taken)
       proof fewer_open(earlier, calendar, role, shift, taken.parts[0].from, shift.to)

@@ -135,3 +135,11 @@ test "a newcomer starts once their first day has begun for good" {
   expect turns("{flight}\njoins cho 2027-01-07", :primary).filter(turn => turn.starts_with("cho"))
     == ["cho 07T08:00 09T00:00"]
 }
+
+test "someone who joins during a shift has a head start from as much of it as is filled" {
+  // Ana's morning as primary raises ben's head start from 20 to 35, which is more than cho's 30.
+  text = "person ana Z\nperson ben Z\nperson cho Z\njoins ben 2027-01-06T08:00Z\ncarried ana 10"
+  expect turns("{text}\ncarried cho 30", :primary)[0] == "ana 06T00:00 07T00:00"
+  expect turns("{text}\ncarried cho 30", :backup)[0] == "cho 06T00:00 07T00:00"
+  expect turns("{text}\ncarried cho 50", :backup)[1] == "ben 06T08:00 07T00:00"
+}

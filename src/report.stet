@@ -2,6 +2,7 @@
 import ./burden { Burden }
 import ./calendar { Calendar, Role }
 import ./changes { Change }
+import ./head_start
 import ./input { Input }
 import ./minutes { Minute, Span, per_hour }
 import ./person { Person, PersonId }
@@ -77,8 +78,8 @@ pub fn calendar_text(calendar: Calendar, people: [Person], span: Span) -> Text {
 // Writes each person's burden and changes. They're comments, so the next run can read past them.
 pub fn changes_text(given: Input, repaired: Calendar, ahead: Span) -> Text {
   lists = changes.changes_by_person(given.calendar, repaired, given.people, ahead)
-  before = given.policy.totals(given.people, given.calendar)
-  after = given.policy.totals(given.people, repaired)
+  before = head_start.totals(given.policy, given.people, given.calendar)
+  after = head_start.totals(given.policy, given.people, repaired)
 
   var text = "# Changes as of {minutes.format(ahead.from)}, on each person's own clock\n"
   for id, person in given.people {

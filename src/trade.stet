@@ -2,6 +2,7 @@
 // the backup every day, and so have every night.
 import ./burden { Policy }
 import ./calendar { Calendar, Role }
+import ./head_start { HeadStarts }
 import ./minutes { Minute, Span, all_time }
 import ./person { Person, PersonId }
 
@@ -49,6 +50,7 @@ spec fn is_traded(before: Calendar, after: Calendar, shift: Span) -> Bool {
 pub fn trade_if_due(
   edit calendar: Calendar,
   edit burdens: List<Int>,
+  starts: HeadStarts,
   people: [Person],
   policy: Policy,
   shift: Span,
@@ -83,7 +85,9 @@ pub fn trade_if_due(
   cost = policy.weigh(people[first], :primary, shift).weighted
   first_burden = burdens[first] - cost
   second_burden = burdens[second] - policy.weigh(people[second], :backup, shift).weighted
-  if second_burden - first_burden > cost { return }
+  if second_burden + starts.amounts[second] - (first_burden + starts.amounts[first]) > cost {
+    return
+  }
 
   spec offered = calendar
   calendar.assign(:primary, shift, second)

@@ -78,3 +78,15 @@ test "the limit is what the shift would weigh on the first, and not on the secon
   expect crew("{heavy}\nholiday 2027-01-06 ana") == "ben ana"
   expect crew("{heavy}\nholiday 2027-01-06 ben") == "ana ben"
 }
+
+test "a head start counts in a trade" {
+  // Ben starts level with the 66 that ana had when he joined, and may be up to 66 ahead of her.
+  newcomer = """
+    person ana Z
+    person ben Z
+    joins ben 2027-01-06
+    primary ana 2027-01-05T00:00Z 2027-01-06T00:00Z
+    """
+  expect crew("{newcomer}\ncarried ben 66") == "ben ana"
+  expect crew("{newcomer}\ncarried ben 67") == "ana ben"
+}
