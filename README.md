@@ -43,6 +43,7 @@ whole day on that person's clock.
 | `primary NAME TIME TIME` | A turn, past or published, and likewise `backup` |
 | `gap primary TIME TIME` | Time that nobody covered, and likewise `gap backup`. It's filled if it now can be |
 | `carried NAME 300` | Burden that no turn records, such as old duty |
+| `rest 48h 1d [NAME...]` | At most 48 hours on call between rests of at least a day. With names, it replaces the general line for those people. The limit can't be shorter than the handover interval |
 | `handover TIME 7d` | One handover, and the interval in `d` or `h`. By default, daily at 00:00Z |
 | `night 22:00 07:00` | The local hours that count as night. These are the default |
 | `weight night 2` | From 1 to 100, and likewise `holiday` and `primary`. Each is 2 by default |

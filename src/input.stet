@@ -5,8 +5,8 @@ import ./burden { Policy }
 import ./calendar { Calendar, Role, Turn }
 import ./handover { Handover }
 import ./meaning
-import ./minutes { Minute, Offset, Span, forever }
-import ./person { Person, PersonId, Start, Status }
+import ./minutes { Minute, Offset, Span, forever, per_hour }
+import ./person { Limit, Person, PersonId, Start, Status }
 import ./statement { Statement }
 
 // `place` is the file and the line number, for messages.
@@ -104,6 +104,7 @@ pub fn assemble(lines: [Line]) -> Input {
 // People come first, since other lines name them. Timelines are then filled from early to late.
 // Absences follow the clocks that place them. Leaving comes next, so that a vacation that was
 // booked for after it doesn't hide it. Joining comes last, since it's checked against leaving.
+// Limits are checked against the handover, and a person's own replaces the general one.
 // Of two turns that begin together the longer comes first, so that it stays in one piece.
 fn order(said: Statement) -> (Int, Minute, Int, Str) {
   match said {
@@ -114,23 +115,26 @@ fn order(said: Statement) -> (Int, Minute, Int, Str) {
     :turn(_, _, span) => (1, span.from, -span.length(), "")
     :carried(_, _) | :night(_) | :weight(_, _) | :handover(_) => (1, 0, 0, "")
     :away(_, :exact(span) | :local(span)) => (2, span.from, 0, "")
+    :rest(_, names) => (2, if names.is_empty() { 0 } else { 1 }, 0, "")
     :leaves(_, _) => (3, 0, 0, "")
     :joins(_, _) => (4, 0, 0, "")
   }
 }
 
-// Names what a line settles, if only one line may settle it.
-fn subject(said: Statement) -> Text? {
+// Names all that a line settles, and that no other line may settle too.
+fn subjects(said: Statement) -> List<Text> {
   match said {
-    :person(name, _) => "person {name}"
-    :clock(name, from, _) => "{name}'s clock change at {minutes.format(from)}"
-    :joins(name, _) => "when {name} joins"
-    :leaves(name, _) => "when {name} leaves"
-    :carried(name, _) => "what {name} has carried"
-    :night(_) => "the night"
-    :handover(_) => "the handover"
-    :weight(weighted, _) => "the {weighted.name} weight"
-    :away(_, _) | :turn(_, _, _) | :gap(_) | :holiday(_, _) => none
+    :person(name, _) => ["person {name}"]
+    :clock(name, from, _) => ["{name}'s clock change at {minutes.format(from)}"]
+    :joins(name, _) => ["when {name} joins"]
+    :leaves(name, _) => ["when {name} leaves"]
+    :carried(name, _) => ["what {name} has carried"]
+    :rest(_, []) => ["the general limit"]
+    :rest(_, names) => names.map(name => "{name}'s limit")
+    :night(_) => ["the night"]
+    :handover(_) => ["the handover"]
+    :weight(weighted, _) => ["the {weighted.name} weight"]
+    :away(_, _) | :turn(_, _, _) | :gap(_) | :holiday(_, _) => []
   }
 }
 
@@ -140,15 +144,17 @@ fn refuse_repeats(lines: [Line]) {
   var places = Map<Text, Text>()
   for at, line in lines {
     invariant every seen in lines[..at] {
-      if subject(seen.statement) is some(text) { places.has(text) }
+      every text in subjects(seen.statement) { places.has(text) }
     }
 
-    settled = subject(line.statement) else continue
-    if places.get(settled) is some(earlier) {
-      fail BadLine { place: line.place, message: "{settled} is already given at {earlier}" }
+    settled = subjects(line.statement)
+    for subject in settled {
+      if places.get(subject) is some(earlier) {
+        fail BadLine { place: line.place, message: "{subject} is already given at {earlier}" }
+      }
     }
 
-    places[settled] = line.place
+    for subject in settled { places[subject] = line.place }
   }
 }
 
@@ -192,6 +198,7 @@ fn Builder.add(edit self, line: Line) {
     :gap(span) => @publish(span)
     :holiday(day, names) => @add_holiday(day, names, line)
     :carried(name, hours) => @input.people[@id(name, line)].carried_hours = hours
+    :rest(limit, names) => @add_limit(limit, names, line)
     :handover(handover) => @input.handover = handover
     :night(night) => @input.policy.night = night
     :weight(:night, weight) => @input.policy.night_weight = weight
@@ -238,6 +245,21 @@ fn Builder.add_holiday(edit self, day: Span, names: [Text], line: Line) {
 
     @input.people[@id(name, line)].holidays.set(day, true)
   }
+}
+
+fn Builder.add_limit(edit self, limit: Limit, names: [Text], line: Line) {
+  if limit.on_call < @input.handover.interval {
+    hours = @input.handover.interval / per_hour
+    message = "the limit is shorter than the handover interval of {hours}h"
+    fail BadLine { place: line.place, message }
+  }
+
+  if names.is_empty() {
+    for edit member in @input.people { member.limit = limit }
+    return
+  }
+
+  for name in names { @input.people[@id(name, line)].limit = limit }
 }
 
 fn Builder.id(self, name: Str, line: Line) -> PersonId {

@@ -57,6 +57,7 @@ test "a misspelled name is refused, so that no absence is missed" {
     "clock anna 2027-01-04 Z",
     "holiday 2027-01-04 ana anna",
     "carried anna 1",
+    "rest 2d 1d ana anna",
     "backup anna 2027-01-04T00:00Z 2027-01-05T00:00Z",
   )
   expect complaint("person ana Z\n{line}") == "in:2: no person line names anna"
@@ -134,4 +135,33 @@ test "someone has to join before they leave, if only by a minute" {
 test "someone may join on the first or the last date there is, on any clock" {
   first = each("0001-01-01", "0001-01-01T00:00Z", "9998-12-31", "9998-12-31T23:59Z")
   expect complaint("person ana {each("-23:59", "+23:59")}\njoins ana {first}") == "none"
+}
+
+// Returns each person's limit and rest, in hours.
+fn limits(text: Str) -> List<(Int, Int)?> {
+  people = input_of("person ana Z\nperson ben Z\nperson cho Z\n{text}").people
+  people.map(member => member.limit.map(limit => (limit.on_call / 60, limit.rest / 60)))
+}
+
+test "a limit for some people replaces the general one, in either order" {
+  expect limits("rest 3d 12h ana cho ana") == [(72, 12), none, (72, 12)]
+  expect limits(each("rest 48h 1d\nrest 3d 12h ben", "rest 3d 12h ben\nrest 48h 1d"))
+    == [(48, 24), (72, 12), (48, 24)]
+}
+
+test "a second general limit is refused, and so is a second one for a person" {
+  expect complaint("rest 2d 1d\nrest 2d 1d") == "in:2: the general limit is already given at in:1"
+  expect complaint("person ana Z\nperson ben Z\nrest 2d 1d ana ben\nrest 3d 1d ben")
+    == "in:4: ben's limit is already given at in:3"
+}
+
+test "a limit has to be at least the handover interval, wherever that's given" {
+  name = each("", "ana")
+  weekly = "person ana Z\nhandover 2027-01-04T09:00Z 7d"
+  expect complaint("rest 168h 1h {name}\n{weekly}") == "none"
+  expect complaint("rest 167h 1h {name}\n{weekly}")
+    == "in:1: the limit is shorter than the handover interval of 168h"
+  expect complaint("rest 23h 1d {name}\nperson ana Z")
+    == "in:1: the limit is shorter than the handover interval of 24h"
+  expect complaint("rest 8h 1d {name}\nperson ana Z\nhandover 2027-01-04T09:00Z 8h") == "none"
 }

@@ -275,7 +275,7 @@ fn crowded_line(edit rng: random.Rng) -> Text {
   first = rng.below(3)
   last = first + rng.below(3)
   times = "{stamp(48 * first)} {stamp(48 * last + 48)}"
-  match rng.below(13) {
+  match rng.below(14) {
     0 => "away {name} {times}"
     1 => "away {name} {model.date(first)} {model.date(last)}"
     2 => "leaves {name} {stamp(48 * last)}"
@@ -285,6 +285,7 @@ fn crowded_line(edit rng: random.Rng) -> Text {
     6 => "gap primary {times}"
     7 => "backup {name} {times}"
     8 => "joins {name} {model.date(first)}"
+    9 => "rest {1 + first}d 12h {if last == first { "" } else { name }}"
     else => "primary {name} {times}"
   }
 }
@@ -315,6 +316,7 @@ test "damaged input is refused or repaired, and never crashes the program" (
     leaves ben 2027-01-07T12:00Z
     holiday 2027-01-06 ben
     carried ana 12
+    rest 7d 12h ana
     night 22:00 06:00
     weight night 3
     handover 2027-01-04T09:00Z 7d

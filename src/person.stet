@@ -1,4 +1,5 @@
 // A member of the team: what their clock shows, and when they can't be on call.
+import ./handover { Interval }
 import ./minutes { Minute, Offset, Span, all_time, per_day }
 import ./timeline { Timeline }
 
@@ -38,11 +39,15 @@ pub spec fn Start.is_after(self, offsets: Timeline<Offset>, minute: Minute) -> B
 // On a clock that's ahead of UTC, the first date begins a little before `all_time` does.
 pub type Joining = Int where all_time.from - per_day < it <= all_time.to
 
+// At most `on_call` minutes of duty between rests of at least `rest` minutes.
+pub data Limit { on_call: Interval, rest: Interval }
+
 pub data Person {
   name: Text,
   offsets: Timeline<Offset>,
   status: Timeline<Status> = Timeline.new(:free),  // This only applies once they've joined.
   joins: Joining? = none,
+  limit: Limit? = none,
   carried_hours: Int = 0,  // Weighted hours of duty that no turn records.
   // This is looked up by the local minute, so a day is a whole day even if the clock changes.
   holidays: Timeline<Bool> = Timeline.new(false),

@@ -3,7 +3,7 @@ import ./burden { Night, Weight, max_weight }
 import ./calendar { Role }
 import ./handover { Handover, Interval }
 import ./minutes { Minute, Offset, Span, all_time, forever, per_day, per_hour }
-import ./person { Period, Start }
+import ./person { Limit, Period, Start }
 
 pub type Statement =
   | person(name: Text, Offset)
@@ -15,6 +15,7 @@ pub type Statement =
   | gap(Span)
   | holiday(day: Span, names: List<Text>)  // With no names, it's everyone's.
   | carried(name: Text, hours: Int)
+  | rest(Limit, names: List<Text>)  // With no names, it's for everyone who has no other.
   | night(Night)
   | weight(Weighted, Weight)
   | handover(Handover)
@@ -36,6 +37,7 @@ table Keyword | operands: Str {
   gap         | "ROLE TIME TIME"
   holiday     | "DATE [NAME...]"
   carried     | "NAME HOURS"
+  rest        | "LIMIT REST [NAME...]"
   night       | "HH:MM HH:MM"
   weight      | "night|holiday|primary NUMBER"
   handover    | "TIME INTERVAL"
@@ -46,7 +48,7 @@ spec fn is_between(span: Span, from: Str, to: Str) -> Bool {
 }
 
 // Whether a statement is what these words say, by README.md's table. It takes the reading of each
-// date, time and offset as given, and leaves out a handover's interval.
+// date, time, offset and interval as given, and leaves out a handover's interval.
 spec fn is_meant(said: Statement, words: [Str]) -> Bool {
   match (said, words) {
     (:person(name, offset), ["person", who, by]) =>
@@ -80,6 +82,10 @@ spec fn is_meant(said: Statement, words: [Str]) -> Bool {
       and every at, name in names { name == words[at + 2] }
     (:carried(name, hours), ["carried", who, number]) =>
       name == who and number.parse_digits(10) == hours
+    (:rest(limit, names), ["rest", on_call, rest, ..]) => parse_interval(on_call) == limit.on_call
+      and parse_interval(rest) == limit.rest
+      and names.size == words.size - 3
+      and every at, name in names { name == words[at + 3] }
     (:night(night), ["night", from, to]) =>
       minutes.parse_time_of_day(from) == night.from and minutes.parse_time_of_day(to) == night.to
     (:weight(weighted, weight), ["weight", name, number]) =>
@@ -122,6 +128,10 @@ fn read_words(words: [Str]) -> Statement? {
     (:gap, ["primary" | "backup", from, to]) => :gap(read_span(from, to))
     (:holiday, [day, ..]) => :holiday(read_day(day), words[2..].map(name => Text(name)))
     (:carried, [name, hours]) => :carried(name, read_number(hours, 0, max_carried_hours))
+    (:rest, [on_call, rest, ..]) => :rest(
+      Limit { on_call: read_interval(on_call), rest: read_interval(rest) },
+      words[3..].map(name => Text(name)),
+    )
     (:night, [from, to]) => :night(read_night(from, to))
     (:weight, [name, weight]) if Weighted.from_name(name) is some(weighted) =>
       :weight(weighted, read_number(weight, 1, max_weight))

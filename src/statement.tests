@@ -34,6 +34,9 @@ test "a setting that's out of range is refused" {
     .starts_with("expected a whole number from 1 to 100,")
   expect complaint("handover 2027-01-04T09:00Z {each("0h", "7", "d", "9223372036854775807d")}")
     .starts_with("expected an interval such as")
+  expect complaint(each("rest 0h 1d", "rest 2d 0h", "rest 2d ana"))
+    .starts_with("expected an interval such as")
+  expect complaint("rest 2d") == "expected rest LIMIT REST [NAME...]"
   expect complaint("weight weekend 2") == "expected weight night|holiday|primary NUMBER"
   expect complaint("carried ana 9223372036854775807").starts_with("expected a whole number from 0")
   expect complaint("night 22:00 22:00").starts_with("expected a time of day other than 22:00")
