@@ -77,7 +77,17 @@ primary and the second backup. They trade roles if all of these hold:
 
 Each is charged for the role that they get.
 
-Nothing limits shifts in a row.
+## Rest
+A spell is a person's time on call, in either role, from one rest to the next. Its length is its
+minutes on call, so a shorter break neither counts nor ends it. Past duty, new turns and published
+turns that stay all count, even later ones. Someone with no `rest` line has no limit.
+
+After each person's changes come their spells that exceed their limit and end after now. Each is
+given whole, with its hours rounded up, and doesn't affect the exit code:
+
+```
+#   ! no rest 2027-01-05T09:00+01:00 to 2027-01-08T09:00+01:00 (72h on call)
+```
 
 ## What's proved, and what's tested
 These are proved for every minute, for any input that's accepted. A proof says nothing about a run

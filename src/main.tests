@@ -165,6 +165,7 @@ fn printed_facts(world: World, output: Str) -> List<Text> {
         id += 1
         facts.push(line)
       }
+      ["#", "!", ..] => facts.push("p{id} {line}")
       ["#", sign, role, from, "to", to, ..] => {
         reason = line.cut_text(to).1 else panic("the line has that word")
         for tick in ticks_between(from, to, world.members[id].offsets) {
@@ -192,6 +193,19 @@ fn model_summary(world: World, rotas: model.Rotas, id: Int) -> Text {
     duty.count(tick => world.members[id].is_holiday[tick]),
   ].map(ticks => (ticks + 1) / 2)
   "# p{id}: burden {hours[0]} (was {hours[1]}), nights {hours[2]}h, holidays {hours[3]}h"
+}
+
+fn model_warnings(world: World, rotas: model.Rotas, id: Int) -> List<Text> {
+  offsets = world.members[id].offsets
+  var warnings = List<Text>()
+  for (ticks, _) in world.long_spells(rotas, id) {
+    ends = [ticks[0], ticks[ticks.size - 1] + 1]
+    if ends[1] <= world.now { continue }
+    times = ends.map(tick => stamp(tick, offsets[min(tick, tick_count - 1)])).join(" to ")
+    warnings.push("p{id} #   ! no rest {times} ({(ticks.size + 1) / 2}h on call)")
+  }
+
+  warnings
 }
 
 fn model_facts(world: World, rotas: model.Rotas) -> List<Text> {
@@ -222,6 +236,7 @@ fn model_facts(world: World, rotas: model.Rotas) -> List<Text> {
 
   for id, has_changes in is_changed {
     if not has_changes { facts.push("p{id} has no changes") }
+    facts.append(model_warnings(world, rotas, id))
   }
 
   facts.sorted()

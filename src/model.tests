@@ -25,6 +25,7 @@ pub data World {
   start: Int,  // The new calendar runs from here to `end`.
   end: Int,
   settings: Settings,
+  limits: List<(Int, Int)?>,  // For each member, the most ticks on call and the fewest of a rest.
 }
 
 // These are README.md's defaults.
@@ -215,12 +216,45 @@ fn random_settings(edit rng: random.Rng, edit lines: List<Text>) -> Settings {
   settings
 }
 
+fn random_limit(
+  edit rng: random.Rng,
+  interval: Int,
+  names: Str,
+  edit lines: List<Text>,
+) -> (Int, Int) {
+  on_call = interval + [0, interval, 2 * rng.below(30)][rng.below(3)]
+  rest = [interval, 2 + 2 * rng.below(6), 2 + 2 * rng.below(30)][rng.below(3)]
+  lines.push("rest {on_call / 2}h {rest / 2}h {names}")
+  (on_call, rest)
+}
+
+fn random_limits(
+  edit rng: random.Rng,
+  size: Int,
+  interval: Int,
+  edit lines: List<Text>,
+) -> List<(Int, Int)?> {
+  var limits = List.filled<(Int, Int)?>(size, none)
+  if rng.below(3) > 0 {
+    limits = List.filled<(Int, Int)?>(size, random_limit(edit rng, interval, "", edit lines))
+  }
+
+  for ids in List.filled_by(size, id => id).chunks(1 + rng.below(2)) {
+    if rng.below(4) > 0 { continue }
+    limit = random_limit(edit rng, interval, ids.map(id => "p{id}").join(" "), edit lines)
+    for id in ids { limits[id] = limit }
+  }
+
+  limits
+}
+
 pub fn random_world(edit rng: random.Rng) -> World {
   var lines: List<Text> = ["holiday {date(3)}"], is_listed = List.filled(tick_count, false)
   settings = random_settings(edit rng, edit lines)
   size = rng.below(7)
   members = List.filled_by(size, id => random_member(edit rng, "p{id}", edit lines))
   published = roles.map(role => random_rota(edit rng, role, size, edit is_listed, edit lines))
+  limits = random_limits(edit rng, size, settings.handover.1, edit lines)
   rng.shuffle(edit lines)
 
   now = rng.below(150)
@@ -233,7 +267,7 @@ pub fn random_world(edit rng: random.Rng) -> World {
   }
 
   end = max(listed_end, until else 0)
-  World { text: lines.join("\n"), members, published, now, until, start, end, settings }
+  World { text: lines.join("\n"), members, published, now, until, start, end, settings, limits }
 }
 
 pub fn World.is_night(self, id: Int, tick: Int) -> Bool {
@@ -271,6 +305,23 @@ pub fn World.burden(self, rotas: Rotas, id: Int, end: Int = tick_count) -> Int {
   }
 
   total
+}
+
+// Returns the ticks on call of each spell that's over the person's limit, and its excess.
+pub fn World.long_spells(self, rotas: Rotas, id: Int) -> List<(List<Int>, Int)> {
+  (limit, rest) = @limits[id] else return []
+  var spells = List<List<Int>>(), ticks_off = rest
+  for tick in 0..tick_count {
+    if rotas.any(rota => rota[tick] == id) {
+      if ticks_off >= rest { spells.push([]) }
+      spells[spells.size - 1].push(tick)
+      ticks_off = 0
+    } else {
+      ticks_off += 1
+    }
+  }
+
+  spells.filter(ticks => ticks.size > limit).map(ticks => (ticks, ticks.size - limit))
 }
 
 // Returns who is offered a stretch, and the ticks of it that they're free for.

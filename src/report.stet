@@ -6,6 +6,7 @@ import ./head_start
 import ./input { Input }
 import ./minutes { Minute, Span, per_hour }
 import ./person { Person, PersonId }
+import ./spell { Spell }
 
 // One line of the new calendar. It's a gap if it has no holder.
 pub data Row { role: Role, holder: PersonId?, span: Span }
@@ -75,11 +76,13 @@ pub fn calendar_text(calendar: Calendar, people: [Person], span: Span) -> Text {
   text
 }
 
-// Writes each person's burden and changes. They're comments, so the next run can read past them.
+// Writes each person's burden, changes and lack of rest. They're comments, so the next run can read
+// past them.
 pub fn changes_text(given: Input, repaired: Calendar, ahead: Span) -> Text {
   lists = changes.changes_by_person(given.calendar, repaired, given.people, ahead)
   before = head_start.totals(given.policy, given.people, given.calendar)
   after = head_start.totals(given.policy, given.people, repaired)
+  spells = spell.by_person(given.people, repaired)
 
   var text = "# Changes as of {minutes.format(ahead.from)}, on each person's own clock\n"
   for id, person in given.people {
@@ -88,6 +91,9 @@ pub fn changes_text(given: Input, repaired: Calendar, ahead: Span) -> Text {
     for change in lists[id] {
       text.add("#   {describe_change(change, person, given.people)}\n")
     }
+
+    theirs = spells[id] else continue
+    for long in theirs.over_limit(ahead.from) { text.add("#   {describe_spell(long, person)}\n") }
   }
 
   text
@@ -100,10 +106,18 @@ fn describe_burden(before: Burden, after: Burden) -> Text {
   "{weighted}, nights {rounded_hours(after.nights)}h, holidays {rounded_hours(after.holidays)}h"
 }
 
+fn describe_span(span: Span, person: Person) -> Text {
+  from = minutes.format(span.from, person.offsets.at(span.from))
+  to = minutes.format(span.to, person.offsets.at(span.to))
+  "{from} to {to}"
+}
+
+fn describe_spell(long: Spell, person: Person) -> Text {
+  "! no rest {describe_span(long.span, person)} ({long.length.ceil_div(per_hour)}h on call)"
+}
+
 fn describe_change(change: Change, person: Person, people: [Person]) -> Text {
-  from = minutes.format(change.span.from, person.offsets.at(change.span.from))
-  to = minutes.format(change.span.to, person.offsets.at(change.span.to))
-  turn = "{change.role.name.pad_end(7)} {from} to {to}"
+  turn = "{change.role.name.pad_end(7)} {describe_span(change.span, person)}"
   match change.kind {
     :gained(none) => "+ {turn}"
     :gained(some(id)) => "+ {turn} (for {people[id].name})"

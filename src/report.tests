@@ -72,6 +72,22 @@ test "covering for two colleagues in a row is two changes, and so is losing a tu
   ]
 }
 
+test "spells over the limit follow the changes, whole, in order and rounded up" {
+  lines = changes_in("""
+    person ana +01:00
+    clock ana 2027-01-06T00:00Z +02:00
+    rest 1d 1d
+    primary ana 2027-01-01T00:00Z 2027-01-03T00:00Z
+    primary ana 2027-01-05T00:00Z 2027-01-06T00:01Z
+    away ana 2027-01-06T00:01Z 2027-01-07T12:00Z
+    """)
+  expect lines.lines()[3..] == [
+    "#   + primary 2027-01-07T14:00+02:00 to 2027-01-09T02:00+02:00",
+    "#   ! no rest 2027-01-05T01:00+01:00 to 2027-01-06T02:01+02:00 (25h on call)",
+    "#   ! no rest 2027-01-07T14:00+02:00 to 2027-01-09T02:00+02:00 (36h on call)",
+  ]
+}
+
 // The model counts in half hours, so it can't see where the rounding turns.
 test rounded_hours {
   29 => 0
