@@ -61,8 +61,13 @@ stands: as given for `was`, as filled so far for an offer or a trade, and as fin
 burden.
 
 Open time is divided at the handovers, and filled from early to late, the primary first. Each
-stretch is offered to the person with the least burden among those who are free for at least half of
-it, or failing that, for any of it. They take all that they can, and the rest is offered again.
+stretch is offered to those who are free for any of it in this order, where each step settles only
+the ties before it. The first takes all that they can, and what's left is offered again.
+
+1. Those who wouldn't be over their limit (see "Rest").
+2. Those who are free for at least half of it.
+3. Among those who'd be over, the least excess over their limit.
+4. The least burden.
 
 A shift's two people take turns at being primary, which evens out their nights too. If a shift is
 wholly open in both roles, with the same start and end in each, the first to be offered it would be
@@ -81,6 +86,10 @@ Each is charged for the role that they get.
 A spell is a person's time on call, in either role, from one rest to the next. Its length is its
 minutes on call, so a shorter break neither counts nor ends it. Past duty, new turns and published
 turns that stay all count, even later ones. Someone with no `rest` line has no limit.
+
+Someone would be over if any minute that they took would then lie in a spell longer than their
+limit, and their excess goes by the longest such spell. A limit only changes the order of offers, so
+it never leaves a gap or moves a valid turn.
 
 After each person's changes come their spells that exceed their limit and end after now. Each is
 given whole, with its hours rounded up, and doesn't affect the exit code:

@@ -326,12 +326,18 @@ pub fn World.long_spells(self, rotas: Rotas, id: Int) -> List<(List<Int>, Int)> 
 
 // Returns who is offered a stretch, and the ticks of it that they're free for.
 fn World.first_in_line(self, rotas: Rotas, role: Int, stretch: [Int]) -> (Int, List<Int>)? {
-  var offers = List<(Bool, Int, Int, Int, List<Int>)>()
+  var offers = List<((Bool, Bool, Int), Int, Int, Int, List<Int>)>()
   for id, member in @members {
     free = stretch.filter(tick => member.absences[tick] is none and rotas[1 - role][tick] != id)
     cost = stretch.sum(tick => @weight(id, role, tick))
     if free.size > 0 {
-      offers.push((free.size * 2 < stretch.size, @burden(rotas, id), cost, id, free))
+      var supposed = rotas
+      for tick in free { supposed[role][tick] = id }
+      over = @long_spells(supposed, id).filter(((ticks, _)) => free.any(tick => ticks.has(tick)))
+      excess = over.map(((_, by)) => by).max() else 0
+      offers.push(
+        ((over.size > 0, free.size * 2 < stretch.size, excess), @burden(rotas, id), cost, id, free)
+      )
     }
   }
 

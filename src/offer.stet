@@ -5,19 +5,24 @@ import ./burden { Policy }
 import ./calendar { Calendar, Role }
 import ./minutes { Minute, Span, covers }
 import ./person { Person, PersonId, is_free }
+import ./spell { Spells }
 
 pub data Offer {
   person: PersonId,
   stretch: Span,
   parts: List<Span>,  // All of the stretch that the person is free for.
   is_under_half: Bool,
+  excess: Int,  // How far over their limit the parts would put them, or 0 if they wouldn't.
   burden: Int,
   cost: Int,  // What the whole stretch would weigh on them.
 }
 
-// The lowest rank is offered the stretch. Those who could take less than half of it come last, so
-// that nobody gets the hour that a vacation happens to leave, when someone else could do it all.
-fn Offer.rank(self) -> (Bool, Int, Int) { (@is_under_half, @burden, @cost) }
+// The lowest rank is offered the stretch, and rest counts most. Those who could take less than half
+// of it come later, so that nobody gets the hour that a vacation happens to leave, when someone
+// else could do it all.
+fn Offer.rank(self) -> (Bool, Bool, Int, Int, Int) {
+  (@excess > 0, @is_under_half, @excess, @burden, @cost)
+}
 
 // Whether the person isn't absent at this minute, and doesn't have the other role.
 pub spec fn can_take(
@@ -68,6 +73,7 @@ pub fn best_offer(
   calendar: Calendar,
   people: [Person],
   burdens: [Int],
+  spells: [Spells?],
   policy: Policy,
   role: Role,
   stretch: Span,
@@ -119,8 +125,9 @@ pub fn best_offer(
     if parts.is_empty() { continue }
 
     is_under_half = 2 * parts.sum(part => part.length()) < stretch.length()
+    excess = if spells[id] is some(theirs) { theirs.excess_with(stretch, parts) } else { 0 }
     cost = policy.weigh(person, role, stretch).weighted
-    offer = Offer { person: id, stretch, parts, is_under_half, burden: burdens[id], cost }
+    offer = Offer { person: id, stretch, parts, is_under_half, excess, burden: burdens[id], cost }
     if best is some(rival) and rival.rank() <= offer.rank() { continue }
     best = offer
   }

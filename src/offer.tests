@@ -1,4 +1,5 @@
 import ./helpers { between, input_of }
+import ./spell
 
 const wednesday = between("2027-01-06T00:00Z", "2027-01-07T00:00Z")
 const team = "person ana Z\nperson ben Z\nperson cho Z"
@@ -6,7 +7,9 @@ const team = "person ana Z\nperson ben Z\nperson cho Z"
 // Returns who is offered the stretch as primary, and how many hours of it they take.
 fn taker(text: Str, burdens: [Int], stretch: Span = wednesday) -> (Text, Int)? {
   given = input_of(text)
-  offer = try best_offer(given.calendar, given.people, burdens, given.policy, :primary, stretch)
+  spells = spell.by_person(given.people, given.calendar)
+  offer =
+    try best_offer(given.calendar, given.people, burdens, spells, given.policy, :primary, stretch)
   (given.people[offer.person].name, offer.parts.sum(part => part.length()) / 60)
 }
 
@@ -33,4 +36,42 @@ test "someone who is free for less than half is the last resort" {
   away = "away ana 2027-01-06T06:00Z 2027-01-06T18:01Z"
   expect taker("{team}\n{away}", [1, 2, 3]) == ("ben", 24)
   expect taker("person ana Z\n{away}", [1]) == ("ana", 11)
+}
+
+const limited = "{team}\nrest 1d 1d"
+
+test "someone who would be a minute over comes after someone who's free for just a minute" {
+  duty = each("2027-01-05T00:00Z 2027-01-05T00:01Z", "2027-01-07T23:59Z 2027-01-08T00:00Z")
+  others = "away ben 2027-01-06T00:01Z 2027-01-07T00:00Z\naway cho 2027-01-06"
+  expect taker("{limited}\n{others}\nbackup ana {duty}", [1, 2, 3]) == ("ben", 0)
+}
+
+test "a spell that's a whole rest away doesn't count, however long it is" {
+  duty = each("2027-01-01T00:00Z 2027-01-05T00:00Z", "2027-01-08T00:00Z 2027-01-12T00:00Z")
+  expect taker("{limited}\nbackup ana {duty}", [1, 2, 3]) == ("ana", 24)
+}
+
+test "if everyone would be over, half the stretch counts first, then the excess, then the burden" {
+  tired = """
+    {limited}
+    primary ana 2027-01-04T00:00Z 2027-01-06T00:00Z
+    backup ben 2027-01-05T00:00Z 2027-01-06T00:00Z
+    backup cho 2027-01-07T00:00Z 2027-01-08T00:00Z
+    """
+  expect taker(tired, [1, 2, 3]) == ("ben", 24)
+  expect taker(tired, [1, 3, 2]) == ("cho", 24)
+  expect taker("{tired}\naway cho 2027-01-06T00:00Z 2027-01-06T12:00Z", [1, 2, 3]) == ("cho", 12)
+  expect taker("{tired}\naway cho 2027-01-06T00:00Z 2027-01-06T13:00Z", [1, 2, 3]) == ("ben", 24)
+}
+
+test "an absence inside a stretch can be a rest, and then each side is a spell of its own" {
+  split = """
+    {team}
+    rest 1d 6h
+    backup ana 2027-01-05T09:00Z 2027-01-06T00:00Z
+    backup ana 2027-01-07T00:00Z 2027-01-07T15:00Z
+    """
+  expect taker("{split}\naway ana 2027-01-06T09:00Z 2027-01-06T15:00Z", [1, 2, 3]) == ("ana", 18)
+  ends = each("08:59Z 2027-01-06T14:59Z", "09:01Z 2027-01-06T15:01Z", "08:00Z 2027-01-06T13:59Z")
+  expect taker("{split}\naway ana 2027-01-06T{ends}", [1, 2, 3]) == ("ben", 24)
 }

@@ -9,6 +9,7 @@ import ./input { Input }
 import ./minutes { Minute, Span, all_time, covers }
 import ./offer { Offer, can_take }
 import ./person { Person, is_free }
+import ./spell { Spells }
 import ./trade
 
 // Whether all that has changed is that open minutes of `span` went to people who can take them.
@@ -93,7 +94,7 @@ pub fn repair(given: Input, ahead: Span) -> Calendar {
 
   // Each stretch is offered to whoever is first in line, by the true burdens at that moment.
   claim never uses Calendar.assign except [cut.cut_broken, give, trade.trade_if_due]
-  claim before give(so_far, carried, _, _, role, taken) {
+  claim before give(so_far, carried, _, _, _, role, taken) {
     given.policy.are_burdens(carried, given.people, so_far)
       and every minute: Minute {
         covers(taken.parts, minute)
@@ -122,7 +123,7 @@ pub fn repair(given: Input, ahead: Span) -> Calendar {
 
   // Turns that were cut no longer count, and those that stay count before they've been served.
   var burdens = given.policy.totals(given.people, calendar).map(total => total.weighted)
-  var starts = HeadStarts(given.people)
+  var starts = HeadStarts(given.people), spells = spell.by_person(given.people, calendar)
   var primary_end = ahead.from, backup_end = ahead.from
   while backup_end < ahead.to {
     invariant ahead.from <= backup_end <= primary_end <= ahead.to
@@ -148,11 +149,29 @@ pub fn repair(given: Input, ahead: Span) -> Calendar {
       invariant is_full(calendar, given.people, :primary, ahead.from, primary_end)
 
       shift = next_shift(given, calendar, :primary, Span { from: primary_end, to: ahead.to })
-      fill(edit calendar, edit burdens, starts, given.people, given.policy, :primary, shift)
+      fill(
+        edit calendar,
+        edit burdens,
+        edit spells,
+        starts,
+        given.people,
+        given.policy,
+        :primary,
+        shift,
+      )
       primary_end = shift.to
     }
 
-    fill(edit calendar, edit burdens, starts, given.people, given.policy, :backup, backup_shift)
+    fill(
+      edit calendar,
+      edit burdens,
+      edit spells,
+      starts,
+      given.people,
+      given.policy,
+      :backup,
+      backup_shift,
+    )
     prove is_full(calendar, given.people, :backup, ahead.from, backup_shift.to)
     if may_trade {
       trade.trade_if_due(
@@ -179,6 +198,7 @@ fn next_shift(given: Input, calendar: Calendar, role: Role, rest: Span) -> Span 
 fn fill(
   edit calendar: Calendar,
   edit burdens: List<Int>,
+  edit spells: List<Spells?>,
   starts: HeadStarts,
   people: [Person],
   policy: Policy,
@@ -205,9 +225,10 @@ fn fill(
 
     // Whoever joins after the stretch can't take any of it, so their head start can wait.
     whole_burdens = starts.added_to(burdens, policy, people, calendar, stretch.to - 1)
-    if offer.best_offer(calendar, people, whole_burdens, policy, role, stretch) is some(taken) {
+    if offer.best_offer(calendar, people, whole_burdens, spells, policy, role, stretch)
+        is some(taken) {
       spec earlier = calendar
-      give(edit calendar, edit burdens, people, policy, role, taken)
+      give(edit calendar, edit burdens, edit spells, people, policy, role, taken)
       proof fewer_open(earlier, calendar, role, shift, taken.parts[0].from, shift.to)
     } else {
       from = stretch.to
@@ -218,6 +239,7 @@ fn fill(
 fn give(
   edit calendar: Calendar,
   edit burdens: List<Int>,
+  edit spells: List<Spells?>,
   people: [Person],
   policy: Policy,
   role: Role,
@@ -245,6 +267,7 @@ fn give(
     spec earlier = calendar
     calendar.assign(role, part, taken.person)
     burdens[taken.person] += policy.weigh(people[taken.person], role, part).weighted
+    if edit spells[taken.person] is some(theirs) { theirs.add(part) }
     proof burden.span_given(
       policy, people, earlier, calendar, role, part, none, taken.person, all_time.to,
     )

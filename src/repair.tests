@@ -143,3 +143,11 @@ test "someone who joins during a shift has a head start from as much of it as is
   expect turns("{text}\ncarried cho 30", :backup)[0] == "cho 06T00:00 07T00:00"
   expect turns("{text}\ncarried cho 50", :backup)[1] == "ben 06T08:00 07T00:00"
 }
+
+test "time away is caught up on, but never past the limit" {
+  given = input_of("{team}\nperson eve Z\nrest 48h 1d\naway ana 2027-07-01 2027-07-21")
+  calendar = repair(given, between("2027-01-01T00:00Z", "2028-01-01T00:00Z"))
+  expect spell.by_person(given.people, calendar).all(theirs => theirs?.over_limit(0) == [])
+  totals = given.policy.totals(given.people, calendar).map(total => total.weighted)
+  expect totals.all(one => totals.all(other => one - other <= 66 * 60))
+}

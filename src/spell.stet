@@ -56,6 +56,32 @@ fn Spell.join(self, other: Spell) -> Spell {
   Spell { span, length: @length + other.length }
 }
 
+// Returns how far over their limit the person would be if they took these parts of a stretch, by
+// the longest spell that any part would lie in. That's 0 if they wouldn't be over.
+pub fn Spells.excess_with(self, stretch: Span, parts: [Span]) -> Int {
+  var supposed = @near(stretch)
+  for part in parts { supposed.add(part) }
+
+  var excess = 0
+  for part in parts {
+    excess = max(excess, supposed.length_at(part.from) - @limit.on_call)
+  }
+
+  excess
+}
+
+// Copies just the spells that duty in `span` could add to.
+fn Spells.near(self, span: Span) -> Spells {
+  first = @list.partition_point(spell => span.from - spell.span.to >= @limit.rest)
+  end = @list.partition_point(spell => spell.span.from - span.to < @limit.rest)
+  Spells { limit: @limit, list: copy @list[first..end] }
+}
+
+// Returns the length of the spell that a minute on call lies in.
+fn Spells.length_at(self, minute: Minute) -> Int {
+  @list[@list.partition_point(spell => spell.span.to <= minute)].length
+}
+
 // Lists the spells that exceed the limit and end after `now`, earliest first.
 pub fn Spells.over_limit(self, now: Minute) -> List<Spell> {
   @list.filter(spell => spell.length > @limit.on_call and spell.span.to > now)
