@@ -32,7 +32,7 @@ pub fn Burden.add(edit self, more: Burden) {
 
 // What one minute weighs, by README.md's rule. There's no duty outside `all_time`.
 pub spec fn Policy.weight_at(self, person: Person, role: Role, minute: Minute) -> Int {
-  if not all_time.has(minute) { return 0 }
+  if not (all_time.from <= minute < all_time.to) { return 0 }
   local = minute + person.offsets.at(minute)
   time_of_day = local.floor_mod(per_day)
   is_night = if @night.from < @night.to {
@@ -61,7 +61,7 @@ pub spec fn Policy.duty(
 ) -> Int {
   person = people.get(id) else return 0
   range_list(all_time.from, end).sum(minute => {
-    if all_time.has(minute) and calendar.holder(role, minute) == id {
+    if all_time.from <= minute < all_time.to and calendar.holder(role, minute) == id {
       @weight_at(person, role, minute)
     } else {
       0

@@ -148,6 +148,14 @@ fn refuse_repeats(lines: [Line]) {
     }
 
     settled = subjects(line.statement)
+    prove every seen in lines[..at] {
+      if meaning.repeats(seen.statement, line.statement) {
+        any subject in settled { places.has(subject) }
+      }
+    } by {
+      same_subject(seen.statement, line.statement)
+    }
+
     for subject in settled {
       if places.get(subject) is some(earlier) {
         fail BadLine { place: line.place, message: "{subject} is already given at {earlier}" }
@@ -248,6 +256,20 @@ fn Builder.add_holiday(edit self, day: Span, names: [Text], line: Line) {
 }
 
 fn Builder.add_limit(edit self, limit: Limit, names: [Text], line: Line) {
+  proved require @has_ids()
+  claim identical(self, Builder {
+    ..old self,
+    input: Input { ..old @input, people: @input.people },
+  })
+
+  claim @input.people.size == old @input.people.size
+  claim if succeeds {
+    every id, member in old @input.people {
+      is_theirs = names.is_empty() or any name in names { name == member.name }
+      adds_limit(member, @input.people[id], limit, is_theirs)
+    }
+  }
+
   if limit.on_call < @input.handover.interval {
     hours = @input.handover.interval / per_hour
     message = "the limit is shorter than the handover interval of {hours}h"
@@ -259,7 +281,13 @@ fn Builder.add_limit(edit self, limit: Limit, names: [Text], line: Line) {
     return
   }
 
-  for name in names { @input.people[@id(name, line)].limit = limit }
+  for at, name in names {
+    invariant every id, member in old @input.people {
+      adds_limit(member, @input.people[id], limit, any done in names[..at] { done == member.name })
+    }
+
+    @input.people[@id(name, line)].limit = limit
+  }
 }
 
 fn Builder.id(self, name: Str, line: Line) -> PersonId {

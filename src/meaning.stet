@@ -17,6 +17,7 @@ pub spec fn repeats(one: Statement, other: Statement) -> Bool {
       | (:carried(a, _), :carried(b, _)) => a == b
     (:clock(a, a_from, _), :clock(b, b_from, _)) => a == b and a_from == b_from
     (:weight(a, _), :weight(b, _)) => a == b
+    (:rest(_, a), :rest(_, b)) => (a.is_empty() and b.is_empty()) or any name in a { b.has(name) }
     (:night(_), :night(_)) | (:handover(_), :handover(_)) => true
     else => false
   }
@@ -138,6 +139,26 @@ pub spec fn has_carried(lines: [Line], member: Person) -> Bool {
       or any line in lines { line.statement is :carried(name, _) and name == member.name })
 }
 
+// Whether a line gives a limit to this name, or to everyone.
+pub spec fn gives_limit(said: Statement, name: Str) -> Bool {
+  said is :rest(_, names) and (names.is_empty() or any named in names { named == name })
+}
+
+spec fn names_in_limit(said: Statement, name: Str) -> Bool {
+  said is :rest(_, names) and any named in names { named == name }
+}
+
+// Whether the person has the limit that names them, or else the general one, or else none.
+pub spec fn has_limit(lines: [Line], member: Person) -> Bool {
+  has_own = any line in lines { names_in_limit(line.statement, member.name) }
+  every line in lines {
+    if line.statement is :rest(limit, names)
+        and (names_in_limit(line.statement, member.name) or (names.is_empty() and not has_own)) {
+      member.limit == limit
+    }
+  } and (member.limit is none or any line in lines { gives_limit(line.statement, member.name) })
+}
+
 // Whether each setting is as its line gives it, or else is README.md's default.
 pub spec fn has_settings(lines: [Line], policy: Policy, handover: Handover) -> Bool {
   every line in lines {
@@ -165,6 +186,7 @@ pub spec fn describes(lines: [Line], member: Person) -> Bool {
     and has_clock(lines, member)
     and has_holidays(lines, member)
     and has_carried(lines, member)
+    and has_limit(lines, member)
 }
 
 // Whether each turn's line holds for all of its minutes, and nobody has a minute without a line.

@@ -131,9 +131,11 @@ pub fn repair(given: Input, ahead: Span) -> Calendar {
     invariant only_fills(kept, calendar, given.people, ahead)
     invariant is_full(calendar, given.people, :primary, ahead.from, primary_end)
     invariant is_full(calendar, given.people, :backup, ahead.from, backup_end)
+    invariant starts.agree(given.policy, given.people, calendar) and starts.latest <= backup_end
 
     // Nothing before `backup_end` changes again, so these head starts are final.
     starts.advance(given.policy, given.people, calendar, backup_end)
+    spec settled = calendar
 
     rest = Span { from: backup_end, to: ahead.to }
     backup_shift = next_shift(given, calendar, :backup, rest)
@@ -147,6 +149,8 @@ pub fn repair(given: Input, ahead: Span) -> Calendar {
       invariant given.policy.are_burdens(burdens, given.people, calendar)
       invariant only_fills(kept, calendar, given.people, ahead)
       invariant is_full(calendar, given.people, :primary, ahead.from, primary_end)
+      invariant starts.agree(given.policy, given.people, calendar)
+      invariant only_fills(settled, calendar, given.people, rest)
 
       shift = next_shift(given, calendar, :primary, Span { from: primary_end, to: ahead.to })
       fill(
@@ -174,6 +178,10 @@ pub fn repair(given: Input, ahead: Span) -> Calendar {
     )
     prove is_full(calendar, given.people, :backup, ahead.from, backup_shift.to)
     if may_trade {
+      spec filled = calendar
+      prove only_fills(settled, calendar, given.people, rest)
+      prove settled.holder(:primary, backup_end) is none
+        and settled.holder(:backup, backup_end) is none
       trade.trade_if_due(
         edit calendar,
         edit burdens,
@@ -182,6 +190,7 @@ pub fn repair(given: Input, ahead: Span) -> Calendar {
         given.policy,
         backup_shift,
       )
+      proof head_start.still_agree(starts, given.policy, given.people, filled, calendar)
     }
 
     backup_end = backup_shift.to
@@ -206,7 +215,8 @@ fn fill(
   shift: Span,
 ) {
   proved require all_time.includes(shift) and policy.are_burdens(burdens, people, calendar)
-  claim policy.are_burdens(burdens, people, calendar)
+  proved require starts.agree(policy, people, calendar) and starts.latest <= shift.from
+  claim policy.are_burdens(burdens, people, calendar) and starts.agree(policy, people, calendar)
   claim only_fills(old calendar, calendar, people, shift)
   claim is_full(calendar, people, role, shift.from, shift.to)
 
@@ -216,6 +226,7 @@ fn fill(
 
     // `from` only moves past a stretch that's taken, or that nobody can take any of.
     invariant is_full(calendar, people, role, shift.from, from)
+    invariant starts.agree(policy, people, calendar)
 
     stretch = Span { from, to: calendar.rota(role).run_end(Span { from, to: shift.to }) }
     if calendar.holder(role, from) is not none {
@@ -229,6 +240,7 @@ fn fill(
         is some(taken) {
       spec earlier = calendar
       give(edit calendar, edit burdens, edit spells, people, policy, role, taken)
+      proof head_start.still_agree(starts, policy, people, earlier, calendar)
       proof fewer_open(earlier, calendar, role, shift, taken.parts[0].from, shift.to)
     } else {
       from = stretch.to

@@ -4,7 +4,7 @@ import ./burden { Policy }
 import ./calendar { Calendar, Role }
 import ./head_start { HeadStarts }
 import ./minutes { Minute, Span, all_time }
-import ./person { Person, PersonId }
+import ./person { Person, PersonId, is_free }
 
 // Whether `first` has the whole shift as primary and `second` as backup, and by README.md's rule
 // they're to trade. The calendar counts the shift in both burdens, so it's taken off again.
@@ -29,8 +29,8 @@ spec fn is_due(
   }
 
   cost = policy.weight_of(primary, :primary, shift.from, shift.to)
-  first_burden = policy.burden_of(people, calendar, first) - cost
-  second_burden = policy.burden_of(people, calendar, second)
+  first_burden = head_start.whole_burden(policy, people, calendar, first) - cost
+  second_burden = head_start.whole_burden(policy, people, calendar, second)
     - policy.weight_of(backup, :backup, shift.from, shift.to)
   has_shift and has_gone_longer and second_burden - first_burden <= cost
 }
@@ -56,6 +56,10 @@ pub fn trade_if_due(
   shift: Span,
 ) {
   proved require all_time.includes(shift) and policy.are_burdens(burdens, people, calendar)
+  proved require starts.agree(policy, people, calendar) and starts.reach(people, shift.from)
+  proved require every role: Role {
+    if calendar.holder(role, shift.from) is some(id) { is_free(people, id, shift.from) }
+  }
 
   // Each is charged for the role that they get.
   claim policy.are_burdens(burdens, people, calendar)
@@ -85,6 +89,8 @@ pub fn trade_if_due(
   cost = policy.weigh(people[first], :primary, shift).weighted
   first_burden = burdens[first] - cost
   second_burden = burdens[second] - policy.weigh(people[second], :backup, shift).weighted
+  prove starts.amounts[first] == head_start.amount_of(policy, people, calendar, first)
+  prove starts.amounts[second] == head_start.amount_of(policy, people, calendar, second)
   if second_burden + starts.amounts[second] - (first_burden + starts.amounts[first]) > cost {
     return
   }

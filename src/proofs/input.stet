@@ -30,6 +30,19 @@ spec fn is_updated(said: Statement, before: Person, after: Person) -> Bool {
       } else {
         before.carried_hours
       })
+    and after.limit
+      == (if said is :rest(limit, _) and meaning.gives_limit(said, before.name) {
+        some(limit)
+      } else {
+        before.limit
+      })
+    and (if said is :joins(name, _) and name == before.name {
+      every minute: Minute {
+        after.joins_after(minute) == meaning.defers(said, before, minute)
+      }
+    } else {
+      after.joins == before.joins
+    })
     and every local: Minute {
       after.holidays.at(local)
         == (before.holidays.at(local) or meaning.gives_holiday(said, before.name, local))
@@ -46,23 +59,27 @@ spec fn is_updated(said: Statement, before: Person, after: Person) -> Bool {
     }
     and (said is :clock(_, _, _) or identical(after.offsets, before.offsets))
     and every minute: Minute {
-      after.status_at(minute)
+      after.status.at(minute)
         == if meaning.books(said, before, :left, minute) {
           :left
         } else if meaning.books(said, before, :away, minute) {
           :away
         } else {
-          before.status_at(minute)
+          before.status.at(minute)
         }
     }
 }
 
 spec fn is_new(member: Person, name: Str, offset: Offset) -> Bool {
-  member.name == name and member.carried_hours == 0 and every minute: Minute {
-    member.offsets.at(minute) == offset
-      and not member.holidays.at(minute)
-      and member.status.at(minute) == :free
-  }
+  member.name == name
+    and member.carried_hours == 0
+    and member.joins is none
+    and member.limit is none
+    and every minute: Minute {
+      member.offsets.at(minute) == offset
+        and not member.holidays.at(minute)
+        and member.status.at(minute) == :free
+    }
 }
 
 spec fn is_team_updated(said: Statement, before: [Person], after: [Person]) -> Bool {
@@ -75,6 +92,10 @@ spec fn adds_holiday(before: Person, after: Person, day: Span, is_theirs: Bool) 
   identical(after, Person { ..before, holidays: after.holidays }) and every local: Minute {
     after.holidays.at(local) == (before.holidays.at(local) or (is_theirs and day.has(local)))
   }
+}
+
+spec fn adds_limit(before: Person, after: Person, limit: Limit, is_theirs: Bool) -> Bool {
+  identical(after, Person { ..before, limit: if is_theirs { some(limit) } else { before.limit } })
 }
 
 spec fn are_settings_updated(said: Statement, before: Input, after: Input) -> Bool {
@@ -124,10 +145,15 @@ spec fn is_next(done: [Line], line: Line) -> Bool {
 proof fn member_kept(done: [Line], line: Line, before: Person, after: Person) {
   require is_next(done, line), is_updated(line.statement, before, after)
   require not (line.statement is :person(name, _) and name == before.name)
-  claim if meaning.has_absences(done, before) { meaning.has_absences(done + [line], after) }
+  claim if meaning.has_joining(done, before) { meaning.has_joining(done + [line], after) }
+  claim if meaning.has_joining(done, before) and meaning.has_absences(done, before) {
+    meaning.has_absences(done + [line], after)
+  }
+
   claim if meaning.has_clock(done, before) { meaning.has_clock(done + [line], after) }
   claim if meaning.has_holidays(done, before) { meaning.has_holidays(done + [line], after) }
   claim if meaning.has_carried(done, before) { meaning.has_carried(done + [line], after) }
+  claim if meaning.has_limit(done, before) { meaning.has_limit(done + [line], after) }
 }
 
 spec fn is_built(lines: [Line], member: Person) -> Bool {
@@ -176,4 +202,22 @@ spec fn have_same_lines(one: [Line], other: [Line]) -> Bool {
 proof fn member_done(sorted: [Line], lines: [Line], member: Person) {
   require have_same_lines(sorted, lines), is_built(sorted, member)
   claim meaning.describes(lines, member)
+}
+
+proof fn same_subject(one: Statement, other: Statement) {
+  claim if subjects(one) returns first and subjects(other) returns second {
+    if meaning.repeats(one, other) {
+      any subject in first { second.has(subject) }
+    }
+  }
+
+  if subjects(one) returns first and subjects(other) returns second {
+    if (one, other) is (:rest(_, a), :rest(_, b)) and not a.is_empty() {
+      if a.find_where(name => b.has(name)) is some(i) and b.find(a[i]) is some(j) {
+        prove first[i] == second[j]
+      }
+    } else if meaning.repeats(one, other) {
+      prove first[0] == second[0]
+    }
+  }
 }
