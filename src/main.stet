@@ -9,6 +9,7 @@ import ./input { BadLine, Line }
 import ./minutes { Minute, Span }
 import ./repair
 import ./report
+import ./spell
 
 // Mends and extends an on-call calendar, and prints it with each person's changes.
 data Options {
@@ -96,10 +97,18 @@ fn run(options: Options) {
       and identical(people, given.people)
   }
 
+  // The warnings are about that calendar too, from now on.
+  claim before spell.long_spells(people, shown, from) {
+    last repair.repair(given, ahead) returned repaired
+      and identical((shown, from), (repaired, ahead.from))
+      and identical(people, given.people)
+  }
+
   // Once the output is written, the run succeeds just if no gap lies ahead.
   claim if succeeds or fails :gaps_remain(_) {
     report.calendar_text called
       and changes.changes_by_person called
+      and spell.long_spells called
       and io.write_stdout returned _
       and last repair.repair(_, ahead) returned repaired
       and (succeeds) == every minute in ahead.from..ahead.to { repaired.is_covered(minute) }

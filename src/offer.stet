@@ -5,7 +5,7 @@ import ./burden { Policy }
 import ./calendar { Calendar, Role }
 import ./minutes { Minute, Span, covers }
 import ./person { Person, PersonId, is_free }
-import ./spell { Spells }
+import ./spell { Minutes, Spells }
 
 pub data Offer {
   person: PersonId,
@@ -46,6 +46,24 @@ spec fn free_minutes(
 ) -> Int {
   range_list(stretch.from, end)
     .count(minute => stretch.has(minute) and can_take(calendar, people, id, role, minute))
+}
+
+spec fn takeable(
+  calendar: Calendar,
+  people: [Person],
+  id: PersonId,
+  role: Role,
+  stretch: Span,
+) -> Minutes {
+  opaque
+
+  claim every minute: Minute {
+    result.has(minute) == (stretch.has(minute) and can_take(calendar, people, id, role, minute))
+  }
+
+  spell.minutes_in(stretch).filter(
+    minute => stretch.from <= minute < stretch.to and can_take(calendar, people, id, role, minute)
+  )
 }
 
 // Whether `chosen` may have the stretch ahead of `other`. Being free for half of it counts first,
@@ -125,7 +143,17 @@ pub fn best_offer(
     if parts.is_empty() { continue }
 
     is_under_half = 2 * parts.sum(part => part.length()) < stretch.length()
-    excess = if spells[id] is some(theirs) { theirs.excess_with(stretch, parts) } else { 0 }
+    excess = if spells[id] is some(theirs) {
+      theirs.excess_with(
+        stretch,
+        parts,
+        proof_only(spell.duty_of(calendar, id)),
+        proof_only(takeable(calendar, people, id, role, stretch)),
+      )
+    } else {
+      0
+    }
+
     cost = policy.weigh(person, role, stretch).weighted
     offer = Offer { person: id, stretch, parts, is_under_half, excess, burden: burdens[id], cost }
     if best is some(rival) and rival.rank() <= offer.rank() { continue }

@@ -147,7 +147,7 @@ test "someone who joins during a shift has a head start from as much of it as is
 test "time away is caught up on, but never past the limit" {
   given = input_of("{team}\nperson eve Z\nrest 48h 1d\naway ana 2027-07-01 2027-07-21")
   calendar = repair(given, between("2027-01-01T00:00Z", "2028-01-01T00:00Z"))
-  expect spell.by_person(given.people, calendar).all(theirs => theirs?.over_limit(0) == [])
+  expect spell.long_spells(given.people, calendar, 0).all(list => list.is_empty())
   totals = given.policy.totals(given.people, calendar).map(total => total.weighted)
   expect totals.all(one => totals.all(other => one - other <= 66 * 60))
 }

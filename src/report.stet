@@ -82,7 +82,7 @@ pub fn changes_text(given: Input, repaired: Calendar, ahead: Span) -> Text {
   lists = changes.changes_by_person(given.calendar, repaired, given.people, ahead)
   before = head_start.totals(given.policy, given.people, given.calendar)
   after = head_start.totals(given.policy, given.people, repaired)
-  spells = spell.by_person(given.people, repaired)
+  long_spells = spell.long_spells(given.people, repaired, ahead.from)
 
   var text = "# Changes as of {minutes.format(ahead.from)}, on each person's own clock\n"
   for id, person in given.people {
@@ -92,8 +92,7 @@ pub fn changes_text(given: Input, repaired: Calendar, ahead: Span) -> Text {
       text.add("#   {describe_change(change, person, given.people)}\n")
     }
 
-    theirs = spells[id] else continue
-    for long in theirs.over_limit(ahead.from) { text.add("#   {describe_spell(long, person)}\n") }
+    for long in long_spells[id] { text.add("#   {describe_spell(long, person)}\n") }
   }
 
   text
