@@ -3,7 +3,8 @@ part proofs/offer
 
 import ./burden { Policy }
 import ./calendar { Calendar, Role }
-import ./minutes { Minute, Span, covers }
+import ./head_start { whole_burden }
+import ./minutes { Minute, Span, all_time, covers }
 import ./person { Person, PersonId, is_free }
 import ./spell { Minutes, Spells }
 
@@ -66,12 +67,29 @@ spec fn takeable(
   )
 }
 
-// Whether `chosen` may have the stretch ahead of `other`. Being free for half of it counts first,
-// and then the lesser burden.
+// How far over their limit the person would be if they took all that they can of the stretch.
+pub spec fn excess_of(
+  calendar: Calendar,
+  people: [Person],
+  id: PersonId,
+  role: Role,
+  stretch: Span,
+) -> Int {
+  opaque
+
+  claim result >= 0
+
+  limit = people.get(id)?.limit else return 0
+  taken = takeable(calendar, people, id, role, stretch)
+  spell.excess_of(spell.duty_of(calendar, id), taken, limit, all_time.to)
+}
+
+// Whether `chosen` may have the stretch ahead of `other`. Not being over counts first, then being
+// free for half of it, then the lesser excess, and then the lesser burden.
 pub spec fn goes_before(
   calendar: Calendar,
   people: [Person],
-  burdens: [Int],
+  policy: Policy,
   role: Role,
   stretch: Span,
   chosen: PersonId,
@@ -81,9 +99,49 @@ pub spec fn goes_before(
   theirs = free_minutes(calendar, people, other, role, stretch, stretch.to)
   if theirs == 0 { return true }
 
+  my_excess = excess_of(calendar, people, chosen, role, stretch)
+  their_excess = excess_of(calendar, people, other, role, stretch)
+  if (my_excess == 0) != (their_excess == 0) { return my_excess == 0 }
+
   length = stretch.to - stretch.from
   if (2 * mine >= length) != (2 * theirs >= length) { return 2 * mine >= length }
-  burdens.get(chosen) is some(least) and burdens.get(other) is some(rival) and least <= rival
+  if my_excess != their_excess { return my_excess < their_excess }
+  whole_burden(policy, people, calendar, chosen) <= whole_burden(policy, people, calendar, other)
+}
+
+// Whether a minute that the person would take would then lie in a spell longer than their limit.
+spec fn would_be_over(
+  calendar: Calendar,
+  people: [Person],
+  id: PersonId,
+  role: Role,
+  stretch: Span,
+) -> Bool {
+  limit = people.get(id)?.limit else return false
+  duty = spell.duty_of(calendar, id).union(takeable(calendar, people, id, role, stretch))
+  any minute in stretch.from..stretch.to {
+    can_take(calendar, people, id, role, minute)
+      and spell.spell_length(duty, limit.rest, minute) > limit.on_call
+  }
+}
+
+// Whether `chosen` keeps their rest, or else nobody who's free for any of the stretch could.
+pub spec fn spares_rest(
+  calendar: Calendar,
+  people: [Person],
+  role: Role,
+  stretch: Span,
+  chosen: PersonId,
+) -> Bool {
+  opaque
+
+  not would_be_over(calendar, people, chosen, role, stretch) or every id in 0..people.size {
+    every minute in stretch.from..stretch.to {
+      if can_take(calendar, people, id, role, minute) {
+        would_be_over(calendar, people, id, role, stretch)
+      }
+    }
+  }
 }
 
 // Returns none if nobody is free for any of the stretch.
@@ -96,6 +154,13 @@ pub fn best_offer(
   role: Role,
   stretch: Span,
 ) -> Offer? {
+  proved require all_time.includes(stretch) and spell.agree(spells, people, calendar, all_time.to)
+  proved require every minute in stretch.from..stretch.to { calendar.holder(role, minute) is none }
+  proved require every id, person in people {
+    person.joins_after(stretch.to - 1)
+      or burdens.get(id) == whole_burden(policy, people, calendar, id)
+  }
+
   claim if result is some(offer) {
     every minute: Minute {
       covers(offer.parts, minute)
@@ -119,14 +184,17 @@ pub fn best_offer(
 
   claim if result is some(offer) {
     every id in 0..people.size {
-      goes_before(calendar, people, burdens, role, stretch, offer.person, id)
+      goes_before(calendar, people, policy, role, stretch, offer.person, id)
     }
   }
+
+  claim if result is some(offer) { spares_rest(calendar, people, role, stretch, offer.person) }
 
   var best: Offer? = none
   for id, person in people {
     invariant if best is some(offer) {
-      burdens.get(offer.person) == offer.burden
+      offer.burden == whole_burden(policy, people, calendar, offer.person)
+        and offer.excess == excess_of(calendar, people, offer.person, role, stretch)
         and offer.is_under_half
           == (2 * free_minutes(calendar, people, offer.person, role, stretch, stretch.to)
             < stretch.length())
@@ -134,7 +202,7 @@ pub fn best_offer(
 
     invariant every earlier in 0..id {
       match best {
-        some(offer) => goes_before(calendar, people, burdens, role, stretch, offer.person, earlier)
+        some(offer) => goes_before(calendar, people, policy, role, stretch, offer.person, earlier)
         none => free_minutes(calendar, people, earlier, role, stretch, stretch.to) == 0
       }
     }
@@ -154,10 +222,18 @@ pub fn best_offer(
       0
     }
 
+    prove excess == excess_of(calendar, people, id, role, stretch)
+    prove covers(parts, parts[0].from) and not person.joins_after(stretch.to - 1)
     cost = policy.weigh(person, role, stretch).weighted
     offer = Offer { person: id, stretch, parts, is_under_half, excess, burden: burdens[id], cost }
     if best is some(rival) and rival.rank() <= offer.rank() { continue }
     best = offer
+  }
+
+  prove if best is some(offer) { spares_rest(calendar, people, role, stretch, offer.person) } by {
+    if best is some(offer) {
+      first_spares_rest(calendar, people, policy, role, stretch, offer.person)
+    }
   }
 
   best

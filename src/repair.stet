@@ -92,18 +92,23 @@ pub fn repair(given: Input, ahead: Span) -> Calendar {
     }
   }
 
-  // Each stretch is offered to whoever is first in line, by the true burdens at that moment.
+  // Each stretch is offered to whoever is first in line, by the true spells and burdens at that
+  // moment.
   claim never uses Calendar.assign except [cut.cut_broken, give, trade.trade_if_due]
-  claim before give(so_far, carried, _, _, _, role, taken) {
-    given.policy.are_burdens(carried, given.people, so_far)
-      and every minute: Minute {
-        covers(taken.parts, minute)
-          == (taken.stretch.has(minute)
-            and can_take(so_far, given.people, taken.person, role, minute))
-      }
+  claim before give(so_far, _, _, _, _, role, taken) {
+    every minute: Minute {
+      covers(taken.parts, minute)
+        == (taken.stretch.has(minute)
+          and can_take(so_far, given.people, taken.person, role, minute))
+    }
       and every id in 0..given.people.size {
-        offer.goes_before(so_far, given.people, carried, role, taken.stretch, taken.person, id)
+        offer.goes_before(so_far, given.people, given.policy, role, taken.stretch, taken.person, id)
       }
+  }
+
+  // Nobody is put over their limit while someone who's free for any of the stretch wouldn't be.
+  claim before give(so_far, _, _, _, _, role, taken) {
+    offer.spares_rest(so_far, given.people, role, taken.stretch, taken.person)
   }
 
   // Only a shift that was wholly open in both roles can be traded.
@@ -132,6 +137,7 @@ pub fn repair(given: Input, ahead: Span) -> Calendar {
     invariant is_full(calendar, given.people, :primary, ahead.from, primary_end)
     invariant is_full(calendar, given.people, :backup, ahead.from, backup_end)
     invariant starts.agree(given.policy, given.people, calendar) and starts.latest <= backup_end
+    invariant spell.agree(spells, given.people, calendar, all_time.to)
 
     // Nothing before `backup_end` changes again, so these head starts are final.
     starts.advance(given.policy, given.people, calendar, backup_end)
@@ -150,6 +156,7 @@ pub fn repair(given: Input, ahead: Span) -> Calendar {
       invariant only_fills(kept, calendar, given.people, ahead)
       invariant is_full(calendar, given.people, :primary, ahead.from, primary_end)
       invariant starts.agree(given.policy, given.people, calendar)
+      invariant spell.agree(spells, given.people, calendar, all_time.to)
       invariant only_fills(settled, calendar, given.people, rest)
 
       shift = next_shift(given, calendar, :primary, Span { from: primary_end, to: ahead.to })
@@ -191,6 +198,7 @@ pub fn repair(given: Input, ahead: Span) -> Calendar {
         backup_shift,
       )
       proof head_start.still_agree(starts, given.policy, given.people, filled, calendar)
+      proof spell.still_agree(spells, given.people, filled, calendar)
     }
 
     backup_end = backup_shift.to
@@ -216,6 +224,8 @@ fn fill(
 ) {
   proved require all_time.includes(shift) and policy.are_burdens(burdens, people, calendar)
   proved require starts.agree(policy, people, calendar) and starts.latest <= shift.from
+  proved require spell.agree(spells, people, calendar, all_time.to)
+  claim spell.agree(spells, people, calendar, all_time.to)
   claim policy.are_burdens(burdens, people, calendar) and starts.agree(policy, people, calendar)
   claim only_fills(old calendar, calendar, people, shift)
   claim is_full(calendar, people, role, shift.from, shift.to)
@@ -227,6 +237,7 @@ fn fill(
     // `from` only moves past a stretch that's taken, or that nobody can take any of.
     invariant is_full(calendar, people, role, shift.from, from)
     invariant starts.agree(policy, people, calendar)
+    invariant spell.agree(spells, people, calendar, all_time.to)
 
     stretch = Span { from, to: calendar.rota(role).run_end(Span { from, to: shift.to }) }
     if calendar.holder(role, from) is not none {
@@ -258,13 +269,18 @@ fn give(
   taken: Offer,
 ) {
   proved require policy.are_burdens(burdens, people, calendar)
+  proved require spell.agree(spells, people, calendar, all_time.to)
   proved require minutes.are_in_order(taken.parts)
     and every part in taken.parts { all_time.includes(part) }
   proved require every minute: Minute {
-    if covers(taken.parts, minute) { calendar.holder(role, minute) is none }
+    if covers(taken.parts, minute) {
+      calendar.holder(role, minute) is none
+        and calendar.holder(role.other(), minute) != taken.person
+    }
   }
 
   claim policy.are_burdens(burdens, people, calendar)
+  claim spell.agree(spells, people, calendar, all_time.to)
   claim identical(calendar.rota(role.other()), (old calendar).rota(role.other()))
   claim every minute: Minute {
     calendar.holder(role, minute)
@@ -276,6 +292,8 @@ fn give(
   }
 
   for part in taken.parts {
+    invariant spell.agree(spells, people, calendar, all_time.to)
+
     spec earlier = calendar
     calendar.assign(role, part, taken.person)
     burdens[taken.person] += policy.weigh(people[taken.person], role, part).weighted

@@ -1,4 +1,4 @@
-// A lemma about counting free minutes a piece at a time.
+// Lemmas about counting free minutes, and about what the order of offers ensures.
 part of offer
 
 // Minutes that someone can all take, or can't take any of, can be counted at once.
@@ -23,5 +23,64 @@ proof fn all_or_none(
 
   if from < to {
     all_or_none(calendar, people, id, role, stretch, from, to - 1)
+  }
+}
+
+proof fn over_is_excess(
+  calendar: Calendar,
+  people: [Person],
+  id: PersonId,
+  role: Role,
+  stretch: Span,
+) {
+  require all_time.includes(stretch)
+  claim would_be_over(calendar, people, id, role, stretch)
+    == (excess_of(calendar, people, id, role, stretch) > 0)
+}
+
+proof fn none_free(
+  calendar: Calendar,
+  people: [Person],
+  id: PersonId,
+  role: Role,
+  stretch: Span,
+  end: Minute,
+) {
+  require stretch.from <= end <= stretch.to
+  claim if free_minutes(calendar, people, id, role, stretch, end) == 0 {
+    every minute in stretch.from..end { not can_take(calendar, people, id, role, minute) }
+  }
+
+  decreases end - stretch.from
+
+  if end > stretch.from { none_free(calendar, people, id, role, stretch, end - 1) }
+}
+
+proof fn first_spares_rest(
+  calendar: Calendar,
+  people: [Person],
+  policy: Policy,
+  role: Role,
+  stretch: Span,
+  chosen: PersonId,
+) {
+  require all_time.includes(stretch)
+  require every id in 0..people.size {
+    goes_before(calendar, people, policy, role, stretch, chosen, id)
+  }
+
+  claim spares_rest(calendar, people, role, stretch, chosen)
+
+  if would_be_over(calendar, people, chosen, role, stretch) {
+    over_is_excess(calendar, people, chosen, role, stretch)
+    prove every id in 0..people.size {
+      would_be_over(calendar, people, id, role, stretch)
+        or every minute in stretch.from..stretch.to {
+          not can_take(calendar, people, id, role, minute)
+        }
+    } by {
+      over_is_excess(calendar, people, id, role, stretch)
+      none_free(calendar, people, id, role, stretch, stretch.to)
+    }
   }
 }

@@ -243,3 +243,15 @@ proof fn same_long_spells(list: [Spell], one: Minutes, other: Minutes, limit: Li
     same_length(one, other, limit.rest, minute)
   }
 }
+
+// It makes no difference to a spell which role its owner has.
+pub proof fn still_agree(all: [Spells?], people: [Person], before: Calendar, after: Calendar) {
+  require agree(all, people, before, all_time.to)
+  require every minute: Minute {
+    was = (before.holder(:primary, minute), before.holder(:backup, minute))
+    crew = (after.holder(:primary, minute), after.holder(:backup, minute))
+    crew == was or crew == (was.1, was.0)
+  }
+
+  claim agree(all, people, after, all_time.to)
+}
