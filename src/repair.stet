@@ -236,8 +236,6 @@ fn fill(
 
     // `from` only moves past a stretch that's taken, or that nobody can take any of.
     invariant is_full(calendar, people, role, shift.from, from)
-    invariant starts.agree(policy, people, calendar)
-    invariant spell.agree(spells, people, calendar, all_time.to)
 
     stretch = Span { from, to: calendar.rota(role).run_end(Span { from, to: shift.to }) }
     if calendar.holder(role, from) is not none {

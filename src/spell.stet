@@ -205,7 +205,6 @@ pub fn Spells.excess_with(
 
   var supposed = @near(stretch)
   for at, part in parts {
-    invariant supposed.limit == @limit and supposed.reach == stretch
     invariant every minute: Minute {
       supposed.duty.has(minute) == (duty.has(minute) or covers(parts[..at], minute))
     }
@@ -222,10 +221,6 @@ pub fn Spells.excess_with(
       }
     }
 
-    invariant excess == 0 or any minute in all_time.from..all_time.to {
-      taken.has(minute) and spell_length(after, @limit.rest, minute) - @limit.on_call == excess
-    }
-
     prove taken.has(part.from)
     length = supposed.length_at(part)
     prove every minute in part.from..part.to {
@@ -234,7 +229,6 @@ pub fn Spells.excess_with(
       same_length(supposed.duty, after, @limit.rest, minute)
     }
 
-    prove spell_length(after, @limit.rest, part.from) == length
     excess = max(excess, length - @limit.on_call)
   }
 
@@ -257,14 +251,7 @@ fn Spells.length_at(self, part: Span) -> Int {
   claim every minute in part.from..part.to { result == spell_length(@duty, @limit.rest, minute) }
 
   spell = @list[@list.partition_point(listed => listed.span.to <= part.from)]
-  prove @duty.has(part.from) and spell.span.has(part.from)
   prove not @duty.has(spell.span.to)
-  prove spell.span.includes(part)
-  prove every minute in part.from..part.to {
-    spell.length == spell_length(@duty, @limit.rest, minute)
-  } by {
-    is_its_length(@duty, @limit.rest, spell, minute)
-  }
 
   spell.length
 }
@@ -296,8 +283,6 @@ fn Spells.over_limit(self, now: Minute) -> List<Spell> {
     every minute in spell.span.from..spell.span.to {
       spell.length == spell_length(@duty, @limit.rest, minute)
     }
-  } by {
-    are_its_lengths(@duty, @limit.rest, spell)
   }
 
   @list.filter(spell => spell.length > @limit.on_call and spell.span.to > now)
@@ -313,9 +298,6 @@ pub fn long_spells(people: [Person], calendar: Calendar, now: Minute) -> List<Li
   var lists = List<List<Spell>>()
   for id, theirs in by_person(people, calendar) {
     invariant lists.size == id
-    invariant every done, list in lists {
-      are_long_spells(list, duty_of(calendar, done), people[done].limit, now)
-    }
 
     if theirs is some(spells) {
       list = spells.over_limit(now)

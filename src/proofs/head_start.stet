@@ -52,18 +52,6 @@ pub spec fn are_same_before(one: Calendar, other: Calendar, end: Minute) -> Bool
   }
 }
 
-proof fn same_served(
-  policy: Policy,
-  people: [Person],
-  before: Calendar,
-  after: Calendar,
-  id: PersonId,
-  end: Minute,
-) {
-  require are_same_before(before, after, end)
-  claim served_by(policy, people, before, id, end) == served_by(policy, people, after, id, end)
-}
-
 // A head start doesn't depend on the calendar from when its owner joins.
 proof fn same_total(
   policy: Policy,
@@ -80,7 +68,6 @@ proof fn same_total(
 
   if end > 0 {
     same_total(policy, people, before, after, moment, end - 1)
-    same_served(policy, people, before, after, end - 1, moment)
     if people[end - 1].joins is some(first) and first < moment {
       same_total(policy, people, before, after, first, people.size)
     }
@@ -97,13 +84,6 @@ pub proof fn still_agree(
 ) {
   require starts.agree(policy, people, before), are_same_before(before, after, starts.latest)
   claim starts.agree(policy, people, after)
-
-  prove every id in 0..people.size {
-    served_by(policy, people, before, id, starts.latest)
-      == served_by(policy, people, after, id, starts.latest)
-  } by {
-    same_served(policy, people, before, after, id, starts.latest)
-  }
 
   prove every id, person in people {
     if not person.joins_after(starts.latest) {

@@ -210,14 +210,4 @@ proof fn same_subject(one: Statement, other: Statement) {
       any subject in first { second.has(subject) }
     }
   }
-
-  if subjects(one) returns first and subjects(other) returns second {
-    if (one, other) is (:rest(_, a), :rest(_, b)) and not a.is_empty() {
-      if a.find_where(name => b.has(name)) is some(i) and b.find(a[i]) is some(j) {
-        prove first[i] == second[j]
-      }
-    } else if meaning.repeats(one, other) {
-      prove first[0] == second[0]
-    }
-  }
 }

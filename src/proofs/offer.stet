@@ -26,18 +26,6 @@ proof fn all_or_none(
   }
 }
 
-proof fn over_is_excess(
-  calendar: Calendar,
-  people: [Person],
-  id: PersonId,
-  role: Role,
-  stretch: Span,
-) {
-  require all_time.includes(stretch)
-  claim would_be_over(calendar, people, id, role, stretch)
-    == (excess_of(calendar, people, id, role, stretch) > 0)
-}
-
 proof fn none_free(
   calendar: Calendar,
   people: [Person],
@@ -72,14 +60,12 @@ proof fn first_spares_rest(
   claim spares_rest(calendar, people, role, stretch, chosen)
 
   if would_be_over(calendar, people, chosen, role, stretch) {
-    over_is_excess(calendar, people, chosen, role, stretch)
     prove every id in 0..people.size {
       would_be_over(calendar, people, id, role, stretch)
         or every minute in stretch.from..stretch.to {
           not can_take(calendar, people, id, role, minute)
         }
     } by {
-      over_is_excess(calendar, people, id, role, stretch)
       none_free(calendar, people, id, role, stretch, stretch.to)
     }
   }

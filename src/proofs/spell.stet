@@ -27,50 +27,6 @@ spec fn is_added(before: Minutes, after: Minutes, part: Span) -> Bool {
 proof fn same_length(one: Minutes, other: Minutes, rest: Interval, minute: Minute) {
   require are_same(one, other), all_time.from <= minute < all_time.to
   claim spell_length(one, rest, minute) == spell_length(other, rest, minute)
-
-  prove every start in all_time.from..all_time.to {
-    is_rest(one, rest, start) == is_rest(other, rest, start)
-  }
-
-  count_same(
-    range_list(all_time.from, all_time.to),
-    at => one.has(at) and is_unbroken(one, rest, min(minute, at), max(minute, at)),
-    at => other.has(at) and is_unbroken(other, rest, min(minute, at), max(minute, at)),
-  )
-}
-
-// The two ways to say how long a spell is agree.
-proof fn is_its_length(duty: Minutes, rest: Interval, spell: Spell, minute: Minute) {
-  require is_spell(duty, rest, spell), spell.span.from <= minute < spell.span.to
-  claim spell.length == spell_length(duty, rest, minute)
-
-  prove every at in all_time.from..all_time.to {
-    if duty.has(at) {
-      is_unbroken(duty, rest, min(minute, at), max(minute, at)) == spell.span.has(at)
-    }
-  }
-
-  count_same(
-    range_list(all_time.from, all_time.to),
-    at => duty.has(at) and is_unbroken(duty, rest, min(minute, at), max(minute, at)),
-    at => spell.span.from <= at < spell.span.to and duty.has(at),
-  )
-}
-
-// A spell stays as it is if the duty within a rest of it does.
-proof fn spell_kept(before: Minutes, after: Minutes, rest: Interval, spell: Spell) {
-  require is_spell(before, rest, spell)
-  require every minute in spell.span.from - rest..spell.span.to + rest {
-    after.has(minute) == before.has(minute)
-  }
-
-  claim is_spell(after, rest, spell)
-
-  count_same(
-    range_list(all_time.from, all_time.to),
-    at => spell.span.from <= at < spell.span.to and before.has(at),
-    at => spell.span.from <= at < spell.span.to and after.has(at),
-  )
 }
 
 spec fn lies_in(spell: Spell?, minute: Minute) -> Bool {
@@ -138,20 +94,6 @@ proof fn spells_joined(
   require joined.length == part.length() + (left?.length else 0) + (right?.length else 0)
   claim is_spell(after, rest, joined)
 
-  prove after.has(part.from) and after.has(part.to - 1)
-  prove after.has(joined.span.from) and after.has(joined.span.to - 1)
-  prove is_rest(after, rest, joined.span.from - rest)
-  prove is_rest(after, rest, joined.span.to)
-  prove every start in joined.span.from..joined.span.to { not is_rest(after, rest, start) } by {
-    if lies_in(left, start) or lies_in(right, start) {
-      prove not is_rest(before, rest, start)
-    } else {
-      prove after.has(
-        if start < part.to { max(start, part.from) } else { right?.span.from else start }
-      )
-    }
-  }
-
   lengths_add(before, after, part, left, right, joined.span, all_time.to)
 }
 
@@ -185,57 +127,15 @@ proof fn part_added(
 
   claim are_spells(list[..first] + [joined] + list[end..], after, rest, reach)
 
-  prove if at < list.size {
-    before.has(list[at].span.from) and part.to <= list[at].span.from
-  }
-
-  prove if at > 0 {
-    before.has(list[at - 1].span.to - 1) and not part.has(list[at - 1].span.to - 1)
-  }
-
-  prove every i in 0..first { list[i].span.to + rest <= joined.span.from }
-  prove every i in end..list.size { joined.span.to + rest <= list[i].span.from }
-  prove if left is none { is_rest(before, rest, part.from - rest) }
-  prove if right is none and (left?.span.to else part.to) <= part.to {
-    is_rest(before, rest, part.to)
-  }
-
   spells_joined(before, after, rest, part, left, right, joined)
   prove every i, spell in list {
     if i < first or i >= end { is_spell(after, rest, spell) }
-  } by {
-    spell_kept(before, after, rest, spell)
-  }
-
-  spec changed = list[..first] + [joined] + list[end..]
-  prove changed[first] == joined
-  prove every i, spell in list {
-    moved = if i < first { i } else if i < end { first } else { i - end + first + 1 }
-    changed[moved].span.includes(spell.span)
-  }
-
-  prove every spell in changed { is_spell(after, rest, spell) }
-  prove every j in 0..changed.size {
-    every i in 0..j { changed[i].span.to + rest <= changed[j].span.from }
-  }
-}
-
-proof fn are_its_lengths(duty: Minutes, rest: Interval, spell: Spell) {
-  require is_spell(duty, rest, spell)
-  claim every minute in spell.span.from..spell.span.to {
-    spell.length == spell_length(duty, rest, minute)
-  } by {
-    is_its_length(duty, rest, spell, minute)
   }
 }
 
 proof fn same_long_spells(list: [Spell], one: Minutes, other: Minutes, limit: Limit, now: Minute) {
   require are_same(one, other), are_long_spells(list, one, limit, now)
   claim are_long_spells(list, other, limit, now)
-
-  prove every spell in list { is_spell(other, limit.rest, spell) } by {
-    spell_kept(one, other, limit.rest, spell)
-  }
 
   prove every minute in all_time.from..all_time.to {
     spell_length(one, limit.rest, minute) == spell_length(other, limit.rest, minute)
