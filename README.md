@@ -103,10 +103,11 @@ These are proved for every minute, for any input that's accepted. A proof says n
 that crashes or runs out of memory, and only tests show that good input is accepted.
 
 **The input**
-- A person is absent from the start of each `away` line to its end, and from their `leaves` line on,
-  for good, however their clock changes. They're free at all other times.
+- A person is absent until their `joins` line, from the start of each `away` line to its end, and
+  from their `leaves` line on, for good, however their clock changes. They're free at other times.
 - Turns, clocks, holidays, carried burdens, the night and the weights are as given, in any order, or
   else are the defaults. A `gap` line only makes the calendar reach that far, and removes no turn.
+- A person's limit is that of the `rest` line that names them, or else the general one, or else none.
 - Only tested: reading the options, the present time and the files, splitting a line into words,
   reading one date, time, offset or interval, and which input is refused.
 
@@ -116,16 +117,18 @@ that crashes or runs out of memory, and only tests show that good input is accep
 - From now on, nobody is on call while absent or after leaving, and nobody is their own backup.
 - A published minute stays with its holder, unless they're absent then, or are backup to themselves.
 - From now on, a role is left open only if everyone is absent or has the other role.
-- Each stretch is offered to whoever has the least burden among those who are free for half of it,
-  or failing that, for any of it, and they take all that they can. Those burdens are the true ones
-  at that moment: what was carried, and every minute of duty, weighted by that person's own clock.
+- Each stretch is offered in the order of the four steps above, and its taker takes all that they
+  can. The spells and burdens are the true ones at that moment. A burden is what was carried, the
+  head start, and every minute of duty, weighted by that person's own clock.
+- Nobody is given a stretch that puts them over their limit while someone who's free for any of it
+  wouldn't be over.
 - A trade swaps the two roles for a shift that was wholly open in both, and changes nothing else.
   Of the shifts that are considered, it happens just where each role went whole to one person, and
   the second and third conditions above hold.
 - Only tested: how open time is divided into shifts and stretches, the order in which they're
   filled, ties, and that just the shifts with the same start and end in both roles are considered
-  for a trade. So is that three or six people on one clock, on the defaults, end 365 days planned
-  from nothing within 18 night hours of each other.
+  for a trade. So is that three or six people on one clock, on the defaults and with no `rest` or
+  `joins` line, end 365 days planned from nothing within 18 night hours of each other.
 
 **The output**
 - The new calendar runs from now or the first published line, whichever is earlier, to the end of
@@ -133,6 +136,8 @@ that crashes or runs out of memory, and only tests show that good input is accep
   minutes with no primary, or with no different backup.
 - Each person's list has exactly the minutes that they gain or lose, in order of time, with whom
   they cover for, or why they lost the turn.
+- Each person's warnings list just their spells that exceed their limit and end after now, each one
+  whole and with its true length, earliest first.
 - Once the output is written, the run succeeds just if no gap lies ahead.
 - Only tested: turning those rows, lists and outcomes into text and exit codes, the figures beside
   each name, and where one row or change ends and the next begins. So is that the order of the lines
@@ -143,4 +148,5 @@ That a repair lies within the years 1 to 9998 is checked on every run.
 Besides examples, the tests compare the output with a slow model's on random teams and settings,
 including each figure and reason. The model works in half hours, over five days. Other tests reorder
 the lines, spread them over files, damage them, and read the output back in. A run with 200 people,
-ten years of past duty and three years to plan takes under a second.
+ten years of past duty and three years to plan takes under a second, and so do six people's daily
+shifts for ten years, even if a spell lasts throughout.

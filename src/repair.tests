@@ -105,7 +105,7 @@ test "a leap year's nights are as even, unless six people begin it in the middle
   expect nights_in(whole_shifts, 6, "Z").map(nights => nights / 60).sorted()
     == [1089, 1098, 1098, 1098, 1098, 1107]
 
-  // The rule for trades leaves these six 23 hours apart. NOTES.md asks the owner about that.
+  // The rule for trades leaves these six 23 hours apart. The owner's bound is for 365 days.
   part_shifts = between("2028-01-01T05:00Z", "2029-01-01T05:00Z")
   expect nights_in(part_shifts, 3, "Z").map(nights => nights / 60).sorted() == [2187, 2196, 2205]
   expect nights_in(part_shifts, 6, "Z").map(nights => nights / 60).sorted()

@@ -185,7 +185,8 @@ fn Spell.join(self, other: Spell) -> Spell {
 }
 
 // Returns how far over their limit the person would be if they took these parts of a stretch, by
-// the longest spell that any part would lie in. That's 0 if they wouldn't be over.
+// the longest spell that any part would lie in. That's 0 if they wouldn't be over. For the proof,
+// `duty` has their minutes on call, and `taken` those of the parts.
 pub fn Spells.excess_with(
   self,
   stretch: Span,
