@@ -1,10 +1,10 @@
 # Notes
 
 ## Open questions about the spec
-- **Should all of `carried` count toward a newcomer's head start?** It has no date, so today it all
-  does. If old turns are later replaced by `carried` lines, duty from after someone joined raises
-  their head start. To avoid that, drop their `joins` line then, and add the head start to their own
-  `carried`.
+- **Should a trainee be primary when nobody else can be?** The ticket passes them over with no
+  exception, but that would leave a gap that they're free to fill, against rule 5. So today they
+  take just the minutes that nobody else can, and the output doesn't flag it. That includes a trainee
+  who's the only one free, so the gap is then the backup's, as it is for anyone else.
 
 ## Rules that must always hold
 1. Every minute has one primary and a different backup, or it's reported as a gap.
@@ -12,18 +12,23 @@
 3. Nobody is on call during an absence, before they've joined or after they've left.
 4. A published turn stays where it is, for every minute in which it's still valid.
 5. A gap is left only if nobody is free to fill it.
-6. An open stretch is offered first to those whom it wouldn't put over their limit, then to those
-   who are free for half of it, then by the least excess, and then by the least burden. A burden has
-   nights and holidays weighted by the person's own clock, and includes a newcomer's head start.
+6. Apart from rule 13, an open stretch is offered first to those whom it wouldn't put over their
+   limit, then to those who are free for half of it, then by the least excess, and then by the least
+   burden. A burden has nights and holidays weighted by the person's own clock, and includes a
+   newcomer's head start.
 7. Everyone is told of every change to their turns.
 8. A trade changes only which of a shift's two people is primary. It never leaves a gap, and never
    moves a valid published turn or past duty.
-9. On the defaults, with no `rest` or `joins` line, over 365 days planned from nothing, the night
-   hours of three people on one clock differ by no more than 18, and so do those of six.
+9. On the defaults, with no `rest`, `joins` or `trainee` line, over 365 days planned from nothing,
+   the night hours of three people on one clock differ by no more than 18, and so do those of six.
 10. Nobody is given a stretch that puts them over their limit while someone who's free for any of it
-    wouldn't be over.
+    wouldn't be over, unless that's a trainee who is passed over.
 11. Every spell that's over its limit and ends after now is reported.
 12. A limit never leaves a gap, and never moves a valid published turn or past duty.
+13. Someone who's a trainee at the first minute of a primary's stretch is passed over for it, unless
+    only trainees are free for any of it.
+14. No trade makes someone primary who's a trainee at the shift's first minute.
+15. A `trainee` line never leaves a gap, and never moves a valid published turn or past duty.
 
 ## Other rules
 - The new calendar begins at `--now` or at the first published line, whichever is earlier, so any
@@ -49,6 +54,9 @@
   clock reaches that date. Whether they join before they leave goes by the two exact moments.
 - A head start is a whole number of hours of burden. It counts in the report even if the person
   joins after the calendar ends. Someone who leaves at the very moment of joining has left.
+- All of `carried` counts toward a newcomer's head start, since it has no date.
+- What's left of a stretch is a stretch of its own, so it goes by who's a trainee when it begins.
+- A `trainee` line isn't checked against `joins` or `leaves`, so training may end outside them.
 - Time away is caught up on, subject to the limit.
 - A minute in which someone had both roles counts once in their spell.
 - A `rest` line may name someone twice. The general line's limit is refused if it's shorter than the
