@@ -102,7 +102,7 @@ pub fn assemble(lines: [Line]) -> Input {
 }
 
 // People come first, since other lines name them. Timelines are then filled from early to late.
-// Absences follow the clocks that place them. Leaving comes next, so that a vacation that was
+// Absences and training follow the clocks that place them. Leaving comes next, so that a vacation
 // booked for after it doesn't hide it. Joining comes last, since it's checked against leaving.
 // Limits are checked against the handover, and a person's own replaces the general one.
 // Of two turns that begin together the longer comes first, so that it stays in one piece.
@@ -115,6 +115,7 @@ fn order(said: Statement) -> (Int, Minute, Int, Str) {
     :turn(_, _, span) => (1, span.from, -span.length(), "")
     :carried(_, _) | :night(_) | :weight(_, _) | :handover(_) => (1, 0, 0, "")
     :away(_, :exact(span) | :local(span)) => (2, span.from, 0, "")
+    :trainee(_, _) => (2, 0, 0, "")
     :rest(_, names) => (2, if names.is_empty() { 0 } else { 1 }, 0, "")
     :leaves(_, _) => (3, 0, 0, "")
     :joins(_, _) => (4, 0, 0, "")
@@ -128,6 +129,7 @@ fn subjects(said: Statement) -> List<Text> {
     :clock(name, from, _) => ["{name}'s clock change at {minutes.format(from)}"]
     :joins(name, _) => ["when {name} joins"]
     :leaves(name, _) => ["when {name} leaves"]
+    :trainee(name, _) => ["when {name}'s training ends"]
     :carried(name, _) => ["what {name} has carried"]
     :rest(_, []) => ["the general limit"]
     :rest(_, names) => names.map(name => "{name}'s limit")
@@ -202,6 +204,7 @@ fn Builder.add(edit self, line: Line) {
     :away(name, period) => @input.people[@id(name, line)].mark(period, :away)
     :joins(name, start) => join(edit @input.people[@id(name, line)], start, line.place)
     :leaves(name, period) => @input.people[@id(name, line)].mark(period, :left)
+    :trainee(name, end) => @input.people[@id(name, line)].train_until(end)
     :turn(role, name, span) => @add_turn(Turn { role, person: @id(name, line), span }, line.place)
     :gap(span) => @publish(span)
     :holiday(day, names) => @add_holiday(day, names, line)

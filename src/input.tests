@@ -54,6 +54,7 @@ test "a misspelled name is refused, so that no absence is missed" {
   line = each(
     "joins anna 2027-01-04",
     "leaves anna 2027-01-04",
+    "trainee anna 2027-01-04",
     "clock anna 2027-01-04 Z",
     "holiday 2027-01-04 ana anna",
     "carried anna 1",
@@ -82,6 +83,8 @@ test "what can only be said once is refused the second time" {
     == "in:3: when ana leaves is already given at in:2"
   expect complaint("person ana Z\njoins ana 2027-01-04\njoins ana 2027-01-04")
     == "in:3: when ana joins is already given at in:2"
+  expect complaint("person ana Z\ntrainee ana 2027-01-04\ntrainee ana 2027-01-04")
+    == "in:3: when ana's training ends is already given at in:2"
   expect complaint("person ana Z\nclock ana 2027-01-04T00:00Z +01:00\nclock ana 2027-01-04 Z")
     == "in:3: ana's clock change at 2027-01-04T00:00Z is already given at in:2"
 }
@@ -135,6 +138,32 @@ test "someone has to join before they leave, if only by a minute" {
 test "someone may join on the first or the last date there is, on any clock" {
   first = each("0001-01-01", "0001-01-01T00:00Z", "9998-12-31", "9998-12-31T23:59Z")
   expect complaint("person ana {each("-23:59", "+23:59")}\njoins ana {first}") == "none"
+}
+
+test "someone is a trainee until their last day ends on their own clock, and is free meanwhile" {
+  trainee = each("trainee ana 2027-01-06", "trainee ana 2027-01-06T15:00Z")
+  ana = input_of("{trainee}\nperson ana Z\nclock ana 2027-01-05 +09:00").people[0]
+  expect ana.is_trainee(all_time.from) and ana.is_trainee(at("2027-01-06T14:59Z"))
+  expect not ana.is_trainee(at("2027-01-06T15:00Z"))
+  expect ana.status_at(at("2027-01-06T14:59Z")) == :free
+}
+
+test "training lasts until its last day is over for good, as an absence does" {
+  // Cho flies from Seoul to Seattle on the morning of the 7th, and lands on the 6th again.
+  flight = "person cho +09:00\nclock cho 2027-01-07T10:00+09:00 -08:00"
+  cho = input_of("{flight}\ntrainee cho 2027-01-06\naway cho 2027-01-06").people[0]
+  minute = at(each("2027-01-06T15:00Z", "2027-01-07T07:59Z", "2027-01-07T08:00Z"))
+  expect cho.is_trainee(minute) == (minute < at("2027-01-07T08:00Z"))
+  expect cho.is_trainee(minute) == (cho.status_at(minute) == :away)
+}
+
+test "training may end on the first or the last date there is, on any clock" {
+  ana = "person ana {each("-23:59", "+23:59")}\njoins ana 2027-01-04\nleaves ana 2027-01-08"
+  today = at("2027-01-06T00:00Z")
+  first = each("0001-01-01", "0001-01-01T00:00Z")
+  last = each("9998-12-31", "9998-12-31T23:59Z")
+  expect not input_of("{ana}\ntrainee ana {first}").people[0].is_trainee(today)
+  expect input_of("{ana}\ntrainee ana {last}").people[0].is_trainee(today)
 }
 
 // Returns each person's limit and rest, in hours.

@@ -290,7 +290,7 @@ fn crowded_line(edit rng: random.Rng) -> Text {
   first = rng.below(3)
   last = first + rng.below(3)
   times = "{stamp(48 * first)} {stamp(48 * last + 48)}"
-  match rng.below(14) {
+  match rng.below(15) {
     0 => "away {name} {times}"
     1 => "away {name} {model.date(first)} {model.date(last)}"
     2 => "leaves {name} {stamp(48 * last)}"
@@ -301,6 +301,7 @@ fn crowded_line(edit rng: random.Rng) -> Text {
     7 => "backup {name} {times}"
     8 => "joins {name} {model.date(first)}"
     9 => "rest {1 + first}d 12h {if last == first { "" } else { name }}"
+    10 => "trainee {name} {model.date(last)}"
     else => "primary {name} {times}"
   }
 }
@@ -329,6 +330,7 @@ test "damaged input is refused or repaired, and never crashes the program" (
     away ana 2027-01-06 2027-01-07
     joins ben 2027-01-05
     leaves ben 2027-01-07T12:00Z
+    trainee ben 2027-01-06
     holiday 2027-01-06 ben
     carried ana 12
     rest 7d 12h ana

@@ -22,7 +22,7 @@ pub spec fn Period.has(self, offsets: Timeline<Offset>, minute: Minute) -> Bool 
   }
 }
 
-// When someone joins: at an exact time, or at a local midnight.
+// When someone joins, or is no longer a trainee: at an exact time, or at a local midnight.
 pub type Start = exact(Minute) | local(Minute)
 
 // Whether a minute comes before the start. Like an absence, that time ends only when a clock with
@@ -47,6 +47,7 @@ pub data Person {
   offsets: Timeline<Offset>,
   status: Timeline<Status> = Timeline.new(:free),  // This only applies once they've joined.
   joins: Joining? = none,
+  training_end: Minute? = none,  // They're a trainee until this minute.
   limit: Limit? = none,
   carried_hours: Int = 0,  // Weighted hours of duty that no turn records.
   // This is looked up by the local minute, so a day is a whole day even if the clock changes.
@@ -114,13 +115,27 @@ pub fn Person.mark(edit self, period: Period, status: Status) {
 }
 
 // As with `mark`, all of the clock's changes have to be set first.
-pub fn Person.join(edit self, start: Start) {
-  claim every minute: Minute { @joins_after(minute) == start.is_after(@offsets, minute) }
-
-  @joins = match start {
+fn Person.first_minute(self, start: Start) -> Minute {
+  match start {
     :exact(first) => first
     :local(midnight) => @last_before(midnight) + 1
   }
+}
+
+pub fn Person.join(edit self, start: Start) {
+  claim every minute: Minute { @joins_after(minute) == start.is_after(@offsets, minute) }
+
+  @joins = @first_minute(start)
+}
+
+pub fn Person.train_until(edit self, end: Start) {
+  claim every minute: Minute { @is_trainee(minute) == end.is_after(@offsets, minute) }
+
+  @training_end = @first_minute(end)
+}
+
+pub fn Person.is_trainee(self, minute: Minute) -> Bool {
+  @training_end is some(end) and minute < end
 }
 
 pub fn Person.joins_after(self, minute: Minute) -> Bool { @joins is some(first) and minute < first }

@@ -11,6 +11,7 @@ pub type Statement =
   | away(name: Text, Period)
   | joins(name: Text, Start)
   | leaves(name: Text, Period)
+  | trainee(name: Text, until: Start)
   | turn(Role, name: Text, Span)
   | gap(Span)
   | holiday(day: Span, names: List<Text>)  // With no names, it's everyone's.
@@ -32,6 +33,7 @@ table Keyword | operands: Str {
   away        | "NAME DATE [LAST-DATE], or away NAME TIME TIME"
   joins       | "NAME FIRST-DATE, or joins NAME TIME"
   leaves      | "NAME LAST-DATE, or leaves NAME TIME"
+  trainee     | "NAME LAST-DATE, or trainee NAME TIME"
   primary     | "NAME TIME TIME"
   backup      | "NAME TIME TIME"
   gap         | "ROLE TIME TIME"
@@ -73,6 +75,10 @@ spec fn is_meant(said: Statement, words: [Str]) -> Bool {
       name == who and minutes.parse_day(last)?.to == span.from and span.to >= all_time.to + per_day
     (:leaves(name, :exact(span)), ["leaves", who, when]) =>
       name == who and minutes.parse(when) == span.from and span.to >= all_time.to
+    (:trainee(name, :local(midnight)), ["trainee", who, last]) =>
+      name == who and minutes.parse_day(last)?.to == midnight
+    (:trainee(name, :exact(minute)), ["trainee", who, when]) =>
+      name == who and minutes.parse(when) == minute
     (:turn(:primary, name, span), ["primary", who, from, to])
       | (:turn(:backup, name, span), ["backup", who, from, to]) =>
         name == who and is_between(span, from, to)
@@ -123,6 +129,7 @@ fn read_words(words: [Str]) -> Statement? {
     (:away, [name, from, to]) => :away(name, read_period(from, to))
     (:joins, [name, start]) => :joins(name, read_start(start))
     (:leaves, [name, last]) => :leaves(name, read_time_after(last))
+    (:trainee, [name, last]) => :trainee(name, read_start_after(last))
     (:primary, [name, from, to]) => :turn(:primary, name, read_span(from, to))
     (:backup, [name, from, to]) => :turn(:backup, name, read_span(from, to))
     (:gap, ["primary" | "backup", from, to]) => :gap(read_span(from, to))
@@ -211,6 +218,10 @@ fn read_period(from: Str, to: Str) -> Period {
 
 fn read_start(first: Str) -> Start {
   if has_time_of_day(first) { :exact(read_time(first)) } else { :local(read_day(first).from) }
+}
+
+fn read_start_after(last: Str) -> Start {
+  if has_time_of_day(last) { :exact(read_time(last)) } else { :local(read_day(last).to) }
 }
 
 fn read_time_after(last: Str) -> Period {

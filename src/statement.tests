@@ -24,6 +24,13 @@ test "someone who leaves still works their last date" {
   expect parse(each("leaves ana 9998-12-31", "leaves ana 9998-12-31T23:59Z")) is not none
 }
 
+test "training includes its last date, but not its end time" {
+  expect parse("trainee ana 1970-01-01") == :trainee("ana", :local(1440))
+  expect parse("trainee ana 1970-01-01T01:30+01:00") == :trainee("ana", :exact(30))
+  expect complaint(each("trainee ana", "trainee ana 1970-01-01 1970-01-02"))
+    == "expected trainee NAME LAST-DATE, or trainee NAME TIME"
+}
+
 test "a clock changes at a time, or at the start of a date" {
   expect parse("clock ana 1970-01-02T01:00Z +02:00") == :clock("ana", 1500, 120)
   expect parse("clock ana 1970-01-02 +02:00") == :clock("ana", 1320, 120)
