@@ -6,9 +6,10 @@ pub const tick_count = 240
 pub const roles: [Str; 2] = ["primary", "backup"]
 
 pub data Member {
-  offsets: List<Int>,     // These three have an item for each tick.
+  offsets: List<Int>,     // These four have an item for each tick.
   absences: List<Text?>,  // This is the reason that the person is given.
   is_holiday: List<Bool>,
+  is_trainee: List<Bool>,
   carried: Int,
   joins: Int?,
 }
@@ -145,6 +146,25 @@ fn random_joining(
   first
 }
 
+// Returns whether the person is a trainee at each tick.
+fn random_training(
+  edit rng: random.Rng,
+  name: Str,
+  days: [Int],
+  edit lines: List<Text>,
+) -> List<Bool> {
+  if rng.below(3) > 0 { return List.filled(tick_count, false) }
+  last_day = rng.below(5)
+  if rng.below(2) == 0 {
+    lines.push("trainee {name} {date(last_day)}")
+    return List.filled_by(tick_count, tick => days[tick..].any(day => day <= last_day))
+  }
+
+  end = [48 * last_day, rng.below(tick_count)][rng.below(2)]
+  lines.push("trainee {name} {stamp(end, rng.below(53) - 24)}")
+  List.filled_by(tick_count, tick => tick < end)
+}
+
 fn random_member(edit rng: random.Rng, name: Str, edit lines: List<Text>) -> Member {
   offsets = random_offsets(edit rng, name, edit lines)
   days = List.filled_by(tick_count, tick => (tick + offsets[tick]).floor_div(48))
@@ -156,7 +176,8 @@ fn random_member(edit rng: random.Rng, name: Str, edit lines: List<Text>) -> Mem
   lines.push("holiday {date(holiday)} {name}")
   lines.push("carried {name} {carried}")
   is_holiday = days.map(day => day == holiday or day == 3)
-  Member { offsets, absences, is_holiday, carried, joins }
+  is_trainee = random_training(edit rng, name, days, edit lines)
+  Member { offsets, absences, is_holiday, is_trainee, carried, joins }
 }
 
 // Some of the time is named by no line at all, and marks nothing in `is_listed`.
@@ -341,7 +362,9 @@ fn World.first_in_line(self, rotas: Rotas, role: Int, stretch: [Int]) -> (Int, L
     }
   }
 
-  (_, _, _, id, free) = try offers.min()
+  // Trainees are passed over for primary, unless that would leave a gap.
+  kept = offers.filter(offer => role == 1 or not @members[offer.3].is_trainee[stretch[0]])
+  (_, _, _, id, free) = try (kept.min() else offers.min())
   (id, free)
 }
 

@@ -11,18 +11,19 @@ import ./spell { Minutes, Spells }
 pub data Offer {
   person: PersonId,
   stretch: Span,
-  parts: List<Span>,  // All of the stretch that the person is free for.
+  parts: List<Span>,     // All of the stretch that the person is free for.
+  is_last_resort: Bool,  // Whether this would make a trainee primary.
   is_under_half: Bool,
   excess: Int,  // How far over their limit the parts would put them, or 0 if they wouldn't.
   burden: Int,
   cost: Int,  // What the whole stretch would weigh on them.
 }
 
-// The lowest rank is offered the stretch, and rest counts most. Those who could take less than half
-// of it come later, so that nobody gets the hour that a vacation happens to leave, when someone
-// else could do it all.
-fn Offer.rank(self) -> (Bool, Bool, Int, Int, Int) {
-  (@excess > 0, @is_under_half, @excess, @burden, @cost)
+// The lowest rank is offered the stretch. A trainee is only primary where there would otherwise be
+// a gap, and after that rest counts most. Those who could take less than half of it come later, so
+// that nobody gets the hour that a vacation happens to leave, when someone else could do it all.
+fn Offer.rank(self) -> (Bool, Bool, Bool, Int, Int, Int) {
+  (@is_last_resort, @excess > 0, @is_under_half, @excess, @burden, @cost)
 }
 
 // Whether the person isn't absent at this minute, and doesn't have the other role.
@@ -210,6 +211,7 @@ pub fn best_offer(
     parts = free_parts(calendar, people, id, role, stretch)
     if parts.is_empty() { continue }
 
+    is_last_resort = role == :primary and person.is_trainee(stretch.from)
     is_under_half = 2 * parts.sum(part => part.length()) < stretch.length()
     excess = if spells[id] is some(theirs) {
       theirs.excess_with(
@@ -225,7 +227,17 @@ pub fn best_offer(
     prove excess == excess_of(calendar, people, id, role, stretch)
     prove covers(parts, parts[0].from) and not person.joins_after(stretch.to - 1)
     cost = policy.weigh(person, role, stretch).weighted
-    offer = Offer { person: id, stretch, parts, is_under_half, excess, burden: burdens[id], cost }
+    offer = Offer {
+      person: id,
+      stretch,
+      parts,
+      is_last_resort,
+      is_under_half,
+      excess,
+      burden: burdens[id],
+      cost,
+    }
+
     if best is some(rival) and rival.rank() <= offer.rank() { continue }
     best = offer
   }

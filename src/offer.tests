@@ -75,3 +75,32 @@ test "an absence inside a stretch can be a rest, and then each side is a spell o
   ends = each("08:59Z 2027-01-06T14:59Z", "09:01Z 2027-01-06T15:01Z", "08:00Z 2027-01-06T13:59Z")
   expect taker("{split}\naway ana 2027-01-06T{ends}", [1, 2, 3]) == ("ben", 24)
 }
+
+const training = "{team}\ntrainee ana 2027-01-31"
+
+test "a trainee is passed over for primary, and the others keep their order" {
+  expect taker(training, [0, 900, 901]) == ("ben", 24)
+  expect taker(training, [0, 901, 900]) == ("cho", 24)
+}
+
+test "only a stretch's first minute says who's a trainee" {
+  expect taker("{team}\ntrainee ana 2027-01-06T00:01Z", [1, 2, 3]) == ("ben", 24)
+  expect taker("{team}\ntrainee ana 2027-01-06T00:00Z", [1, 2, 3]) == ("ana", 24)
+}
+
+test "a trainee comes after someone who would be over, and is free for just a minute" {
+  others = """
+    rest 1d 1d
+    primary ben 2027-01-05T00:00Z 2027-01-06T00:00Z
+    away ben 2027-01-06T00:01Z 2027-01-07T00:00Z
+    away cho 2027-01-06
+    """
+  expect taker("{training}\n{others}", [1, 2, 3]) == ("ben", 0)
+}
+
+test "if only trainees are free, they're offered the stretch in the usual order" {
+  trainees = "{training}\ntrainee ben 2027-01-31\naway cho 2027-01-06"
+  expect taker(trainees, [2, 1, 0]) == ("ben", 24)
+  tired = "rest 1d 1d\nbackup ben 2027-01-05T00:00Z 2027-01-06T00:00Z"
+  expect taker("{trainees}\n{tired}", [2, 1, 0]) == ("ana", 24)
+}

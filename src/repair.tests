@@ -151,3 +151,24 @@ test "time away is caught up on, but never past the limit" {
   totals = given.policy.totals(given.people, calendar).map(total => total.weighted)
   expect totals.all(one => totals.all(other => one - other <= 66 * 60))
 }
+
+const pair = "person ana Z\nperson ben Z\ncarried ana 500"
+
+test "a trainee is primary for just the minutes that would otherwise be a gap" {
+  training = "{pair}\ntrainee ben 2027-01-31"
+  hours = "2027-01-06T02:00Z 2027-01-06T22:00Z"
+  expect turns("{training}\n{each("away", "backup")} ana {hours}", :primary)[..3]
+    == ["ana 06T00:00 06T02:00", "ben 06T02:00 06T22:00", "ana 06T22:00 07T00:00"]
+}
+
+test "the end of training doesn't divide a stretch, but what's left of one is offered afresh" {
+  text = "{pair}\nperson cho Z\ncarried cho 900\ntrainee ben 2027-01-06T06:00Z"
+  expect turns(text, :primary)[..2] == ["ana 06T00:00 07T00:00", "ben 07T00:00 08T00:00"]
+  expect turns("{text}\naway ana 2027-01-06T18:00Z 2027-01-07T00:00Z", :primary)[..2]
+    == ["ana 06T00:00 06T18:00", "ben 06T18:00 07T00:00"]
+}
+
+test "a trainee's published turn stays, even as primary" {
+  text = "{pair}\ntrainee ben 2027-01-31\nprimary ben 2027-01-05T00:00Z 2027-01-09T00:00Z"
+  expect turns(text, :primary) == ["ben 05T00:00 09T00:00"]
+}
