@@ -387,6 +387,7 @@ fn World.traders(self, rotas: Rotas, shift: [Int]) -> (Int, Int)? {
   excess = @burden(rotas, second) - @burden(rotas, first)
   trades = first_free == shift
     and second_free == shift
+    and not @members[second].is_trainee[shift[0]]
     and latest[1] < latest[0]
     and excess <= shift.sum(tick => @weight(first, 0, tick))
   if trades { (first, second) } else { none }

@@ -83,6 +83,7 @@ pub fn trade_if_due(
 
   first = calendar.sole_holder(:primary, shift) else return
   second = calendar.sole_holder(:backup, shift) else return
+  if people[second].is_trainee(shift.from) { return }
   if not calendar.primary.held_later(first, second, shift.from) { return }
 
   // These are their burdens before either took the shift.

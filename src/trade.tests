@@ -90,3 +90,12 @@ test "a head start counts in a trade" {
   expect crew("{newcomer}\ncarried ben 66") == "ben ana"
   expect crew("{newcomer}\ncarried ben 67") == "ana ben"
 }
+
+test "there's no trade if the second is a trainee at the shift's first minute" {
+  expect crew("{pair}\ntrainee ben 2027-01-06T00:01Z") == "ana ben"
+  expect crew("{pair}\ntrainee ben 2027-01-06T00:00Z") == "ben ana"
+}
+
+test "two trainees cover a shift that nobody else can, and don't trade" {
+  expect crew("{pair}\ntrainee ana 2027-01-31\ntrainee ben 2027-01-31") == "ana ben"
+}
