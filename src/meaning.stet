@@ -14,6 +14,7 @@ pub spec fn repeats(one: Statement, other: Statement) -> Bool {
     (:person(a, _), :person(b, _))
       | (:joins(a, _), :joins(b, _))
       | (:leaves(a, _), :leaves(b, _))
+      | (:trainee(a, _), :trainee(b, _))
       | (:carried(a, _), :carried(b, _)) => a == b
     (:clock(a, a_from, _), :clock(b, b_from, _)) => a == b and a_from == b_from
     (:weight(a, _), :weight(b, _)) => a == b
@@ -71,6 +72,18 @@ pub spec fn defers(said: Statement, member: Person, minute: Minute) -> Bool {
 pub spec fn has_joining(lines: [Line], member: Person) -> Bool {
   every minute: Minute {
     member.joins_after(minute) == any line in lines { defers(line.statement, member, minute) }
+  }
+}
+
+// Whether a line has the person still in training at this minute.
+pub spec fn trains(said: Statement, member: Person, minute: Minute) -> Bool {
+  said is :trainee(name, end) and name == member.name and end.is_after(member.offsets, minute)
+}
+
+// Whether the person is a trainee for just as long as their line says, and never if they have none.
+pub spec fn has_training(lines: [Line], member: Person) -> Bool {
+  every minute: Minute {
+    member.is_trainee(minute) == any line in lines { trains(line.statement, member, minute) }
   }
 }
 
@@ -182,6 +195,7 @@ pub spec fn has_settings(lines: [Line], policy: Policy, handover: Handover) -> B
 
 pub spec fn describes(lines: [Line], member: Person) -> Bool {
   has_joining(lines, member)
+    and has_training(lines, member)
     and has_absences(lines, member)
     and has_clock(lines, member)
     and has_holidays(lines, member)

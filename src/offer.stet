@@ -85,8 +85,14 @@ pub spec fn excess_of(
   spell.excess_of(spell.duty_of(calendar, id), taken, limit, all_time.to)
 }
 
-// Whether `chosen` may have the stretch ahead of `other`. Not being over counts first, then being
-// free for half of it, then the lesser excess, and then the lesser burden.
+// Whether the stretch is a primary's, and the person is a trainee at its first minute.
+spec fn is_too_new(people: [Person], id: PersonId, role: Role, stretch: Span) -> Bool {
+  role == :primary and people.get(id) is some(person) and person.is_trainee(stretch.from)
+}
+
+// Whether `chosen` may have the stretch ahead of `other`. A trainee comes last for primary. Apart
+// from that, not being over counts first, then being free for half of it, then the lesser excess,
+// and then the lesser burden.
 pub spec fn goes_before(
   calendar: Calendar,
   people: [Person],
@@ -99,6 +105,9 @@ pub spec fn goes_before(
   mine = free_minutes(calendar, people, chosen, role, stretch, stretch.to)
   theirs = free_minutes(calendar, people, other, role, stretch, stretch.to)
   if theirs == 0 { return true }
+
+  is_other_too_new = is_too_new(people, other, role, stretch)
+  if is_too_new(people, chosen, role, stretch) != is_other_too_new { return is_other_too_new }
 
   my_excess = excess_of(calendar, people, chosen, role, stretch)
   their_excess = excess_of(calendar, people, other, role, stretch)
@@ -126,7 +135,8 @@ spec fn would_be_over(
   }
 }
 
-// Whether `chosen` keeps their rest, or else nobody who's free for any of the stretch could.
+// Whether `chosen` keeps their rest, or else nobody who's free for any of the stretch could, apart
+// from trainees who were passed over.
 pub spec fn spares_rest(
   calendar: Calendar,
   people: [Person],
@@ -140,9 +150,32 @@ pub spec fn spares_rest(
     every minute in stretch.from..stretch.to {
       if can_take(calendar, people, id, role, minute) {
         would_be_over(calendar, people, id, role, stretch)
+          or (is_too_new(people, id, role, stretch)
+            and not is_too_new(people, chosen, role, stretch))
       }
     }
   }
+}
+
+// Whether `chosen` isn't made primary at any minute of their training, or else nobody but a trainee
+// could take any of the stretch.
+pub spec fn spares_trainees(
+  calendar: Calendar,
+  people: [Person],
+  role: Role,
+  stretch: Span,
+  chosen: PersonId,
+) -> Bool {
+  opaque
+
+  taker = people.get(chosen) else return false
+  role == :backup
+    or (every minute in stretch.from..stretch.to { not taker.is_trainee(minute) })
+    or every id, person in people {
+      every minute in stretch.from..stretch.to {
+        if can_take(calendar, people, id, role, minute) { person.is_trainee(stretch.from) }
+      }
+    }
 }
 
 // Returns none if nobody is free for any of the stretch.
@@ -190,12 +223,16 @@ pub fn best_offer(
   }
 
   claim if result is some(offer) { spares_rest(calendar, people, role, stretch, offer.person) }
+  claim if result is some(offer) {
+    spares_trainees(calendar, people, role, stretch, offer.person)
+  }
 
   var best: Offer? = none
   for id, person in people {
     invariant if best is some(offer) {
       offer.burden == whole_burden(policy, people, calendar, offer.person)
         and offer.excess == excess_of(calendar, people, offer.person, role, stretch)
+        and offer.is_last_resort == is_too_new(people, offer.person, role, stretch)
         and offer.is_under_half
           == (2 * free_minutes(calendar, people, offer.person, role, stretch, stretch.to)
             < stretch.length())
@@ -245,6 +282,14 @@ pub fn best_offer(
   prove if best is some(offer) { spares_rest(calendar, people, role, stretch, offer.person) } by {
     if best is some(offer) {
       first_spares_rest(calendar, people, policy, role, stretch, offer.person)
+    }
+  }
+
+  prove if best is some(offer) {
+    spares_trainees(calendar, people, role, stretch, offer.person)
+  } by {
+    if best is some(offer) {
+      first_spares_trainees(calendar, people, policy, role, stretch, offer.person)
     }
   }
 

@@ -106,9 +106,15 @@ pub fn repair(given: Input, ahead: Span) -> Calendar {
       }
   }
 
-  // Nobody is put over their limit while someone who's free for any of the stretch wouldn't be.
+  // Nobody is put over their limit while someone who's free for any of the stretch wouldn't be,
+  // unless that's a trainee who is passed over.
   claim before give(so_far, _, _, _, _, role, taken) {
     offer.spares_rest(so_far, given.people, role, taken.stretch, taken.person)
+  }
+
+  // No offer makes a trainee primary while anyone but a trainee could take any of the stretch.
+  claim before give(so_far, _, _, _, _, role, taken) {
+    offer.spares_trainees(so_far, given.people, role, taken.stretch, taken.person)
   }
 
   // Only a shift that was wholly open in both roles can be traded.

@@ -32,7 +32,10 @@ spec fn is_due(
   first_burden = head_start.whole_burden(policy, people, calendar, first) - cost
   second_burden = head_start.whole_burden(policy, people, calendar, second)
     - policy.weight_of(backup, :backup, shift.from, shift.to)
-  has_shift and has_gone_longer and second_burden - first_burden <= cost
+  has_shift
+    and has_gone_longer
+    and second_burden - first_burden <= cost
+    and not backup.is_trainee(shift.from)
 }
 
 // Whether all that has changed is that the two roles were swapped, for the whole shift.
@@ -79,6 +82,15 @@ pub fn trade_if_due(
     crew = (calendar.holder(:primary, minute), calendar.holder(:backup, minute))
     crew == was
       or (shift.has(minute) and was.0 is not none and was.1 is not none and crew == (was.1, was.0))
+  }
+
+  // No trade makes anyone primary at any minute of their training.
+  claim every id, person in people {
+    every minute: Minute {
+      if person.is_trainee(minute) and calendar.holder(:primary, minute) == id {
+        (old calendar).holder(:primary, minute) == id
+      }
+    }
   }
 
   first = calendar.sole_holder(:primary, shift) else return

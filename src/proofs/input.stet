@@ -43,6 +43,13 @@ spec fn is_updated(said: Statement, before: Person, after: Person) -> Bool {
     } else {
       after.joins == before.joins
     })
+    and (if said is :trainee(name, _) and name == before.name {
+      every minute: Minute {
+        after.is_trainee(minute) == meaning.trains(said, before, minute)
+      }
+    } else {
+      after.training_end == before.training_end
+    })
     and every local: Minute {
       after.holidays.at(local)
         == (before.holidays.at(local) or meaning.gives_holiday(said, before.name, local))
@@ -74,6 +81,7 @@ spec fn is_new(member: Person, name: Str, offset: Offset) -> Bool {
   member.name == name
     and member.carried_hours == 0
     and member.joins is none
+    and member.training_end is none
     and member.limit is none
     and every minute: Minute {
       member.offsets.at(minute) == offset
@@ -150,6 +158,7 @@ proof fn member_kept(done: [Line], line: Line, before: Person, after: Person) {
     meaning.has_absences(done + [line], after)
   }
 
+  claim if meaning.has_training(done, before) { meaning.has_training(done + [line], after) }
   claim if meaning.has_clock(done, before) { meaning.has_clock(done + [line], after) }
   claim if meaning.has_holidays(done, before) { meaning.has_holidays(done + [line], after) }
   claim if meaning.has_carried(done, before) { meaning.has_carried(done + [line], after) }

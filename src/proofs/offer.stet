@@ -62,9 +62,36 @@ proof fn first_spares_rest(
   if would_be_over(calendar, people, chosen, role, stretch) {
     prove every id in 0..people.size {
       would_be_over(calendar, people, id, role, stretch)
+        or (is_too_new(people, id, role, stretch) and not is_too_new(people, chosen, role, stretch))
         or every minute in stretch.from..stretch.to {
           not can_take(calendar, people, id, role, minute)
         }
+    } by {
+      none_free(calendar, people, id, role, stretch, stretch.to)
+    }
+  }
+}
+
+proof fn first_spares_trainees(
+  calendar: Calendar,
+  people: [Person],
+  policy: Policy,
+  role: Role,
+  stretch: Span,
+  chosen: PersonId,
+) {
+  require chosen < people.size
+  require every id in 0..people.size {
+    goes_before(calendar, people, policy, role, stretch, chosen, id)
+  }
+
+  claim spares_trainees(calendar, people, role, stretch, chosen)
+
+  if is_too_new(people, chosen, role, stretch) {
+    prove every id in 0..people.size {
+      is_too_new(people, id, role, stretch) or every minute in stretch.from..stretch.to {
+        not can_take(calendar, people, id, role, minute)
+      }
     } by {
       none_free(calendar, people, id, role, stretch, stretch.to)
     }
