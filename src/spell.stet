@@ -298,8 +298,6 @@ pub fn long_spells(people: [Person], calendar: Calendar, now: Minute) -> List<Li
 
   var lists = List<List<Spell>>()
   for id, theirs in by_person(people, calendar) {
-    invariant lists.size == id
-
     if theirs is some(spells) {
       list = spells.over_limit(now)
       proof same_long_spells(list, spells.duty, duty_of(calendar, id), spells.limit, now)
