@@ -30,6 +30,8 @@ for person in range(PEOPLE):
     team.append(f"person p{person} {hours:+03}:00")
     if person % 10 == 0:
         team.append(f"leaves p{person} 2027-02-01")
+    if person % 10 == 1:
+        team.append(f"trainee p{person} 2030-12-31")
     for year in range(2017, 2030):
         team.append(f"clock p{person} {year}-03-28 {hours + 1:+03}:00")
         team.append(f"clock p{person} {year}-10-28 {hours:+03}:00")
@@ -50,6 +52,14 @@ rng.shuffle(lines)
 first = run(lines)
 assert first[: len(past)] == past, "past duty was rewritten"
 assert not any(line.startswith("gap") for line in first), "a gap was left"
+trainees = {line.split()[1] for line in team if line.startswith("trainee")}
+gains = set()
+for line in first[first.index("") :]:
+    if ": burden" in line:
+        name = line.split()[1].rstrip(":")
+    elif line.startswith("#   +") and name in trainees:
+        gains.add(line.split()[2])
+assert gains == {"backup"}, f"trainees were given {gains}"
 
 second = run(team + first)
 assert second[: second.index("")] == first[: first.index("")], "a second run changed the calendar"
