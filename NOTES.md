@@ -3,8 +3,11 @@
 ## Open questions about the spec
 - **Should a trainee be primary when nobody else can be?** The ticket passes them over with no
   exception, but that would leave a gap that they're free to fill, against rule 5. So today they
-  take just the minutes that nobody else can, and the output doesn't flag it. That includes a trainee
-  who's the only one free, so the gap is then the backup's, as it is for anyone else.
+  take just the minutes that nobody else can, and the output doesn't flag it. That includes a
+  trainee who's the only one free, so the gap is then the backup's, as it is for anyone else.
+- **Is it all right that a trainee has more nights?** The ticket says that they're backup more
+  often, so rule 9 now leaves out plans with a `trainee` line. If one of three people trains for the
+  first month of a year, they end it with 2,286 night hours, and the others with 2,142.
 
 ## Rules that must always hold
 1. Every minute has one primary and a different backup, or it's reported as a gap.

@@ -39,6 +39,7 @@ whole day on that person's clock.
 | `away NAME DATE [DATE]` | An absence, including its last day. Or give two TIMEs |
 | `joins NAME DATE` | Their first day, or the TIME at which they join. Until then they're absent |
 | `leaves NAME DATE` | Their last day. Or give the TIME at which they leave |
+| `trainee NAME DATE` | Their last day as a trainee, or the TIME from which they're no longer one. It needs no `joins` line, and a person can have only one |
 | `holiday DATE [NAME...]` | A holiday for those people, or for everyone |
 | `primary NAME TIME TIME` | A turn, past or published, and likewise `backup` |
 | `gap primary TIME TIME` | Time that nobody covered, and likewise `gap backup`. It's filled if it now can be |
@@ -60,9 +61,14 @@ duty before that moment, rounded down, or 0 if there's nobody. It's taken from t
 stands: as given for `was`, as filled so far for an offer or a trade, and as finished for the new
 burden.
 
+All of `carried` counts toward a head start, since it has no date. So if you replace old turns by
+`carried` lines, duty from after someone joined raises their head start. To avoid that, drop their
+`joins` line then, and add the head start to their own `carried`.
+
 Open time is divided at the handovers, and filled from early to late, the primary first. Each
 stretch is offered to those who are free for any of it in this order, where each step settles only
 the ties before it. The first takes all that they can, and what's left is offered again.
+Trainees are passed over for primary (see "Trainees").
 
 1. Those who wouldn't be over their limit (see "Rest").
 2. Those who are free for at least half of it.
@@ -79,8 +85,22 @@ primary and the second backup. They trade roles if all of these hold:
    neither has, they don't trade.
 3. Before either takes the shift, the second's exact burden exceeds the first's by no more than the
    shift would weigh on the first as primary.
+4. The second isn't a trainee at the shift's first minute.
 
 Each is charged for the role that they get.
+
+## Trainees
+A trainee learns the job as backup, which they're offered like anyone else. Their last day ends just
+as an absence's does. Someone who's a trainee at the first minute of a primary's stretch is passed
+over, however low their burden is, and even if someone else then goes over their limit. The end of
+training doesn't divide a stretch.
+
+There's one exception, since a gap is left only if nobody is free. If only trainees are free for any
+of a primary's stretch, it's offered to them, in the usual order. So they're given just the minutes
+that nobody else can take. A published backup isn't promoted to spare them.
+
+A turn that's already published for a trainee stays, even as primary. Burdens and head starts are
+counted as for anyone, so a trainee is backup more often, and has more nights.
 
 ## Rest
 A spell is a person's time on call, in either role, from one rest to the next. Its length is its
@@ -108,6 +128,7 @@ that crashes or runs out of memory, and only tests show that good input is accep
 - Turns, clocks, holidays, carried burdens, the night and the weights are as given, in any order, or
   else are the defaults. A `gap` line only makes the calendar reach that far, and removes no turn.
 - A person's limit is that of the `rest` line that names them, or else the general one, or else none.
+- A person is a trainee until their `trainee` line ends, by their own clock, and never without one.
 - Only tested: reading the options, the present time and the files, splitting a line into words,
   reading one date, time, offset or interval, and which input is refused.
 
@@ -117,18 +138,20 @@ that crashes or runs out of memory, and only tests show that good input is accep
 - From now on, nobody is on call while absent or after leaving, and nobody is their own backup.
 - A published minute stays with its holder, unless they're absent then, or are backup to themselves.
 - From now on, a role is left open only if everyone is absent or has the other role.
-- Each stretch is offered in the order of the four steps above, and its taker takes all that they
-  can. The spells and burdens are the true ones at that moment. A burden is what was carried, the
-  head start, and every minute of duty, weighted by that person's own clock.
+- Someone who's a trainee at the first minute of a primary's stretch is given it only if everyone
+  who's free for any of it is a trainee then too. No trade makes a trainee primary.
+- Apart from that, each stretch is offered in the order of the four steps above, and its taker takes
+  all that they can. The spells and burdens are the true ones at that moment. A burden is what was
+  carried, the head start, and every minute of duty, weighted by that person's own clock.
 - Nobody is given a stretch that puts them over their limit while someone who's free for any of it
-  wouldn't be over.
+  wouldn't be over, unless that's a trainee who is passed over.
 - A trade swaps the two roles for a shift that was wholly open in both, and changes nothing else.
   Of the shifts that are considered, it happens just where each role went whole to one person, and
-  the second and third conditions above hold.
+  the last three conditions above hold.
 - Only tested: how open time is divided into shifts and stretches, the order in which they're
   filled, ties, and that just the shifts with the same start and end in both roles are considered
-  for a trade. So is that three or six people on one clock, on the defaults and with no `rest` or
-  `joins` line, end 365 days planned from nothing within 18 night hours of each other.
+  for a trade. So is that three or six people on one clock, on the defaults and with no `rest`,
+  `joins` or `trainee` line, end 365 days planned from nothing within 18 night hours of each other.
 
 **The output**
 - The new calendar runs from now or the first published line, whichever is earlier, to the end of
