@@ -172,3 +172,8 @@ test "a trainee's published turn stays, even as primary" {
   text = "{pair}\ntrainee ben 2027-01-31\nprimary ben 2027-01-05T00:00Z 2027-01-09T00:00Z"
   expect turns(text, :primary) == ["ben 05T00:00 09T00:00"]
 }
+
+test "a trainee who's the only one free is primary, and the gap is the backup's" {
+  alone = "person ana Z\ntrainee ana 2027-01-31"
+  expect turns(alone, :primary).size == 3 and turns(alone, :backup).is_empty()
+}
