@@ -96,8 +96,8 @@ over, however low their burden is, and even if someone else then goes over their
 training doesn't divide a stretch.
 
 There's one exception, since a gap is left only if nobody is free. If only trainees are free for any
-of a primary's stretch, it's offered to them, in the usual order. So they're given just the minutes
-that nobody else can take. A published backup isn't promoted to spare them.
+of a primary's stretch, it's offered to them, in the usual order. Someone whose training ends during
+the stretch still counts as a trainee. A published backup isn't promoted to spare them.
 
 A turn that's already published for a trainee stays, even as primary. Burdens and head starts are
 counted as for anyone, so a trainee is backup more often, and has more nights.
@@ -133,25 +133,31 @@ that crashes or runs out of memory, and only tests show that good input is accep
   reading one date, time, offset or interval, and which input is refused.
 
 **The repair**
-- It covers the time from now to `--until` or the end of what's published, whichever is later, and
-  it comes to an end. Past duty is unchanged.
+
+Here someone is free for a role if they aren't absent and don't already have the other role.
+- The repair always finishes. It covers the time from now to `--until` or the end of what's
+  published, whichever is later. Past duty is unchanged.
 - From now on, nobody is on call while absent or after leaving, and nobody is their own backup.
 - A published minute stays with its holder, unless they're absent then, or are backup to themselves.
-- From now on, a role is left open only if everyone is absent or has the other role.
-- Someone who's a trainee at the first minute of a primary's stretch is given it only if everyone
-  who's free for any of it is a trainee then too. No trade makes a trainee primary.
-- Apart from that, each stretch is offered in the order of the four steps above, and its taker takes
-  all that they can. The spells and burdens are the true ones at that moment. A burden is what was
-  carried, the head start, and every minute of duty, weighted by that person's own clock.
+- From now on, a role is left open only if nobody is free for it.
+- A trainee is given a primary's stretch only if just trainees are free for any of it. That goes by
+  who's a trainee at its first minute. No trade makes a trainee primary.
+- Apart from that, each stretch is offered in the order of the four steps under "Who gets a
+  stretch", and its taker takes all that they can. The spells and burdens are the true ones at that
+  moment. A burden is what was carried, the head start, and every minute of duty, weighted by that
+  person's own clock.
 - Nobody is given a stretch that puts them over their limit while someone who's free for any of it
-  wouldn't be over, unless that's a trainee who is passed over.
+  wouldn't be over, unless that's a trainee who is passed over. A stretch can be longer than the
+  handover interval, though, and so put people over even in a large team.
 - A trade swaps the two roles for a shift that was wholly open in both, and changes nothing else.
-  Of the shifts that are considered, it happens just where each role went whole to one person, and
-  the last three conditions above hold.
+  When a shift is considered for a trade, the two trade just if each got their role for all of it,
+  and conditions 2 to 4 for a trade hold.
 - Only tested: how open time is divided into shifts and stretches, the order in which they're
-  filled, ties, and that just the shifts with the same start and end in both roles are considered
-  for a trade. So is that three or six people on one clock, on the defaults and with no `rest`,
-  `joins` or `trainee` line, end 365 days planned from nothing within 18 night hours of each other.
+  filled, ties, and which shifts are considered for a trade.
+- Even nights aren't proved. Tests show that three or six people on one fixed offset end 365 days
+  within 18 night hours of each other, if the input has only `person` lines and the year is planned
+  in one run. Holidays, absences or extending the calendar day by day can leave them much further
+  apart (see REVIEWS.md).
 
 **The output**
 - The new calendar runs from now or the first published line, whichever is earlier, to the end of
