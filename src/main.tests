@@ -1199,3 +1199,79 @@ test "a second trainee line for one person is refused" with scenarios {
     """
   expect_run(text, "--now 2027-01-05T00:00Z --until 2027-01-06T00:00Z", 2, "")
 }
+
+// These are the owner's examples of missed trades, long stretches and clocks.
+
+test "a shift that's planned on the evening before is still traded" with scenarios {
+  text = """
+    person ana Z
+    person ben Z
+    person cho Z
+    primary cho 2027-01-05T00:00Z 2027-01-06T00:00Z
+    primary ana 2027-01-06T00:00Z 2027-01-07T00:00Z
+    backup ben 2027-01-05T00:00Z 2027-01-07T00:00Z
+    """
+  output = """
+    primary cho 2027-01-05T00:00Z 2027-01-06T00:00Z
+    backup ben 2027-01-05T00:00Z 2027-01-07T00:00Z
+    primary ana 2027-01-06T00:00Z 2027-01-07T00:00Z
+    primary ben 2027-01-07T00:00Z 2027-01-08T00:00Z
+    backup ana 2027-01-07T00:00Z 2027-01-08T00:00Z
+
+    # Changes as of 2027-01-06T20:00Z, on each person's own clock
+    #
+    # ana: burden 99 (was 66), nights 18h, holidays 0h
+    #   + backup  2027-01-07T00:00Z to 2027-01-08T00:00Z
+    #
+    # ben: burden 132 (was 66), nights 27h, holidays 0h
+    #   + primary 2027-01-07T00:00Z to 2027-01-08T00:00Z
+    #
+    # cho: burden 66 (was 66), nights 9h, holidays 0h
+    #   no changes
+
+    """
+  expect_run(text, "--now 2027-01-06T20:00Z --until 2027-01-08T00:00Z", 0, output)
+}
+
+test "a handover that's soon after now stays, even if an hour before it is cut out" with scenarios {
+  text = """
+    person ana Z
+    person ben Z
+    person cho Z
+    person dev Z
+    primary ana 2027-01-06T00:00Z 2027-01-07T00:00Z
+    backup dev 2027-01-06T00:00Z 2027-01-08T00:00Z
+    primary cho 2027-01-07T00:00Z 2027-01-08T00:00Z
+    carried ben 70
+    away cho 2027-01-07
+    away dev 2027-01-07
+    away dev 2027-01-06T21:00Z 2027-01-06T22:00Z
+    carried cho 500
+    """
+  output = """
+    primary ana 2027-01-06T00:00Z 2027-01-07T00:00Z
+    backup dev 2027-01-06T00:00Z 2027-01-06T21:00Z
+    backup ben 2027-01-06T21:00Z 2027-01-06T22:00Z
+    backup dev 2027-01-06T22:00Z 2027-01-07T00:00Z
+    primary ben 2027-01-07T00:00Z 2027-01-08T00:00Z
+    backup ana 2027-01-07T00:00Z 2027-01-08T00:00Z
+
+    # Changes as of 2027-01-06T20:00Z, on each person's own clock
+    #
+    # ana: burden 99 (was 66), nights 18h, holidays 0h
+    #   + backup  2027-01-07T00:00Z to 2027-01-08T00:00Z (for dev)
+    #
+    # ben: burden 137 (was 70), nights 9h, holidays 0h
+    #   + backup  2027-01-06T21:00Z to 2027-01-06T22:00Z (for dev)
+    #   + primary 2027-01-07T00:00Z to 2027-01-08T00:00Z (for cho)
+    #
+    # cho: burden 500 (was 566), nights 0h, holidays 0h
+    #   - primary 2027-01-07T00:00Z to 2027-01-08T00:00Z (away)
+    #
+    # dev: burden 32 (was 66), nights 9h, holidays 0h
+    #   - backup  2027-01-06T21:00Z to 2027-01-06T22:00Z (away)
+    #   - backup  2027-01-07T00:00Z to 2027-01-08T00:00Z (away)
+
+    """
+  expect_run(text, "--now 2027-01-06T20:00Z", 0, output)
+}
