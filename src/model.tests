@@ -398,14 +398,14 @@ fn World.shift_ends(self, rota: [Int?]) -> List<Int> {
   (anchor, interval) = @settings.handover
   is_sliver = List.filled_by(tick_count + 1, length => 4 * length < interval)
   var ends = List<Int>()
-  for due in @now..@end {
-    if (due - anchor) % interval != 0 or is_sliver[due - @now] { continue }
+  for due in @now + 1..@end {
+    if (due - anchor) % interval != 0 { continue }
 
-    before = rota[..due].reversed().find_where(holder => holder is not none) else due
+    before = rota[@now..due].reversed().find_where(holder => holder is not none) else (due - @now)
     after = rota[due..].find_where(holder => holder is not none) else (@end - due)
     is_cut = before > 0 and after > 0
     ends.push(
-      if is_cut and is_sliver[after] {
+      if is_cut and is_sliver[after] and not is_sliver[due - @now] {
         due + after
       } else if is_cut and is_sliver[before] {
         due - before

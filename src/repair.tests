@@ -1,6 +1,7 @@
 import random
-import ./helpers { between, input_of }
+import ./helpers { at, between, input_of }
 import ./minutes { all_time, per_day }
+import ./model
 
 const team = "person ana Z\nperson ben Z\nperson cho Z\nperson dev Z"
 
@@ -176,4 +177,27 @@ test "a trainee's published turn stays, even as primary" {
 test "a trainee who's the only one free is primary, and the gap is the backup's" {
   alone = "person ana Z\ntrainee ana 2027-01-31"
   expect turns(alone, :primary).size == 3 and turns(alone, :backup).is_empty()
+}
+
+test "if nothing is open or broken before a handover, any now up to it gives the same turns" (
+  seed: u32,
+) {
+  var rng = random.new(seed)
+  world = model.random_world(edit rng)
+  var given = input_of("{world.text}\nperson ana Z\nperson ben Z")
+  due = given.handover.next_after(at(model.stamp(world.now)))
+  end = due + 1 + rng.below(3 * given.handover.interval)
+
+  // Ana and ben are first by name and never absent, and they have all of this time.
+  sound = Span { from: due - 1 - rng.below(2 * given.handover.interval), to: due }
+  given.calendar.assign(:primary, sound, 0)
+  given.calendar.assign(:backup, sound, 1)
+
+  on_time = repair(given, Span { from: due, to: end })
+  for now in [sound.from, sound.from + rng.below(sound.length()), due - 1] {
+    early = repair(given, Span { from: now, to: end })
+    for role in Role.all {
+      expect early.turns(role, all_time) == on_time.turns(role, all_time)
+    }
+  }
 }
