@@ -32,6 +32,7 @@
     only trainees are free for any of it.
 14. No trade makes someone primary who's a trainee at the shift's first minute.
 15. A `trainee` line never leaves a gap, and never moves a valid published turn or past duty.
+16. If nothing is open or broken before a handover, every `--now` up to it gives the same turns.
 
 ## Other rules
 - The new calendar begins at `--now` or at the first published line, whichever is earlier, so any
@@ -48,7 +49,9 @@
 - Two people in one role at once are refused, with both lines named.
 - A turn stands over a `gap` line, even in the past.
 - If burdens tie, the stretch goes to whoever it would weigh least on, and then to the first by name.
-- A handover moves to an open stretch's edge if it would cut off under a quarter of an interval.
+- A handover moves to an open stretch's edge if it would cut off under a quarter of an interval. If
+  both pieces are that short it moves to the end, or to the start if it's that soon after now. One
+  that cuts no open stretch stays where it is, however soon it comes.
 - A person's own turns may overlap, and count once. The one that begins first, or else the longer,
   is printed whole, and the other only from where that ends.
 - If a clock goes back over a midnight, as it may on a flight, an absence that's given by dates

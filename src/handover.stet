@@ -15,19 +15,29 @@ pub fn Handover.next_after(self, minute: Minute) -> Minute {
   @anchor + ((minute - @anchor).floor_div(@interval) + 1) * @interval
 }
 
-// Returns the end of the shift that `rest` begins with. That's the next handover, unless it would
-// cut a sliver off an open stretch, of under a quarter of an interval. The shift then ends where
-// that stretch does, or where it begins, so that nobody is called on just for the sliver.
+// Whether this many minutes are under a quarter of an interval.
+fn Handover.is_sliver(self, length: Int) -> Bool { length < @interval.ceil_div(4) }
+
+// Returns the end of the shift that `rest` begins with.
 pub fn Handover.shift_end(self, rota: Timeline<PersonId?>, rest: Span) -> Minute {
   claim rest.from < result <= rest.to
 
-  slack = @interval.ceil_div(4)
-  due = @next_after(rest.from + slack - 1)
+  due = @next_after(rest.from)
+  end = @place(rota, rest, due)
+
+  // A handover that moves back to the start of `rest` begins this shift, so the next one ends it.
+  if end > rest.from { end } else { @place(rota, rest, due + @interval) }
+}
+
+// Returns when the handover that's `due` takes place. If it would cut a sliver off an open stretch,
+// it moves to that edge of the stretch, so that nobody is called on just for the sliver. If both
+// pieces are slivers it moves to the end, unless that would prolong a shift that's only a sliver.
+fn Handover.place(self, rota: Timeline<PersonId?>, rest: Span, due: Minute) -> Minute {
   if due >= rest.to { return rest.to }
   if rota.at(due - 1) is not none or rota.at(due) is not none { return due }
 
-  end = rota.run_end(Span { from: due, to: min(due + slack, rest.to) })
-  if end < due + slack { return end }
-  start = rota.run_start(Span { from: due - slack, to: due })
-  if start > due - slack { start } else { due }
+  start = rota.run_start(Span { from: rest.from, to: due })
+  end = rota.run_end(Span { from: due, to: min(due + @interval, rest.to) })
+  if @is_sliver(end - due) and not @is_sliver(due - rest.from) { return end }
+  if @is_sliver(due - start) { start } else { due }
 }

@@ -3,11 +3,11 @@ const hundreds = Handover { anchor: 1000, interval: 100 }
 expect hundreds.next_after(each(0, 99)) == 100
 expect hundreds.next_after(1000) == 1100
 
-// Returns where the shift that begins at 0 ends, if only this stretch is open.
-fn end_with_open(from: Minute, to: Minute) -> Minute {
+// Returns where the shift that begins at `now` ends, if only this stretch is open.
+fn end_with_open(from: Minute, to: Minute, now: Minute = 0) -> Minute {
   var rota = Timeline.new<PersonId?>(7)
   rota.set(Span { from, to }, none)
-  hundreds.shift_end(rota, Span { from: 0, to: 500 })
+  hundreds.shift_end(rota, Span { from: now, to: 500 })
 }
 
 test "a handover moves so as not to cut a sliver off a stretch" {
@@ -26,4 +26,16 @@ test "the first shift and the last aren't slivers either" {
   expect hundreds.shift_end(open, Span { from: 76, to: 500 }) == 200
   expect hundreds.shift_end(open, Span { from: 75, to: 500 }) == 100
   expect hundreds.shift_end(open, Span { from: 0, to: 124 }) == 124
+}
+
+test "a handover that cuts nothing stays, however soon it comes" {
+  now = each(76, 99)
+  expect end_with_open(100, 300, now) == 100
+  expect end_with_open(0, 100, now) == 100
+}
+
+test "a handover that's soon after now moves back to the start of a stretch that it cuts" {
+  expect end_with_open(90, each(110, 300), now: 76) == 90
+  expect end_with_open(90, each(110, 300), now: 90) == 200
+  expect end_with_open(90, 110, now: 75) == 110
 }
