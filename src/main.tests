@@ -1275,3 +1275,97 @@ test "a handover that's soon after now stays, even if an hour before it is cut o
     """
   expect_run(text, "--now 2027-01-06T20:00Z", 0, output)
 }
+
+test "a calendar that's extended three hours past a handover is still traded" with scenarios {
+  text = """
+    person ana Z
+    person ben Z
+    person cho Z
+    primary cho 2027-01-05T03:00Z 2027-01-06T03:00Z
+    primary ana 2027-01-06T03:00Z 2027-01-07T03:00Z
+    backup ben 2027-01-05T03:00Z 2027-01-07T03:00Z
+    """
+  output = """
+    primary cho 2027-01-05T03:00Z 2027-01-06T03:00Z
+    backup ben 2027-01-05T03:00Z 2027-01-07T03:00Z
+    primary ana 2027-01-06T03:00Z 2027-01-07T03:00Z
+    primary ben 2027-01-07T03:00Z 2027-01-08T03:00Z
+    backup ana 2027-01-07T03:00Z 2027-01-08T03:00Z
+
+    # Changes as of 2027-01-06T03:00Z, on each person's own clock
+    #
+    # ana: burden 99 (was 66), nights 18h, holidays 0h
+    #   + backup  2027-01-07T03:00Z to 2027-01-08T03:00Z
+    #
+    # ben: burden 132 (was 66), nights 27h, holidays 0h
+    #   + primary 2027-01-07T03:00Z to 2027-01-08T03:00Z
+    #
+    # cho: burden 66 (was 66), nights 9h, holidays 0h
+    #   no changes
+
+    """
+  expect_run(text, "--now 2027-01-06T03:00Z --until 2027-01-08T03:00Z", 0, output)
+}
+
+test "a trade goes by the open stretch, if under a quarter is published at each end"
+    with scenarios {
+  text = """
+    person ana Z
+    person ben Z
+    person cho Z
+    person dev Z
+    primary ana 2027-01-06T00:00Z 2027-01-07T00:00Z
+    backup ben 2027-01-06T00:00Z 2027-01-07T00:00Z
+    primary cho 2027-01-07T00:00Z 2027-01-10T00:00Z
+    backup dev 2027-01-07T00:00Z 2027-01-10T00:00Z
+    carried ben 61
+    away cho 2027-01-07T05:45Z 2027-01-07T18:15Z
+    away dev 2027-01-07T05:45Z 2027-01-07T18:15Z
+    away cho 2027-01-08T06:00Z 2027-01-08T18:15Z
+    away dev 2027-01-08T06:00Z 2027-01-08T18:15Z
+    away cho 2027-01-09T05:45Z 2027-01-09T18:15Z
+    away dev 2027-01-09T05:45Z 2027-01-09T18:15Z
+    """
+  output = """
+    primary ana 2027-01-06T00:00Z 2027-01-07T00:00Z
+    backup ben 2027-01-06T00:00Z 2027-01-07T00:00Z
+    primary cho 2027-01-07T00:00Z 2027-01-07T05:45Z
+    backup dev 2027-01-07T00:00Z 2027-01-07T05:45Z
+    primary ana 2027-01-07T05:45Z 2027-01-07T18:15Z
+    backup ben 2027-01-07T05:45Z 2027-01-07T18:15Z
+    primary cho 2027-01-07T18:15Z 2027-01-08T06:00Z
+    backup dev 2027-01-07T18:15Z 2027-01-08T06:00Z
+    primary ana 2027-01-08T06:00Z 2027-01-08T18:15Z
+    backup ben 2027-01-08T06:00Z 2027-01-08T18:15Z
+    primary cho 2027-01-08T18:15Z 2027-01-09T05:45Z
+    backup dev 2027-01-08T18:15Z 2027-01-09T05:45Z
+    primary ben 2027-01-09T05:45Z 2027-01-09T18:15Z
+    backup ana 2027-01-09T05:45Z 2027-01-09T18:15Z
+    primary cho 2027-01-09T18:15Z 2027-01-10T00:00Z
+    backup dev 2027-01-09T18:15Z 2027-01-10T00:00Z
+
+    # Changes as of 2027-01-07T00:00Z, on each person's own clock
+    #
+    # ana: burden 134 (was 66), nights 13h, holidays 0h
+    #   + primary 2027-01-07T05:45Z to 2027-01-07T18:15Z (for cho)
+    #   + primary 2027-01-08T06:00Z to 2027-01-08T18:15Z (for cho)
+    #   + backup  2027-01-09T05:45Z to 2027-01-09T18:15Z (for dev)
+    #
+    # ben: burden 149 (was 94), nights 13h, holidays 0h
+    #   + backup  2027-01-07T05:45Z to 2027-01-07T18:15Z (for dev)
+    #   + backup  2027-01-08T06:00Z to 2027-01-08T18:15Z (for dev)
+    #   + primary 2027-01-09T05:45Z to 2027-01-09T18:15Z (for cho)
+    #
+    # cho: burden 117 (was 198), nights 24h, holidays 0h
+    #   - primary 2027-01-07T05:45Z to 2027-01-07T18:15Z (away)
+    #   - primary 2027-01-08T06:00Z to 2027-01-08T18:15Z (away)
+    #   - primary 2027-01-09T05:45Z to 2027-01-09T18:15Z (away)
+    #
+    # dev: burden 58 (was 99), nights 24h, holidays 0h
+    #   - backup  2027-01-07T05:45Z to 2027-01-07T18:15Z (away)
+    #   - backup  2027-01-08T06:00Z to 2027-01-08T18:15Z (away)
+    #   - backup  2027-01-09T05:45Z to 2027-01-09T18:15Z (away)
+
+    """
+  expect_run(text, "--now 2027-01-07T00:00Z", 0, output)
+}
