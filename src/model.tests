@@ -185,11 +185,11 @@ fn random_rota(
   edit rng: random.Rng,
   role: Str,
   size: Int,
+  end: Int,
   edit is_listed: List<Bool>,
   edit lines: List<Text>,
 ) -> List<Int?> {
   var rota = List.filled<Int?>(rng.below(2) * rng.below(150), none)
-  end = rng.below(tick_count + 1)
   while rota.size < end {
     from = rota.size
     to = min(from + 1 + rng.below(70), end)
@@ -274,7 +274,14 @@ pub fn random_world(edit rng: random.Rng) -> World {
   settings = random_settings(edit rng, edit lines)
   size = rng.below(7)
   members = List.filled_by(size, id => random_member(edit rng, "p{id}", edit lines))
-  published = roles.map(role => random_rota(edit rng, role, size, edit is_listed, edit lines))
+
+  // Both roles are often published up to the same time, as they are by an earlier run.
+  shared_end = rng.below(tick_count + 1)
+  published = roles.map(role => {
+    rota_end = if rng.below(4) > 0 { shared_end } else { rng.below(tick_count + 1) }
+    random_rota(edit rng, role, size, rota_end, edit is_listed, edit lines)
+  })
+
   limits = random_limits(edit rng, size, settings.handover.1, edit lines)
   rng.shuffle(edit lines)
 
@@ -374,22 +381,30 @@ fn World.offer(self, edit rotas: Rotas, role: Int, stretch: [Int]) -> Bool {
   true
 }
 
-// Returns the two people who would be offered a shift, in that order, if they're to trade roles.
-fn World.traders(self, rotas: Rotas, shift: [Int]) -> (Int, Int)? {
-  if rotas.any(rota => shift.any(tick => rota[tick] is not none)) { return none }
+// Returns a shift's open ticks, if they're one stretch with under a quarter of an interval
+// published at each end.
+fn World.tradable(self, rota: [Int?], shift: [Int]) -> List<Int>? {
+  open = shift.filter(tick => rota[tick] is none)
+  if open.is_empty() or open[open.size - 1] - open[0] >= open.size { return none }
+  ends = [shift.count(tick => tick < open[0]), shift.count(tick => tick > open[open.size - 1])]
+  if ends.all(length => 4 * length < @settings.handover.1) { open } else { none }
+}
 
-  (first, first_free) = try @first_in_line(rotas, 0, shift)
-  var supposed = rotas
-  for tick in first_free { supposed[0][tick] = first }
-  (second, second_free) = try @first_in_line(supposed, 1, shift)
+// Returns who has taken a stretch as primary and who would be offered it as backup, in that order,
+// if they're to trade roles.
+fn World.traders(self, rotas: Rotas, stretch: [Int]) -> (Int, Int)? {
+  first = try rotas[0][stretch[0]]
+  (second, second_free) = try @first_in_line(rotas, 1, stretch)
 
-  latest = [first, second].map(id => rotas[0][..shift[0]].find_last_where(was => was == id) else -1)
-  excess = @burden(rotas, second) - @burden(rotas, first)
-  trades = first_free == shift
-    and second_free == shift
-    and not @members[second].is_trainee[shift[0]]
+  earlier = rotas[0][..stretch[0]]
+  latest = [first, second].map(id => earlier.find_last_where(was => was == id) else -1)
+  cost = stretch.sum(tick => @weight(first, 0, tick))
+  excess = @burden(rotas, second) - (@burden(rotas, first) - cost)
+  trades = stretch.all(tick => rotas[0][tick] == first)
+    and second_free == stretch
+    and not @members[second].is_trainee[stretch[0]]
     and latest[1] < latest[0]
-    and excess <= shift.sum(tick => @weight(first, 0, tick))
+    and excess <= cost
   if trades { (first, second) } else { none }
 }
 
@@ -430,18 +445,21 @@ pub fn World.repaired(self) -> Rotas {
 
   // A backup's shift is filled as soon as the primary's shifts have covered it.
   ahead = List.filled_by(@end - @now, index => @now + index)
-  var shifts = List<(Int, Int, List<Int>)>()
+  var shifts = List<(Int, Int, List<Int>, List<Int>?)>()
   for role, rota in rotas {
     ends = @shift_ends(rota)
     for shift in ahead.chunks_by(tick => ends.count(end => end <= tick)) {
-      shifts.push((if role == 0 { shift[0] } else { shift[shift.size - 1] }, role, copy shift))
+      when = if role == 0 { shift[0] } else { shift[shift.size - 1] }
+      shifts.push((when, role, copy shift, @tradable(rota, shift)))
     }
   }
 
-  for (_, role, shift) in shifts.sorted() {
-    is_shared = role == 0 and shifts.any(other => other.1 == 1 and other.2 == shift)
-    if is_shared and @traders(rotas, shift) is some((first, second)) {
-      for tick in shift {
+  for (_, role, shift, tradable) in shifts.sorted_by(item => (item.0, item.1)) {
+    is_shared = role == 1 and shifts.any(other => other.1 == 0 and other.3 == tradable)
+    if is_shared
+        and tradable is some(stretch)
+        and @traders(rotas, stretch) is some((first, second)) {
+      for tick in stretch {
         rotas[0][tick] = second
         rotas[1][tick] = first
       }

@@ -201,3 +201,23 @@ test "if nothing is open or broken before a handover, any now up to it gives the
     }
   }
 }
+
+// Each run is at any time of day, and extends the calendar to less than a quarter of an interval
+// before or after a handover.
+test "three people take turns at being primary as their calendar is extended" (seed: u32) {
+  var rng = random.new(seed)
+  handover = "handover 2027-01-04T00:00Z {each("1d", "7d")}"
+  var given = input_of("person ana Z\nperson ben Z\nperson cho Z\n{handover}")
+  interval = given.handover.interval
+  start = given.handover.anchor + rng.below(interval)
+  until = given.handover.anchor + 2 * interval + rng.below(interval / 2 - 1) - (interval / 4 - 1)
+  for run in 0..30 {
+    ahead = Span { from: start + run * interval, to: until + run * interval }
+    given.calendar = repair(given, ahead)
+  }
+
+  for run in 0..25 {
+    window = Span { from: start + run * interval, to: start + (run + 4) * interval }
+    expect Set.of(given.calendar.turns(:primary, window).map(turn => turn.person)).size == 3
+  }
+}
