@@ -30,7 +30,7 @@
 12. A limit never leaves a gap, and never moves a valid published turn or past duty.
 13. Someone who's a trainee at the first minute of a primary's stretch is passed over for it, unless
     only trainees are free for any of it.
-14. No trade makes someone primary who's a trainee at the shift's first minute.
+14. No trade makes someone primary who's a trainee at the traded stretch's first minute.
 15. A `trainee` line never leaves a gap, and never moves a valid published turn or past duty.
 16. If nothing is open or broken before a handover, every `--now` up to it gives the same turns.
 
@@ -52,6 +52,9 @@
 - A handover moves to an open stretch's edge if it would cut off under a quarter of an interval. If
   both pieces are that short it moves to the end, or to the start if it's that soon after now. One
   that cuts no open stretch stays where it is, however soon it comes.
+- For a trade, the two roles need the same stretch, but not the same shift around it, since a
+  handover may move in just one. The burdens are those once both roles are filled, less the stretch.
+- A shift that's under way begins at now, so its past doesn't count as published time at its start.
 - A person's own turns may overlap, and count once. The one that begins first, or else the longer,
   is printed whole, and the other only from where that ends.
 - If a clock goes back over a midnight, as it may on a flight, an absence that's given by dates

@@ -75,17 +75,18 @@ Trainees are passed over for primary (see "Trainees").
 3. Among those who'd be over, the least excess over their limit.
 4. The least burden.
 
-A shift's two people take turns at being primary, which evens out their nights too. If a shift is
-wholly open in both roles, with the same start and end in each, the first to be offered it would be
-primary and the second backup. They trade roles if all of these hold:
+A shift's two people take turns at being primary, which evens out their nights too. A shift can be
+traded if its open time is one stretch, with the same start and end in both roles, and under a
+quarter of an interval is published at each end. The first to be offered that stretch would be
+primary and the second backup. They trade roles for it if all of these hold:
 
-1. Both are free for the whole shift.
+1. Both are free for the whole stretch.
 2. The second has gone longer without being primary, by each one's latest minute as primary before
-   the shift in the new calendar. Someone who has never been primary has gone longest, and if
+   the stretch in the new calendar. Someone who has never been primary has gone longest, and if
    neither has, they don't trade.
-3. Before either takes the shift, the second's exact burden exceeds the first's by no more than the
-   shift would weigh on the first as primary.
-4. The second isn't a trainee at the shift's first minute.
+3. Before either takes the stretch, the second's exact burden exceeds the first's by no more than
+   the stretch would weigh on the first as primary.
+4. The second isn't a trainee at the stretch's first minute.
 
 Each is charged for the role that they get.
 
@@ -149,11 +150,11 @@ Here someone is free for a role if they aren't absent and don't already have the
 - Nobody is given a stretch that puts them over their limit while someone who's free for any of it
   wouldn't be over, unless that's a trainee who is passed over. A stretch can be longer than the
   handover interval, though, and so put people over even in a large team.
-- A trade swaps the two roles for a shift that was wholly open in both, and changes nothing else.
-  When a shift is considered for a trade, the two trade just if each got their role for all of it,
+- A trade swaps the two roles for a stretch that was wholly open in both, and changes nothing else.
+  When a stretch is considered for a trade, the two trade just if each got their role for all of it,
   and conditions 2 to 4 for a trade hold.
 - Only tested: how open time is divided into shifts and stretches, the order in which they're
-  filled, ties, and which shifts are considered for a trade.
+  filled, ties, and which stretches are considered for a trade.
 - Even nights aren't proved. Tests show that three or six people on one fixed offset end 365 days
   within 18 night hours of each other, if the input has only `person` lines and the year is planned
   in one run. Holidays, absences or extending the calendar day by day can leave them much further

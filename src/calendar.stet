@@ -56,11 +56,6 @@ pub fn Calendar.sole_holder(self, role: Role, span: Span) -> PersonId? {
   if @rota(role).run_end(span) == span.to { @holder(role, span.from) } else { none }
 }
 
-// Whether nobody has either role at any minute of `span`.
-pub fn Calendar.is_open(self, span: Span) -> Bool {
-  Role.all.all(role => @holder(role, span.from) is none and @rota(role).run_end(span) == span.to)
-}
-
 spec fn Calendar.has_turn(self, turn: Turn) -> Bool {
   every minute in turn.span.from..turn.span.to { @holder(turn.role, minute) == turn.person }
 }

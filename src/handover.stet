@@ -16,7 +16,7 @@ pub fn Handover.next_after(self, minute: Minute) -> Minute {
 }
 
 // Whether this many minutes are under a quarter of an interval.
-fn Handover.is_sliver(self, length: Int) -> Bool { length < @interval.ceil_div(4) }
+pub fn Handover.is_sliver(self, length: Int) -> Bool { length < @interval.ceil_div(4) }
 
 // Returns the end of the shift that `rest` begins with.
 pub fn Handover.shift_end(self, rota: Timeline<PersonId?>, rest: Span) -> Minute {

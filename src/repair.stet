@@ -117,12 +117,12 @@ pub fn repair(given: Input, ahead: Span) -> Calendar {
     offer.spares_trainees(so_far, given.people, role, taken.stretch, taken.person)
   }
 
-  // Only a shift that was wholly open in both roles can be traded.
-  claim before trade.trade_if_due(_, _, _, people, policy, shift) {
+  // Only a stretch that was wholly open in both roles can be traded.
+  claim before trade.trade_if_due(_, _, _, people, policy, stretch) {
     identical((people, policy), (given.people[..], given.policy))
-      and ahead.includes(shift)
+      and ahead.includes(stretch)
       and every role: Role {
-        every minute in shift.from..shift.to {
+        every minute in stretch.from..stretch.to {
           not cut.is_valid(given.calendar, given.people, role, minute)
         }
       }
@@ -136,6 +136,7 @@ pub fn repair(given: Input, ahead: Span) -> Calendar {
   var burdens = given.policy.totals(given.people, calendar).map(total => total.weighted)
   var starts = HeadStarts(given.people), spells = spell.by_person(given.people, calendar)
   var primary_end = ahead.from, backup_end = ahead.from
+  var primary_stretches = Set<Span>()  // Those that could be traded, if the backup has them too.
   while backup_end < ahead.to {
     invariant ahead.from <= backup_end <= primary_end <= ahead.to
     invariant given.policy.are_burdens(burdens, given.people, calendar)
@@ -151,9 +152,7 @@ pub fn repair(given: Input, ahead: Span) -> Calendar {
 
     rest = Span { from: backup_end, to: ahead.to }
     backup_shift = next_shift(given, calendar, :backup, rest)
-    may_trade = primary_end == backup_end
-      and next_shift(given, calendar, :primary, rest) == backup_shift
-      and calendar.is_open(backup_shift)
+    backup_stretch = trade.tradable(given.handover, calendar.backup, backup_shift)
 
     // At each minute the primary is chosen first, in case only one person is free.
     while primary_end < backup_shift.to {
@@ -166,6 +165,10 @@ pub fn repair(given: Input, ahead: Span) -> Calendar {
       invariant only_fills(settled, calendar, given.people, rest)
 
       shift = next_shift(given, calendar, :primary, Span { from: primary_end, to: ahead.to })
+      if trade.tradable(given.handover, calendar.primary, shift) is some(stretch) {
+        primary_stretches.add(stretch)
+      }
+
       fill(
         edit calendar,
         edit burdens,
@@ -190,19 +193,11 @@ pub fn repair(given: Input, ahead: Span) -> Calendar {
       backup_shift,
     )
     prove is_full(calendar, given.people, :backup, ahead.from, backup_shift.to)
-    if may_trade {
+    if backup_stretch is some(stretch) and primary_stretches.has(stretch) {
+      // Either of the two may have joined since the shift began.
+      starts.advance(given.policy, given.people, calendar, stretch.from)
       spec filled = calendar
-      prove only_fills(settled, calendar, given.people, rest)
-      prove settled.holder(:primary, backup_end) is none
-        and settled.holder(:backup, backup_end) is none
-      trade.trade_if_due(
-        edit calendar,
-        edit burdens,
-        starts,
-        given.people,
-        given.policy,
-        backup_shift,
-      )
+      trade.trade_if_due(edit calendar, edit burdens, starts, given.people, given.policy, stretch)
       proof head_start.still_agree(starts, given.policy, given.people, filled, calendar)
       proof spell.still_agree(spells, given.people, filled, calendar)
     }

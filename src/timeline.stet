@@ -67,6 +67,20 @@ pub fn Timeline.run_start<T: Copy + Equal>(self, span: Span) -> Minute {
   }
 }
 
+// Returns the first minute of `span` at which it holds this value.
+pub fn Timeline.find<T: Copy + Equal>(self, value: T, span: Span) -> Minute? {
+  claim if result is some(found) { span.has(found) and @at(found) == value }
+  claim every minute in span.from..(result else span.to) { @at(minute) != value }
+
+  var from = span.from
+  while from < span.to {
+    if @at(from) == value { return from }
+    from = @piece_end(Span { from, to: span.to })
+  }
+
+  none
+}
+
 // Whether it has held `one` before `end`, and hasn't held `other` from then until `end`.
 // This only looks back as far as the later of the two.
 pub fn Timeline.held_later<T: Copy + Equal>(self, one: T, other: T, end: Minute) -> Bool {

@@ -2,66 +2,92 @@
 // the backup every day, and so have every night.
 import ./burden { Policy }
 import ./calendar { Calendar, Role }
+import ./handover { Handover }
 import ./head_start { HeadStarts }
 import ./minutes { Minute, Span, all_time }
 import ./person { Person, PersonId, is_free }
+import ./timeline { Timeline }
 
-// Whether `first` has the whole shift as primary and `second` as backup, and by README.md's rule
-// they're to trade. The calendar counts the shift in both burdens, so it's taken off again.
+// Returns the open time of one role's shift, if it's one stretch, with under a quarter of an
+// interval published at each end. A stretch can be traded if both roles have it.
+pub fn tradable(handover: Handover, rota: Timeline<PersonId?>, shift: Span) -> Span? {
+  claim every stretch: Span {
+    (result == stretch)
+      == (shift.includes(stretch)
+        and 4 * (stretch.from - shift.from) < handover.interval
+        and 4 * (shift.to - stretch.to) < handover.interval
+        and every minute in shift.from..shift.to {
+          (rota.at(minute) is none) == stretch.has(minute)
+        })
+  }
+
+  from = try rota.find(none, shift)
+  to = rota.run_end(Span { from, to: shift.to })
+  if not handover.is_sliver(from - shift.from) or not handover.is_sliver(shift.to - to) {
+    return none
+  }
+
+  if to < shift.to and rota.find(none, Span { from: to, to: shift.to }) is not none { return none }
+  Span { from, to }
+}
+
+// Whether `first` has the whole stretch as primary and `second` as backup, and by README.md's rule
+// they're to trade. The calendar counts the stretch in both burdens, so it's taken off again.
 spec fn is_due(
   calendar: Calendar,
   people: [Person],
   policy: Policy,
-  shift: Span,
+  stretch: Span,
   first: PersonId,
   second: PersonId,
 ) -> Bool {
   primary = people.get(first) else return false
   backup = people.get(second) else return false
-  has_shift = every minute in shift.from..shift.to {
+  has_stretch = every minute in stretch.from..stretch.to {
     calendar.holder(:primary, minute) == first and calendar.holder(:backup, minute) == second
   }
 
   has_gone_longer = any minute: Minute {
-    minute < shift.from
+    minute < stretch.from
       and calendar.holder(:primary, minute) == first
-      and every later in minute..shift.from { calendar.holder(:primary, later) != second }
+      and every later in minute..stretch.from { calendar.holder(:primary, later) != second }
   }
 
-  cost = policy.weight_of(primary, :primary, shift.from, shift.to)
+  cost = policy.weight_of(primary, :primary, stretch.from, stretch.to)
   first_burden = head_start.whole_burden(policy, people, calendar, first) - cost
   second_burden = head_start.whole_burden(policy, people, calendar, second)
-    - policy.weight_of(backup, :backup, shift.from, shift.to)
-  has_shift
+    - policy.weight_of(backup, :backup, stretch.from, stretch.to)
+  has_stretch
     and has_gone_longer
     and second_burden - first_burden <= cost
-    and not backup.is_trainee(shift.from)
+    and not backup.is_trainee(stretch.from)
 }
 
-// Whether all that has changed is that the two roles were swapped, for the whole shift.
-spec fn is_traded(before: Calendar, after: Calendar, shift: Span) -> Bool {
+// Whether all that has changed is that the two roles were swapped, for the whole stretch.
+spec fn is_traded(before: Calendar, after: Calendar, stretch: Span) -> Bool {
   every role: Role {
     every minute: Minute {
       after.holder(role, minute)
-        == before.holder(if shift.has(minute) { role.other() } else { role }, minute)
+        == before.holder(if stretch.has(minute) { role.other() } else { role }, minute)
     }
   }
 }
 
-// `shift` has just been filled, and was wholly open before. Whoever is offered a stretch takes all
-// that they can, so a role has one holder just if the first in line was free for the whole shift.
+// `stretch` has just been filled, and was open in both roles before. Whoever is offered it takes
+// all that they can, so a role has one holder just if the first in line was free for the whole of
+// it.
 pub fn trade_if_due(
   edit calendar: Calendar,
   edit burdens: List<Int>,
   starts: HeadStarts,
   people: [Person],
   policy: Policy,
-  shift: Span,
+  stretch: Span,
 ) {
-  proved require all_time.includes(shift) and policy.are_burdens(burdens, people, calendar)
-  proved require starts.agree(policy, people, calendar) and starts.reach(people, shift.from)
+  proved require all_time.includes(stretch) and policy.are_burdens(burdens, people, calendar)
+  proved require starts.agree(policy, people, calendar) and starts.reach(people, stretch.from)
   proved require every role: Role {
-    if calendar.holder(role, shift.from) is some(id) { is_free(people, id, shift.from) }
+    if calendar.holder(role, stretch.from) is some(id) { is_free(people, id, stretch.from) }
   }
 
   // Each is charged for the role that they get.
@@ -69,9 +95,9 @@ pub fn trade_if_due(
 
   // The two trade just if it's due.
   claim if any first: PersonId {
-    any second: PersonId { is_due(old calendar, people, policy, shift, first, second) }
+    any second: PersonId { is_due(old calendar, people, policy, stretch, first, second) }
   } {
-    is_traded(old calendar, calendar, shift)
+    is_traded(old calendar, calendar, stretch)
   } else {
     identical(calendar, old calendar)
   }
@@ -81,7 +107,10 @@ pub fn trade_if_due(
     was = ((old calendar).holder(:primary, minute), (old calendar).holder(:backup, minute))
     crew = (calendar.holder(:primary, minute), calendar.holder(:backup, minute))
     crew == was
-      or (shift.has(minute) and was.0 is not none and was.1 is not none and crew == (was.1, was.0))
+      or (stretch.has(minute)
+        and was.0 is not none
+        and was.1 is not none
+        and crew == (was.1, was.0))
   }
 
   // No trade makes anyone primary at any minute of their training.
@@ -93,15 +122,15 @@ pub fn trade_if_due(
     }
   }
 
-  first = calendar.sole_holder(:primary, shift) else return
-  second = calendar.sole_holder(:backup, shift) else return
-  if people[second].is_trainee(shift.from) { return }
-  if not calendar.primary.held_later(first, second, shift.from) { return }
+  first = calendar.sole_holder(:primary, stretch) else return
+  second = calendar.sole_holder(:backup, stretch) else return
+  if people[second].is_trainee(stretch.from) { return }
+  if not calendar.primary.held_later(first, second, stretch.from) { return }
 
-  // These are their burdens before either took the shift.
-  cost = policy.weigh(people[first], :primary, shift).weighted
+  // These are their burdens before either took the stretch.
+  cost = policy.weigh(people[first], :primary, stretch).weighted
   first_burden = burdens[first] - cost
-  second_burden = burdens[second] - policy.weigh(people[second], :backup, shift).weighted
+  second_burden = burdens[second] - policy.weigh(people[second], :backup, stretch).weighted
   prove starts.amounts[first] == head_start.amount_of(policy, people, calendar, first)
   prove starts.amounts[second] == head_start.amount_of(policy, people, calendar, second)
   if second_burden + starts.amounts[second] - (first_burden + starts.amounts[first]) > cost {
@@ -109,15 +138,15 @@ pub fn trade_if_due(
   }
 
   spec offered = calendar
-  calendar.assign(:primary, shift, second)
+  calendar.assign(:primary, stretch, second)
   spec halfway = calendar
-  burdens[second] = second_burden + policy.weigh(people[second], :primary, shift).weighted
-  calendar.assign(:backup, shift, first)
-  burdens[first] = first_burden + policy.weigh(people[first], :backup, shift).weighted
+  burdens[second] = second_burden + policy.weigh(people[second], :primary, stretch).weighted
+  calendar.assign(:backup, stretch, first)
+  burdens[first] = first_burden + policy.weigh(people[first], :backup, stretch).weighted
   proof burden.span_given(
-    policy, people, offered, halfway, :primary, shift, first, second, all_time.to,
+    policy, people, offered, halfway, :primary, stretch, first, second, all_time.to,
   )
   proof burden.span_given(
-    policy, people, halfway, calendar, :backup, shift, second, first, all_time.to,
+    policy, people, halfway, calendar, :backup, stretch, second, first, all_time.to,
   )
 }

@@ -33,7 +33,7 @@ test "there's no trade if either is away for a minute of the shift" {
   expect crew("{pair}\naway {each("ana", "ben")} {minute}") == "ana ben"
 }
 
-test "there's no trade if a minute of either role is published, even to its taker" {
+test "there's no trade if a minute of just one role is published, even to its taker" {
   turn = each("primary ana", "backup ben")
   expect crew("{pair}\n{turn} 2027-01-06T23:59Z 2027-01-07T00:00Z") == "ana ben"
 }
@@ -98,4 +98,58 @@ test "there's no trade if the second is a trainee at the shift's first minute" {
 
 test "two trainees cover a shift that nobody else can, and don't trade" {
   expect crew("{pair}\ntrainee ana 2027-01-31\ntrainee ben 2027-01-31") == "ana ben"
+}
+
+// Publishes both roles between two times, to people who are never offered anything.
+fn with_published(text: Str, times: [Str]) -> Text {
+  turns = times.map(span => "primary cho {span}\nbackup dev {span}")
+  "{text}\nperson cho Z\nperson dev Z\ncarried cho 900\ncarried dev 900\n{turns.join("\n")}"
+}
+
+test "a shift is traded if under a quarter of an interval is published at each end" {
+  first = each("00:01", "05:59", "06:00")
+  last = each("23:59", "18:01", "18:00")
+  ends = ["2027-01-06T00:00Z 2027-01-06T{first}Z", "2027-01-06T{last}Z 2027-01-07T00:00Z"]
+  expect crew(with_published(pair, [ends[0], ends[1]]))
+    == if first == "06:00" or last == "18:00" { "ana ben" } else { "ben ana" }
+}
+
+test "there's no trade if a shift's open time is in two stretches" {
+  minute = each("2027-01-06T00:01Z 2027-01-06T00:02Z", "2027-01-06T23:58Z 2027-01-06T23:59Z")
+  expect crew(with_published(pair, [minute])) == "ana ben"
+}
+
+test "someone may be absent, or in training, until the stretch that's traded begins" {
+  late = with_published(pair, ["2027-01-06T00:00Z 2027-01-06T03:00Z"])
+  line = each("away ben 2027-01-06T00:00Z", "trainee ben")
+  expect crew("{late}\n{line} 2027-01-06T03:00Z") == "ben ana"
+  expect crew("{late}\n{line} 2027-01-06T03:01Z") == "ana ben"
+}
+
+test "a head start counts in a trade, even if its owner joins after the shift begins" {
+  // Ben starts at the mean of 66, 12 and 6, and may be 54 ahead of ana's 66.
+  newcomer = """
+    person ana Z
+    person ben Z
+    person cho Z
+    person dev Z
+    joins ben 2027-01-06T03:00Z
+    primary ana 2027-01-05T00:00Z 2027-01-06T00:00Z
+    primary cho 2027-01-06T00:00Z 2027-01-06T03:00Z
+    backup dev 2027-01-06T00:00Z 2027-01-06T03:00Z
+    away cho 2027-01-06T03:00Z 2027-01-07T00:00Z
+    away dev 2027-01-06T03:00Z 2027-01-07T00:00Z
+    """
+  expect crew("{newcomer}\ncarried ben 92") == "ben ana"
+  expect crew("{newcomer}\ncarried ben 93") == "ana ben"
+}
+
+test "a stretch that both roles have is traded, even if a handover beside it moves in only one" {
+  // One role is cut from 22:00 to 01:00, and eve takes that, so its handover moves to 01:00.
+  late = with_published(pair, ["2027-01-05T22:00Z 2027-01-06T03:00Z"])
+    .replace("2027-01-05T00:00Z 2027-01-06T00:00Z", "2027-01-04T22:00Z 2027-01-05T22:00Z")
+  away = "away {each("cho", "dev")} 2027-01-05T22:00Z 2027-01-06T01:00Z"
+  eve = "person eve Z\nleaves eve 2027-01-06T01:00Z"
+  expect crew("{late}\n{away}\n{eve}", between("2027-01-05T12:00Z", "2027-01-07T00:00Z"))
+    == "ben ana"
 }
