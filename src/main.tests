@@ -1369,3 +1369,78 @@ test "a trade goes by the open stretch, if under a quarter is published at each 
     """
   expect_run(text, "--now 2027-01-07T00:00Z", 0, output)
 }
+
+test "a handover stays if moving it would put people over their limit" with scenarios {
+  text = """
+    person ana Z
+    person ben Z
+    person cho Z
+    person dev Z
+    person eve Z
+    person fay Z
+    rest 7d 2d
+    handover 2027-01-04T09:00Z 7d
+    """
+  output = """
+    primary ana 2027-01-10T09:00Z 2027-01-11T09:00Z
+    backup ben 2027-01-10T09:00Z 2027-01-11T09:00Z
+    primary cho 2027-01-11T09:00Z 2027-01-18T09:00Z
+    backup dev 2027-01-11T09:00Z 2027-01-18T09:00Z
+
+    # Changes as of 2027-01-10T09:00Z, on each person's own clock
+    #
+    # ana: burden 66 (was 0), nights 9h, holidays 0h
+    #   + primary 2027-01-10T09:00Z to 2027-01-11T09:00Z
+    #
+    # ben: burden 33 (was 0), nights 9h, holidays 0h
+    #   + backup  2027-01-10T09:00Z to 2027-01-11T09:00Z
+    #
+    # cho: burden 462 (was 0), nights 63h, holidays 0h
+    #   + primary 2027-01-11T09:00Z to 2027-01-18T09:00Z
+    #
+    # dev: burden 231 (was 0), nights 63h, holidays 0h
+    #   + backup  2027-01-11T09:00Z to 2027-01-18T09:00Z
+    #
+    # eve: burden 0 (was 0), nights 0h, holidays 0h
+    #   no changes
+    #
+    # fay: burden 0 (was 0), nights 0h, holidays 0h
+    #   no changes
+
+    """
+  expect_run(text, "--now 2027-01-10T09:00Z --until 2027-01-18T09:00Z", 0, output)
+}
+
+test "handovers move from early to late, for as long as the shortest limit allows" with scenarios {
+  text = """
+    person ana Z
+    person ben Z
+    person cho Z
+    person dev Z
+    rest 14d 2d
+    rest 8d 2d dev
+    handover 2027-01-04T09:00Z 7d
+    """
+  output = """
+    primary ana 2027-01-10T09:00Z 2027-01-18T09:00Z
+    backup ben 2027-01-10T09:00Z 2027-01-18T09:00Z
+    primary cho 2027-01-18T09:00Z 2027-01-19T09:00Z
+    backup dev 2027-01-18T09:00Z 2027-01-19T09:00Z
+
+    # Changes as of 2027-01-10T09:00Z, on each person's own clock
+    #
+    # ana: burden 528 (was 0), nights 72h, holidays 0h
+    #   + primary 2027-01-10T09:00Z to 2027-01-18T09:00Z
+    #
+    # ben: burden 264 (was 0), nights 72h, holidays 0h
+    #   + backup  2027-01-10T09:00Z to 2027-01-18T09:00Z
+    #
+    # cho: burden 66 (was 0), nights 9h, holidays 0h
+    #   + primary 2027-01-18T09:00Z to 2027-01-19T09:00Z
+    #
+    # dev: burden 33 (was 0), nights 9h, holidays 0h
+    #   + backup  2027-01-18T09:00Z to 2027-01-19T09:00Z
+
+    """
+  expect_run(text, "--now 2027-01-10T09:00Z --until 2027-01-19T09:00Z", 0, output)
+}
