@@ -26,6 +26,10 @@ spec fn only_fills(before: Calendar, after: Calendar, people: [Person], span: Sp
   }
 }
 
+spec fn is_open(calendar: Calendar, role: Role, span: Span) -> Bool {
+  every minute in span.from..span.to { calendar.holder(role, minute) is none }
+}
+
 // Whether the role is only open where nobody can take it, from `from` up to `to`.
 spec fn is_full(
   calendar: Calendar,
@@ -143,6 +147,7 @@ pub fn repair(given: Input, ahead: Span) -> Calendar {
     invariant only_fills(kept, calendar, given.people, ahead)
     invariant is_full(calendar, given.people, :primary, ahead.from, primary_end)
     invariant is_full(calendar, given.people, :backup, ahead.from, backup_end)
+    invariant every stretch in primary_stretches { is_open(kept, :primary, stretch) }
     invariant starts.agree(given.policy, given.people, calendar) and starts.latest <= backup_end
     invariant spell.agree(spells, given.people, calendar, all_time.to)
 
@@ -160,6 +165,7 @@ pub fn repair(given: Input, ahead: Span) -> Calendar {
       invariant given.policy.are_burdens(burdens, given.people, calendar)
       invariant only_fills(kept, calendar, given.people, ahead)
       invariant is_full(calendar, given.people, :primary, ahead.from, primary_end)
+      invariant every stretch in primary_stretches { is_open(kept, :primary, stretch) }
       invariant starts.agree(given.policy, given.people, calendar)
       invariant spell.agree(spells, given.people, calendar, all_time.to)
       invariant only_fills(settled, calendar, given.people, rest)
@@ -197,6 +203,7 @@ pub fn repair(given: Input, ahead: Span) -> Calendar {
       // Either of the two may have joined since the shift began.
       starts.advance(given.policy, given.people, calendar, stretch.from)
       spec filled = calendar
+      prove is_open(kept, :primary, stretch) and is_open(kept, :backup, stretch)
       trade.trade_if_due(edit calendar, edit burdens, starts, given.people, given.policy, stretch)
       proof head_start.still_agree(starts, given.policy, given.people, filled, calendar)
       proof spell.still_agree(spells, given.people, filled, calendar)
