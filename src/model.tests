@@ -412,17 +412,21 @@ fn World.traders(self, rotas: Rotas, stretch: [Int]) -> (Int, Int)? {
 fn World.shift_ends(self, rota: [Int?]) -> List<Int> {
   (anchor, interval) = @settings.handover
   is_sliver = List.filled_by(tick_count + 1, length => 4 * length < interval)
+  limits = @text.lines().filter_map(line => (try line.strip_prefix("rest ")).cut('h').0.to_int())
   var ends = List<Int>()
   for due in @now + 1..@end {
     if (due - anchor) % interval != 0 { continue }
 
-    before = rota[@now..due].reversed().find_where(holder => holder is not none) else (due - @now)
-    after = rota[due..].find_where(holder => holder is not none) else (@end - due)
-    is_cut = before > 0 and after > 0
+    // These are the lengths of the two stretches that the handover separates.
+    earlier = rota[(ends.last() else @now)..due]
+    later = rota[due..min(due + interval, @end)]
+    before = earlier.reversed().find_where(holder => holder is not none) else earlier.size
+    after = later.find_where(holder => holder is not none) else later.size
+    may_move = before > 0 and after > 0 and limits.all(hours => before + after <= 2 * hours)
     ends.push(
-      if is_cut and is_sliver[after] and not is_sliver[due - @now] {
+      if may_move and is_sliver[after] and not is_sliver[due - @now] {
         due + after
-      } else if is_cut and is_sliver[before] {
+      } else if may_move and is_sliver[before] {
         due - before
       } else {
         due

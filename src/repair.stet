@@ -116,6 +116,15 @@ pub fn repair(given: Input, ahead: Span) -> Calendar {
     offer.spares_rest(so_far, given.people, role, taken.stretch, taken.person)
   }
 
+  // However the handovers move, no stretch is too long for anyone to take after a rest.
+  claim before give(_, _, _, _, _, _, taken) {
+    every person in given.people {
+      if person.limit is some(limit) {
+        taken.stretch.length() <= max(limit.on_call, given.handover.interval)
+      }
+    }
+  }
+
   // No offer makes a trainee primary while anyone but a trainee could take any of the stretch.
   claim before give(so_far, _, _, _, _, role, taken) {
     offer.spares_trainees(so_far, given.people, role, taken.stretch, taken.person)
