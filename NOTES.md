@@ -33,6 +33,7 @@
 14. No trade makes someone primary who's a trainee at the traded stretch's first minute.
 15. A `trainee` line never leaves a gap, and never moves a valid published turn or past duty.
 16. If nothing is open or broken before a handover, every `--now` up to it gives the same turns.
+17. No moved handover makes a stretch longer than anyone's limit.
 
 ## Other rules
 - The new calendar begins at `--now` or at the first published line, whichever is earlier, so any
@@ -52,6 +53,9 @@
 - A handover moves to an open stretch's edge if it would cut off under a quarter of an interval. If
   both pieces are that short it moves to the end, or to the start if it's that soon after now. One
   that cuts no open stretch stays where it is, however soon it comes.
+- A handover doesn't move if the two stretches that it separates would together be longer than the
+  shortest limit in any `rest` line, even one that applies to nobody who's on the team. Handovers
+  are taken from early to late, so the first stretch begins where the one before it was put.
 - For a trade, the two roles need the same stretch, but not the same shift around it, since a
   handover may move in just one. The burdens are those once both roles are filled, less the stretch.
 - A shift that's under way begins at now, so its past doesn't count as published time at its start.

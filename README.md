@@ -109,8 +109,11 @@ minutes on call, so a shorter break neither counts nor ends it. Past duty, new t
 turns that stay all count, even later ones. Someone with no `rest` line has no limit.
 
 Someone would be over if any minute that they took would then lie in a spell longer than their
-limit, and their excess goes by the longest such spell. A limit only changes the order of offers, so
-it never leaves a gap or moves a valid turn.
+limit, and their excess goes by the longest such spell. A limit changes the order of offers, and never
+leaves a gap or moves a valid turn.
+
+A handover usually moves if it would cut under a quarter of an interval off an open stretch. It stays
+if the two pieces would together be longer than the shortest limit in any `rest` line.
 
 After each person's changes come their spells that exceed their limit and end after now. Each is
 given whole, with its hours rounded up, and doesn't affect the exit code:
@@ -148,8 +151,9 @@ Here someone is free for a role if they aren't absent and don't already have the
   moment. A burden is what was carried, the head start, and every minute of duty, weighted by that
   person's own clock.
 - Nobody is given a stretch that puts them over their limit while someone who's free for any of it
-  wouldn't be over, unless that's a trainee who is passed over. A stretch can be longer than the
-  handover interval, though, and so put people over even in a large team.
+  wouldn't be over, unless that's a trainee who is passed over.
+- However the handovers move, a stretch that's longer than the handover interval is never longer
+  than anyone's limit.
 - A trade swaps the two roles for a stretch that was wholly open in both, and changes nothing else.
   When a stretch is considered for a trade, the two trade just if each got their role for all of it,
   and conditions 2 to 4 for a trade hold.

@@ -18,26 +18,44 @@ pub fn Handover.next_after(self, minute: Minute) -> Minute {
 // Whether this many minutes are under a quarter of an interval.
 pub fn Handover.is_sliver(self, length: Int) -> Bool { length < @interval.ceil_div(4) }
 
-// Returns the end of the shift that `rest` begins with.
-pub fn Handover.shift_end(self, rota: Timeline<PersonId?>, rest: Span) -> Minute {
+// Returns the end of the shift that `rest` begins with. `limit` is the team's shortest.
+pub fn Handover.shift_end(self, rota: Timeline<PersonId?>, rest: Span, limit: Interval?) -> Minute {
   claim rest.from < result <= rest.to
 
+  // No open stretch of the shift is longer than both the interval and the limit.
+  claim every stretch: Span {
+    if limit is some(longest)
+        and rest.from <= stretch.from
+        and stretch.to <= result
+        and every minute in stretch.from..stretch.to { rota.at(minute) is none } {
+      stretch.length() <= max(longest, @interval)
+    }
+  }
+
   due = @next_after(rest.from)
-  end = @place(rota, rest, due)
+  end = @place(rota, rest, limit, due)
 
   // A handover that moves back to the start of `rest` begins this shift, so the next one ends it.
-  if end > rest.from { end } else { @place(rota, rest, due + @interval) }
+  if end > rest.from { end } else { @place(rota, rest, limit, due + @interval) }
 }
 
 // Returns when the handover that's `due` takes place. If it would cut a sliver off an open stretch,
 // it moves to that edge of the stretch, so that nobody is called on just for the sliver. If both
 // pieces are slivers it moves to the end, unless that would prolong a shift that's only a sliver.
-fn Handover.place(self, rota: Timeline<PersonId?>, rest: Span, due: Minute) -> Minute {
+// It stays if the two pieces together would be over the limit.
+fn Handover.place(
+  self,
+  rota: Timeline<PersonId?>,
+  rest: Span,
+  limit: Interval?,
+  due: Minute,
+) -> Minute {
   if due >= rest.to { return rest.to }
   if rota.at(due - 1) is not none or rota.at(due) is not none { return due }
 
   start = rota.run_start(Span { from: rest.from, to: due })
   end = rota.run_end(Span { from: due, to: min(due + @interval, rest.to) })
+  if limit is some(longest) and end - start > longest { return due }
   if @is_sliver(end - due) and not @is_sliver(due - rest.from) { return end }
   if @is_sliver(due - start) { start } else { due }
 }

@@ -3,7 +3,7 @@ part proofs/input
 
 import ./burden { Policy }
 import ./calendar { Calendar, Role, Turn }
-import ./handover { Handover }
+import ./handover { Handover, Interval }
 import ./meaning
 import ./minutes { Minute, Offset, Span, forever, per_hour }
 import ./person { Limit, Person, PersonId, Start, Status }
@@ -18,8 +18,18 @@ pub data Input {
   people: List<Person> = [],  // These are sorted by name.
   policy: Policy = Policy {},
   handover: Handover = Handover {},
+  shortest_limit: Interval? = none,  // That of any `rest` line, even one that applies to nobody.
   calendar: Calendar = Calendar {},
   published: Span? = none,  // This reaches from the first turn or gap to the last.
+}
+
+// Whether nobody's limit is shorter than `shortest_limit`.
+pub spec fn Input.has_shortest_limit(self) -> Bool {
+  every member in @people {
+    if member.limit is some(limit) {
+      @shortest_limit is some(shortest) and shortest <= limit.on_call
+    }
+  }
 }
 
 // Returns the span of the new calendar. It has all that was published, and leaves out no time from
@@ -64,6 +74,8 @@ pub fn assemble(lines: [Line]) -> Input {
   }
 
   claim if succeeds { meaning.has_settings(lines, result.policy, result.handover) }
+  claim if succeeds { meaning.is_shortest_limit(lines, result.shortest_limit) }
+  claim if succeeds { result.has_shortest_limit() }
   claim if succeeds { meaning.has_turns(lines, result.people, result.calendar) }
   claim if succeeds { meaning.is_published(lines, result.published) }
 
@@ -98,7 +110,15 @@ pub fn assemble(lines: [Line]) -> Input {
     member_done(sorted, lines, member)
   }
 
-  builder.input
+  Input { ..builder.input, shortest_limit: shortest_limit(lines) }
+}
+
+fn shortest_limit(lines: [Line]) -> Interval? {
+  claim meaning.is_shortest_limit(lines, result)
+
+  lines
+    .filter_map(line => if line.statement is :rest(limit, _) { some(limit.on_call) } else { none })
+    .min()
 }
 
 // People come first, since other lines name them. Timelines are then filled from early to late.

@@ -2,7 +2,7 @@
 // on the order of the lines.
 import ./burden { Night, Policy }
 import ./calendar { Calendar, Role }
-import ./handover { Handover }
+import ./handover { Handover, Interval }
 import ./input { Line }
 import ./minutes { Minute, Span, all_time }
 import ./person { Period, Person, Status }
@@ -170,6 +170,14 @@ pub spec fn has_limit(lines: [Line], member: Person) -> Bool {
       member.limit == limit
     }
   } and (member.limit is none or any line in lines { gives_limit(line.statement, member.name) })
+}
+
+// Whether `shortest` is the least limit of any `rest` line, or none if there's no such line.
+pub spec fn is_shortest_limit(lines: [Line], shortest: Interval?) -> Bool {
+  least = shortest else return every line in lines { line.statement is not :rest(_, _) }
+  every line in lines {
+    if line.statement is :rest(limit, _) { least <= limit.on_call }
+  } and any line in lines { line.statement is :rest(limit, _) and least == limit.on_call }
 }
 
 // Whether each setting is as its line gives it, or else is README.md's default.

@@ -48,6 +48,7 @@ spec fn is_full(
 // `ahead` runs from now to the end of the new calendar.
 pub fn repair(given: Input, ahead: Span) -> Calendar {
   require all_time.includes(ahead)
+  proved require given.has_shortest_limit()
   claim terminates
 
   // Past duty is never rewritten, and nor is anything else outside `ahead`.
@@ -176,6 +177,7 @@ pub fn repair(given: Input, ahead: Span) -> Calendar {
       invariant is_full(calendar, given.people, :primary, ahead.from, primary_end)
       invariant every stretch in primary_stretches { is_open(kept, :primary, stretch) }
       invariant starts.agree(given.policy, given.people, calendar)
+      invariant identical(calendar.backup, settled.backup)
       invariant spell.agree(spells, given.people, calendar, all_time.to)
       invariant only_fills(settled, calendar, given.people, rest)
 
@@ -225,7 +227,8 @@ pub fn repair(given: Input, ahead: Span) -> Calendar {
 }
 
 fn next_shift(given: Input, calendar: Calendar, role: Role, rest: Span) -> Span {
-  Span { from: rest.from, to: given.handover.shift_end(calendar.rota(role), rest) }
+  to = given.handover.shift_end(calendar.rota(role), rest, given.shortest_limit)
+  Span { from: rest.from, to }
 }
 
 // Offers each open stretch of a shift. What its taker can't do is then offered again.
@@ -245,7 +248,11 @@ fn fill(
   claim spell.agree(spells, people, calendar, all_time.to)
   claim policy.are_burdens(burdens, people, calendar) and starts.agree(policy, people, calendar)
   claim only_fills(old calendar, calendar, people, shift)
+  claim identical(calendar.rota(role.other()), (old calendar).rota(role.other()))
   claim is_full(calendar, people, role, shift.from, shift.to)
+  claim before give(_, _, _, _, _, _, taken) {
+    shift.includes(taken.stretch) and is_open(old calendar, role, taken.stretch)
+  }
 
   var from = shift.from
   while from < shift.to {
@@ -253,6 +260,7 @@ fn fill(
 
     // `from` only moves past a stretch that's taken, or that nobody can take any of.
     invariant is_full(calendar, people, role, shift.from, from)
+    invariant only_fills(old calendar, calendar, people, shift)
 
     stretch = Span { from, to: calendar.rota(role).run_end(Span { from, to: shift.to }) }
     if calendar.holder(role, from) is not none {

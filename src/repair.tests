@@ -221,3 +221,14 @@ test "three people take turns at being primary as their calendar is extended" (s
     expect Set.of(given.calendar.turns(:primary, window).map(turn => turn.person)).size == 3
   }
 }
+
+test "the shortest limit of any line holds a handover back, even if it applies to nobody there" {
+  early = "{team}\nhandover 2027-01-06T04:00Z 1d"
+  expect turns("{early}\nrest 28h 1d", :primary)[0] == "ana 06T00:00 07T04:00"
+  limits = each(
+    "rest 27h 1d",
+    "rest 27h 1d\nrest 7d 1d ana ben cho dev",
+    "rest 7d 1d\nrest 27h 1d dev\nleaves dev 2026-12-31",
+  )
+  expect turns("{early}\n{limits}", :primary)[0] == "ana 06T00:00 06T04:00"
+}

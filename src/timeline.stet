@@ -58,6 +58,8 @@ pub fn Timeline.run_end<T: Copy + Equal>(self, span: Span) -> Minute {
 // Returns the last minute of `span` at which the value changes, or else the start of `span`.
 pub fn Timeline.run_start<T: Copy + Equal>(self, span: Span) -> Minute {
   claim span.has(result)
+  claim result == span.from or @at(result - 1) != @at(result)
+  claim every minute in result..span.to { @at(minute) == @at(result) }
 
   var start = span.from
   loop {
