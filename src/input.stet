@@ -79,6 +79,9 @@ pub fn assemble(lines: [Line]) -> Input {
   claim if succeeds { meaning.has_turns(lines, result.people, result.calendar) }
   claim if succeeds { meaning.is_published(lines, result.published) }
 
+  // A person's `clock` lines take effect in the order of their days, unless both give a TIME.
+  claim if succeeds { meaning.has_clocks_in_order(lines) }
+
   refuse_repeats(lines)
 
   var builder = Builder {}
@@ -130,7 +133,7 @@ fn order(said: Statement) -> (Int, Minute, Int, Str) {
   match said {
     :person(name, _) => (0, 0, 0, name)
     :holiday(day, _) => (1, day.from, 0, "")
-    :clock(_, from, _) => (1, from, 0, "")
+    :clock(_, from, _, _) => (1, from, 0, "")
     :gap(span) => (1, span.from, 0, "")
     :turn(_, _, span) => (1, span.from, -span.length(), "")
     :carried(_, _) | :night(_) | :weight(_, _) | :handover(_) => (1, 0, 0, "")
@@ -146,7 +149,7 @@ fn order(said: Statement) -> (Int, Minute, Int, Str) {
 fn subjects(said: Statement) -> List<Text> {
   match said {
     :person(name, _) => ["person {name}"]
-    :clock(name, from, _) => ["{name}'s clock change at {minutes.format(from)}"]
+    :clock(name, from, _, _) => ["{name}'s clock change at {minutes.format(from)}"]
     :joins(name, _) => ["when {name} joins"]
     :leaves(name, _) => ["when {name} leaves"]
     :trainee(name, _) => ["when {name}'s training ends"]
@@ -219,7 +222,7 @@ fn Builder.add(edit self, line: Line) {
       @ids[name] = @input.people.size
       @input.people.push(Person(name, offset))
     }
-    :clock(name, from, offset) =>
+    :clock(name, from, offset, _) =>
       @input.people[@id(name, line)].offsets.set(Span { from, to: forever }, offset)
     :away(name, period) => @input.people[@id(name, line)].mark(period, :away)
     :joins(name, start) => join(edit @input.people[@id(name, line)], start, line.place)

@@ -194,3 +194,33 @@ test "a limit has to be at least the handover interval, wherever that's given" {
     == "in:1: the limit is shorter than the handover interval of 24h"
   expect complaint("rest 8h 1d {name}\nperson ana Z\nhandover 2027-01-04T09:00Z 8h") == "none"
 }
+
+// The lines fall on three days, and their offsets are far enough apart to put any two out of order.
+test "clock lines are refused just if a DATE is repeated or puts two out of order" (seed: u32) {
+  var rng = random.new(seed)
+  var text = "person ana Z\nperson ben Z\n", changes = List<(Int, Int, Int, Bool)>()
+  for _ in 0..2 + rng.below(4) {
+    who = rng.below(4) / 3
+    day = 1 + rng.below(3)
+    offset = 4 * rng.below(23) - 44
+    is_by_date = rng.below(3) == 0
+    from = 48 * day - offset + if is_by_date { 0 } else { 4 * rng.below(12) }
+    when = if is_by_date { date(day) } else { stamp(from, rng.below(53) - 24) }
+    text.add("clock {["ana", "ben"][who]} {when} {model.offset_text(offset)}\n")
+    changes.push((who, day, from, is_by_date))
+  }
+
+  var has_clash = false, has_repeat = false
+  for index, (who, day, from, is_by_date) in changes {
+    for (other, other_day, other_from, other_is_by_date) in changes[..index] {
+      if who != other { continue }
+      is_reversed = (day - other_day) * (from - other_from) < 0
+      if (is_by_date or other_is_by_date) and is_reversed { has_clash = true }
+      if is_by_date and other_is_by_date and day == other_day { has_clash = true }
+      if from == other_from { has_repeat = true }
+    }
+  }
+
+  expect complaint(text).contains("give a TIME") == has_clash
+  expect (complaint(text) == "none") == not (has_clash or has_repeat)
+}

@@ -16,7 +16,7 @@ pub spec fn repeats(one: Statement, other: Statement) -> Bool {
       | (:leaves(a, _), :leaves(b, _))
       | (:trainee(a, _), :trainee(b, _))
       | (:carried(a, _), :carried(b, _)) => a == b
-    (:clock(a, a_from, _), :clock(b, b_from, _)) => a == b and a_from == b_from
+    (:clock(a, a_from, _, _), :clock(b, b_from, _, _)) => a == b and a_from == b_from
     (:weight(a, _), :weight(b, _)) => a == b
     (:rest(_, a), :rest(_, b)) => (a.is_empty() and b.is_empty()) or any name in a { b.has(name) }
     (:night(_), :night(_)) | (:handover(_), :handover(_)) => true
@@ -27,6 +27,26 @@ pub spec fn repeats(one: Statement, other: Statement) -> Bool {
 pub spec fn has_no_repeats(lines: [Line]) -> Bool {
   every j in 0..lines.size {
     every i in 0..j { not repeats(lines[i].statement, lines[j].statement) }
+  }
+}
+
+// Whether two `clock` lines for one person have the same DATE, or else one gives a DATE, and
+// `first` takes effect first though it's for a later day.
+pub spec fn clocks_clash(first: Statement, second: Statement) -> Bool {
+  :clock(a, a_from, a_offset, a_is_by_date) = first else return false
+  :clock(b, b_from, b_offset, b_is_by_date) = second else return false
+  a_day = (a_from + a_offset).floor_div(24 * 60)
+  b_day = (b_from + b_offset).floor_div(24 * 60)
+  a == b
+    and ((a_is_by_date and b_is_by_date and a_day == b_day)
+      or ((a_is_by_date or b_is_by_date) and a_from < b_from and a_day > b_day))
+}
+
+pub spec fn has_clocks_in_order(lines: [Line]) -> Bool {
+  every i, first in lines {
+    every j, second in lines {
+      i == j or not clocks_clash(first.statement, second.statement)
+    }
   }
 }
 
@@ -106,7 +126,7 @@ pub spec fn has_absences(lines: [Line], member: Person) -> Bool {
 // Whether a `clock` line for this name takes effect after `since`, and by `minute`.
 spec fn has_clock_change(lines: [Line], name: Str, since: Minute?, minute: Minute) -> Bool {
   any line in lines {
-    line.statement is :clock(named, from, _)
+    line.statement is :clock(named, from, _, _)
       and named == name
       and from <= minute
       and (since is none or (since is some(start) and start < from))
@@ -120,7 +140,7 @@ pub spec fn has_clock(lines: [Line], member: Person) -> Bool {
       match line.statement {
         :person(name, offset) if name == member.name =>
           has_clock_change(lines, name, none, minute) or member.offsets.at(minute) == offset
-        :clock(name, from, offset) if name == member.name and from <= minute =>
+        :clock(name, from, offset, _) if name == member.name and from <= minute =>
           has_clock_change(lines, name, from, minute) or member.offsets.at(minute) == offset
         else => true
       }

@@ -42,7 +42,7 @@ pub fn date(day: Int) -> Text { "2027-01-{(4 + day).zero_pad(2)}" }
 
 fn clock_face(ticks: Int) -> Text { "{(ticks / 2).zero_pad(2)}:{(ticks % 2 * 30).zero_pad(2)}" }
 
-fn offset_text(ticks: Int) -> Text {
+pub fn offset_text(ticks: Int) -> Text {
   if ticks == 0 {
     "Z"
   } else {

@@ -7,7 +7,7 @@ import ./person { Limit, Period, Start }
 
 pub type Statement =
   | person(name: Text, Offset)
-  | clock(name: Text, from: Minute, Offset)
+  | clock(name: Text, from: Minute, Offset, is_by_date: Bool)
   | away(name: Text, Period)
   | joins(name: Text, Start)
   | leaves(name: Text, Period)
@@ -55,10 +55,12 @@ spec fn is_meant(said: Statement, words: [Str]) -> Bool {
   match (said, words) {
     (:person(name, offset), ["person", who, by]) =>
       name == who and minutes.parse_offset(by) == offset
-    (:clock(name, from, offset), ["clock", who, when, by]) => name == who
+    (:clock(name, from, offset, false), ["clock", who, when, by]) =>
+      name == who and minutes.parse_offset(by) == offset and minutes.parse(when) == from
+    (:clock(name, from, offset, true), ["clock", who, when, by]) => name == who
       and minutes.parse_offset(by) == offset
-      and (minutes.parse(when) == from
-        or (minutes.parse_day(when) is some(day) and day.from == from + offset))
+      and minutes.parse_day(when) is some(day)
+      and day.from == from + offset
     (:away(name, :local(span)), ["away", who, day]) =>
       name == who and minutes.parse_day(day) == span
     (:away(name, :local(span)), ["away", who, first, last]) => name == who
@@ -231,9 +233,6 @@ fn read_time_after(last: Str) -> Period {
 
 // A date alone means that day's first midnight, by the new offset.
 fn read_clock(name: Str, from: Str, offset: Offset) -> Statement {
-  :clock(
-    name,
-    if has_time_of_day(from) { read_time(from) } else { read_day(from).from - offset },
-    offset,
-  )
+  if has_time_of_day(from) { return :clock(name, read_time(from), offset, false) }
+  :clock(name, read_day(from).from - offset, offset, true)
 }

@@ -32,8 +32,8 @@ test "training includes its last date, but not its end time" {
 }
 
 test "a clock changes at a time, or at the start of a date" {
-  expect parse("clock ana 1970-01-02T01:00Z +02:00") == :clock("ana", 1500, 120)
-  expect parse("clock ana 1970-01-02 +02:00") == :clock("ana", 1320, 120)
+  expect parse("clock ana 1970-01-02T01:00Z +02:00") == :clock("ana", 1500, 120, false)
+  expect parse("clock ana 1970-01-02 +02:00") == :clock("ana", 1320, 120, true)
 }
 
 test "a setting that's out of range is refused" {

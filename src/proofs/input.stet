@@ -56,7 +56,7 @@ spec fn is_updated(said: Statement, before: Person, after: Person) -> Bool {
     }
     and every minute: Minute {
       after.offsets.at(minute)
-        == if said is :clock(name, from, offset)
+        == if said is :clock(name, from, offset, _)
             and name == before.name
             and from <= minute < forever {
               offset
@@ -64,7 +64,7 @@ spec fn is_updated(said: Statement, before: Person, after: Person) -> Bool {
               before.offsets.at(minute)
             }
     }
-    and (said is :clock(_, _, _) or identical(after.offsets, before.offsets))
+    and (said is :clock(_, _, _, _) or identical(after.offsets, before.offsets))
     and every minute: Minute {
       after.status.at(minute)
         == if meaning.books(said, before, :left, minute) {
