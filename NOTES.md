@@ -34,6 +34,7 @@
 15. A `trainee` line never leaves a gap, and never moves a valid published turn or past duty.
 16. If nothing is open or broken before a handover, every `--now` up to it gives the same turns.
 17. No moved handover makes a stretch longer than anyone's limit.
+18. A person's `clock` lines take effect in the order of their days, unless both give a TIME.
 
 ## Other rules
 - The new calendar begins at `--now` or at the first published line, whichever is earlier, so any

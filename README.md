@@ -49,6 +49,10 @@ whole day on that person's clock.
 | `night 22:00 07:00` | The local hours that count as night. These are the default |
 | `weight night 2` | From 1 to 100, and likewise `holiday` and `primary`. Each is 2 by default |
 
+A `clock` line's day is its DATE, or else the day that its new offset gives at its TIME. If either of
+a person's two lines gives a DATE, they're refused if the one for the later day takes effect first,
+as it may on a flight. So are two with the same DATE. Give a TIME for each instead.
+
 ## Who gets a stretch
 An hour as backup on an ordinary day is a burden of 1, and the weights multiply that, so by default
 a primary's hour on a holiday night is 8. A person's burden counts their past duty and the turns
@@ -131,6 +135,8 @@ that crashes or runs out of memory, and only tests show that good input is accep
   from their `leaves` line on, for good, however their clock changes. They're free at other times.
 - Turns, clocks, holidays, carried burdens, the night and the weights are as given, in any order, or
   else are the defaults. A `gap` line only makes the calendar reach that far, and removes no turn.
+- A person's `clock` lines take effect in the order of their days, unless both give a TIME, and no
+  two have the same DATE.
 - A person's limit is that of the `rest` line that names them, or else the general one, or else none.
 - A person is a trainee until their `trainee` line ends, by their own clock, and never without one.
 - Only tested: reading the options, the present time and the files, splitting a line into words,

@@ -5,7 +5,7 @@ import ./burden { Policy }
 import ./calendar { Calendar, Role, Turn }
 import ./handover { Handover, Interval }
 import ./meaning
-import ./minutes { Minute, Offset, Span, forever, per_hour }
+import ./minutes { Minute, Offset, Span, forever, per_day, per_hour }
 import ./person { Limit, Person, PersonId, Start, Status }
 import ./statement { Statement }
 
@@ -82,10 +82,12 @@ pub fn assemble(lines: [Line]) -> Input {
   // A person's `clock` lines take effect in the order of their days, unless both give a TIME.
   claim if succeeds { meaning.has_clocks_in_order(lines) }
 
+  // Clocks are checked first, since a repeated DATE has advice of its own.
+  sorted = lines.sorted_by(line => order(line.statement))
+  refuse_clashing_clocks(sorted)
   refuse_repeats(lines)
 
   var builder = Builder {}
-  sorted = lines.sorted_by(line => order(line.statement))
   prove meaning.has_no_repeats(sorted)
   for at, line in sorted {
     invariant meaning.is_the_team(sorted[..at], builder.input.people)
@@ -128,12 +130,13 @@ fn shortest_limit(lines: [Line]) -> Interval? {
 // Absences and training follow the clocks that place them. Leaving comes next, so that a vacation
 // booked for after it doesn't hide it. Joining comes last, since it's checked against leaving.
 // Limits are checked against the handover, and a person's own replaces the general one.
+// Of two clock changes at one moment, the one for the earlier day comes first.
 // Of two turns that begin together the longer comes first, so that it stays in one piece.
 fn order(said: Statement) -> (Int, Minute, Int, Str) {
   match said {
     :person(name, _) => (0, 0, 0, name)
     :holiday(day, _) => (1, day.from, 0, "")
-    :clock(_, from, _, _) => (1, from, 0, "")
+    :clock(_, from, offset, _) => (1, from, offset, "")
     :gap(span) => (1, span.from, 0, "")
     :turn(_, _, span) => (1, span.from, -span.length(), "")
     :carried(_, _) | :night(_) | :weight(_, _) | :handover(_) => (1, 0, 0, "")
@@ -188,6 +191,46 @@ fn refuse_repeats(lines: [Line]) {
     }
 
     for subject in settled { places[subject] = line.place }
+  }
+}
+
+// A DATE begins by the new offset, so on a flight east it can come before a change on the day
+// before.
+fn refuse_clashing_clocks(sorted: [Line]) {
+  proved require every j in 0..sorted.size {
+    every i in 0..j { order(sorted[i].statement) <= order(sorted[j].statement) }
+  }
+
+  claim if succeeds { meaning.has_clocks_in_order(sorted) }
+
+  // For each name, the latest day so far and its place, of the lines with a DATE and of the others.
+  var latest = Map<(Text, Bool), (Int, Text)>()
+  for at, line in sorted {
+    invariant meaning.has_clocks_in_order(sorted[..at])
+    invariant every seen in sorted[..at] {
+      if seen.statement is :clock(name, from, offset, is_by_date) {
+        latest.get((name, is_by_date)) is some((day, _))
+          and (from + offset).floor_div(per_day) <= day
+      }
+    }
+
+    :clock(name, from, offset, is_by_date) = line.statement else continue
+    day = (from + offset).floor_div(per_day)
+    for was_by_date in [true, false] {
+      (latest_day, place) = latest.get((name, was_by_date)) else continue
+      clash = if latest_day > day and (was_by_date or is_by_date) {
+        "takes effect before the one at {line.place}, which is for an earlier day"
+      } else if latest_day == day and was_by_date and is_by_date {
+        "has the same DATE as the one at {line.place}"
+      } else {
+        continue
+      }
+
+      fail BadLine { place, message: "this clock line {clash}, so give a TIME for each" }
+    }
+
+    edit theirs = latest.get_or_insert((name, is_by_date), (day, line.place))
+    if theirs.0 < day { theirs = (day, line.place) }
   }
 }
 

@@ -224,3 +224,24 @@ test "clock lines are refused just if a DATE is repeated or puts two out of orde
   expect complaint(text).contains("give a TIME") == has_clash
   expect (complaint(text) == "none") == not (has_clash or has_repeat)
 }
+
+test "a traveller's clock lines are read if both give a TIME, even across the date line" {
+  east = "clock ana 2027-03-10T22:00+04:00 +04:00\nclock ana 2027-03-11T22:00+11:00 +11:00"
+  west = "clock ana 2027-03-12T00:00Z +13:00\nclock ana 2027-03-12T03:00Z -10:00"
+  ana = input_of("person ana Z\n{east}\n{west}").people[0]
+  expect ana.offsets.at(at("2027-03-11T12:00Z")) == 11 * 60
+  expect ana.offsets.at(at("2027-04-05T00:00Z")) == -10 * 60
+}
+
+test "a clash between clock lines is found past a third, and names the two" {
+  expect complaint("""
+    person ana Z
+    clock ana 2027-03-11T00:30+11:00 +11:00
+    clock ana 2027-03-10T15:00+01:00 +01:00
+    clock ana 2027-03-10 -15:00
+    """)
+    == "in:2: this clock line takes effect before the one at in:4, which is for an earlier day,"
+      + " so give a TIME for each"
+  expect complaint("person ana Z\nclock ana 2027-03-11 Z\nclock ana 2027-03-11 Z")
+    == "in:2: this clock line has the same DATE as the one at in:3, so give a TIME for each"
+}

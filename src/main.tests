@@ -290,7 +290,7 @@ fn crowded_line(edit rng: random.Rng) -> Text {
   first = rng.below(3)
   last = first + rng.below(3)
   times = "{stamp(48 * first)} {stamp(48 * last + 48)}"
-  match rng.below(15) {
+  match rng.below(16) {
     0 => "away {name} {times}"
     1 => "away {name} {model.date(first)} {model.date(last)}"
     2 => "leaves {name} {stamp(48 * last)}"
@@ -302,6 +302,7 @@ fn crowded_line(edit rng: random.Rng) -> Text {
     8 => "joins {name} {model.date(first)}"
     9 => "rest {1 + first}d 12h {if last == first { "" } else { name }}"
     10 => "trainee {name} {model.date(last)}"
+    11 => "clock {name} {model.date(first)} +0{last}:00"
     else => "primary {name} {times}"
   }
 }
