@@ -22,8 +22,8 @@
 7. Everyone is told of every change to their turns.
 8. A trade changes only which of a shift's two people is primary. It never leaves a gap, and never
    moves a valid published turn or past duty.
-9. On the defaults, with no `rest`, `joins` or `trainee` line, over 365 days planned from nothing,
-   the night hours of three people on one clock differ by no more than 18, and so do those of six.
+9. If the input has only `person` lines, over 365 days planned in one run, the night hours of three
+   people on one clock differ by no more than 18, and so do those of six.
 10. Nobody is given a stretch that puts them over their limit while someone who's free for any of it
     wouldn't be over, unless that's a trainee who is passed over.
 11. Every spell that's over its limit and ends after now is reported.

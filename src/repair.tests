@@ -113,6 +113,14 @@ test "a leap year's nights are as even, unless six people begin it in the middle
     == [1089, 1093, 1093, 1098, 1103, 1112]
 }
 
+test "holidays can leave nights further apart, since it's burden that's evened out" {
+  holidays = "holiday 2027-01-01\nholiday 2027-05-01\nholiday 2027-12-25"
+  given = input_of("person ana Z\nperson ben Z\nperson cho Z\n{holidays}")
+  calendar = repair(given, between("2027-01-01T00:00Z", "2028-01-01T00:00Z"))
+  expect given.policy.totals(given.people, calendar).map(total => total.nights / 60)
+    == [2178, 2205, 2187]
+}
+
 // Cho flies from Seoul to Seattle on the morning of the 7th, and lands on the 6th again.
 const flight = """
   person ana Z
