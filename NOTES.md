@@ -1,13 +1,11 @@
 # Notes
 
 ## Open questions about the spec
-- **Should a trainee be primary when nobody else can be?** The ticket passes them over with no
-  exception, but that would leave a gap that they're free to fill, against rule 5. So today they
-  take just the minutes that nobody else can, and the output doesn't flag it. That includes a
-  trainee who's the only one free, so the gap is then the backup's, as it is for anyone else.
-- **Is it all right that a trainee has more nights?** The ticket says that they're backup more
-  often, so rule 9 now leaves out plans with a `trainee` line. If one of three people trains for the
-  first month of a year, they end it with 2,286 night hours, and the others with 2,142.
+- **Should the rest of a shift be traded when a quarter of it or more is published?** Today it
+  isn't, as the owner asked, but one of three people can then still be backup for good. That can
+  happen with weekly handovers, if each week's run extends the calendar to between 42 and about 44
+  hours past one. In one such year, cho was never primary after the eighth week, and had 3,087 night
+  hours against about 1,760. Extending up to a handover avoids it, as README.md advises.
 
 ## Rules that must always hold
 1. Every minute has one primary and a different backup, or it's reported as a gap.
@@ -69,10 +67,13 @@
 - A head start is a whole number of hours of burden. It counts in the report even if the person
   joins after the calendar ends. Someone who leaves at the very moment of joining has left.
 - All of `carried` counts toward a newcomer's head start, since it has no date.
+- A trainee is primary for a stretch that only trainees are free for, going by its first minute, and
+  the output doesn't flag it. If they're the only one free, the gap is the backup's.
+- A trainee may have more nights than the others.
 - What's left of a stretch is a stretch of its own, so it goes by who's a trainee when it begins.
 - A `trainee` line isn't checked against `joins` or `leaves`, so training may end outside them.
 - Time away is caught up on, subject to the limit.
-- A minute in which someone had both roles counts once in their spell.
+- A minute in which someone had both roles counts once in their spell, but twice in their figures.
 - A `rest` line may name someone twice. The general line's limit is refused if it's shorter than the
   handover interval, even if everyone has a line of their own.
 - A name that has no `person` line is refused, so someone who has left keeps theirs.

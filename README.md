@@ -116,8 +116,8 @@ Someone would be over if any minute that they took would then lie in a spell lon
 limit, and their excess goes by the longest such spell. A limit changes the order of offers, and never
 leaves a gap or moves a valid turn.
 
-A handover usually moves if it would cut under a quarter of an interval off an open stretch. It stays
-if the two pieces would together be longer than the shortest limit in any `rest` line.
+A handover usually moves if it would cut under a quarter of an interval off an open stretch. It
+stays if the two pieces would together be longer than the shortest limit in any `rest` line.
 
 After each person's changes come their spells that exceed their limit and end after now. Each is
 given whole, with its hours rounded up, and doesn't affect the exit code:
@@ -125,6 +125,17 @@ given whole, with its hours rounded up, and doesn't affect the exit code:
 ```
 #   ! no rest 2027-01-05T09:00+01:00 to 2027-01-08T09:00+01:00 (72h on call)
 ```
+
+## Limits
+- A newcomer catches up on turns that were published beyond their joining, which can take weeks on
+  call. To avoid that, set `joins` where those turns end.
+- Without a `rest` line, anyone who's catching up can be on call for weeks, so give one.
+- It's burden that's evened out, so holidays alone may not be, though a higher `weight holiday` can
+  help. Nor may nights be, with short shifts and a limit. Try whole days, or a limit of two shifts.
+- Extend up to a handover, or a shift is shared out in pieces. The later pieces may not be traded,
+  which can leave the same person as backup.
+- One far-off turn extends the calendar to it, so leave it out until the calendar gets there.
+- A calendar that's cut short is planned afresh, so keep the old one until you've read the changes.
 
 ## What's proved, and what's tested
 These are proved for every minute, for any input that's accepted. A proof says nothing about a run
@@ -164,11 +175,13 @@ Here someone is free for a role if they aren't absent and don't already have the
   When a stretch is considered for a trade, the two trade just if each got their role for all of it,
   and conditions 2 to 4 for a trade hold.
 - Only tested: how open time is divided into shifts and stretches, the order in which they're
-  filled, ties, and which stretches are considered for a trade.
+  filled, ties, and which stretches are considered for a trade. So is that every `--now` up to a
+  handover gives the same turns, if nothing is open or broken before it.
 - Even nights aren't proved. Tests show that three or six people on one fixed offset end 365 days
   within 18 night hours of each other, if the input has only `person` lines and the year is planned
-  in one run. Holidays, absences or extending the calendar day by day can leave them much further
-  apart (see REVIEWS.md).
+  in one run. Holidays, absences or extending the calendar bit by bit can leave them much further
+  apart (see "Limits"). Tests also show that three people keep taking turns at being primary if each
+  run extends the calendar to less than a quarter of an interval from a handover.
 
 **The output**
 - The new calendar runs from now or the first published line, whichever is earlier, to the end of

@@ -1,4 +1,6 @@
 # Reviews
+Bugs 1 and 3 and questions 1 and 9 have since been mended, and bug 2 was settled by narrowing
+rule 9. The owner has settled the other questions as the program has them.
 
 ## 2027-01-07, at 494d8ac
 Two bugs, both in how nights are shared. Neither loses a turn or leaves a gap.
