@@ -194,8 +194,7 @@ fn refuse_repeats(lines: [Line]) {
   }
 }
 
-// A DATE begins by the new offset, so on a flight east it can come before a change on the day
-// before.
+// A DATE begins by the new offset, so on a flight east it can overtake the previous day's change.
 fn refuse_clashing_clocks(sorted: [Line]) {
   proved require every j in 0..sorted.size {
     every i in 0..j { order(sorted[i].statement) <= order(sorted[j].statement) }

@@ -74,8 +74,7 @@ spec fn is_traded(before: Calendar, after: Calendar, stretch: Span) -> Bool {
 }
 
 // `stretch` has just been filled, and was open in both roles before. Whoever is offered it takes
-// all that they can, so a role has one holder just if the first in line was free for the whole of
-// it.
+// all that they can, so a role has one holder just if the first in line was free throughout.
 pub fn trade_if_due(
   edit calendar: Calendar,
   edit burdens: List<Int>,
