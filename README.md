@@ -49,9 +49,9 @@ whole day on that person's clock.
 | `night 22:00 07:00` | The local hours that count as night. These are the default |
 | `weight night 2` | From 1 to 100, and likewise `holiday` and `primary`. Each is 2 by default |
 
-A `clock` line's day is its DATE, or else the day that its new offset gives at its TIME. If either of
-a person's two lines gives a DATE, they're refused if the one for the later day takes effect first,
-as it may on a flight. So are two with the same DATE. Give a TIME for each instead.
+A `clock` line's day is its DATE, or else the day that its new offset gives at its TIME. If either
+of a person's two lines gives a DATE, they're refused if the one for the later day takes effect
+first, as it may on a flight. So are two with the same DATE. Give a TIME for each instead.
 
 ## Who gets a stretch
 An hour as backup on an ordinary day is a burden of 1, and the weights multiply that, so by default
@@ -113,8 +113,8 @@ minutes on call, so a shorter break neither counts nor ends it. Past duty, new t
 turns that stay all count, even later ones. Someone with no `rest` line has no limit.
 
 Someone would be over if any minute that they took would then lie in a spell longer than their
-limit, and their excess goes by the longest such spell. A limit changes the order of offers, and never
-leaves a gap or moves a valid turn.
+limit, and their excess goes by the longest such spell. A limit changes the order of offers, and
+never leaves a gap or moves a valid turn.
 
 A handover usually moves if it would cut under a quarter of an interval off an open stretch. It
 stays if the two pieces would together be longer than the shortest limit in any `rest` line.
