@@ -99,15 +99,15 @@ pub fn assemble(lines: [Line]) -> Input {
     invariant meaning.has_turns(sorted[..at], builder.input.people, builder.input.calendar)
     invariant meaning.is_published(sorted[..at], builder.input.published)
     invariant meaning.has_settings(sorted[..at], builder.input.policy, builder.input.handover)
+
+    // Each person is as the lines so far describe them, which `team_kept` carries past the next.
     invariant every member in builder.input.people { is_built(sorted[..at], member) }
 
     spec earlier = builder.input
     prove is_next(sorted[..at], line) and sorted[..at + 1] == sorted[..at] + [line]
     builder.add(line)
     proof team_kept(sorted[..at], line, earlier.people, builder.input.people)
-    proof settings_kept(sorted[..at], line, earlier, builder.input)
     proof turns_kept(sorted[..at], line, earlier, builder.input)
-    proof published_kept(sorted[..at], line, earlier.published, builder.input.published)
   }
 
   prove have_same_lines(sorted, lines)

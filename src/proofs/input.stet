@@ -181,22 +181,11 @@ proof fn team_kept(done: [Line], line: Line, before: [Person], after: [Person]) 
   }
 }
 
-proof fn settings_kept(done: [Line], line: Line, before: Input, after: Input) {
-  require is_next(done, line), are_settings_updated(line.statement, before, after)
-  require meaning.has_settings(done, before.policy, before.handover)
-  claim meaning.has_settings(done + [line], after.policy, after.handover)
-}
-
 proof fn turns_kept(done: [Line], line: Line, before: Input, after: Input) {
   require is_calendar_updated(line.statement, before, after)
   require every id, member in before.people { after.people.get(id)?.name == member.name }
   require meaning.has_turns(done, before.people, before.calendar)
   claim meaning.has_turns(done + [line], after.people, after.calendar)
-}
-
-proof fn published_kept(done: [Line], line: Line, before: Span?, after: Span?) {
-  require is_published_updated(line.statement, before, after), meaning.is_published(done, before)
-  claim meaning.is_published(done + [line], after)
 }
 
 spec fn have_same_lines(one: [Line], other: [Line]) -> Bool {
