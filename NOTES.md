@@ -1,38 +1,27 @@
 # Notes
 
-## Open questions about the spec
-- **Should the rest of a shift be traded when a quarter of it or more is published?** Today it
-  isn't, as the owner asked, but one of three people can then still be backup for good. That can
-  happen with weekly handovers, if each week's run extends the calendar to between 42 and about 44
-  hours past one. In one such year, cho was never primary after the eighth week, and had 3,087 night
-  hours against about 1,760. Extending up to a handover avoids it, as README.md advises.
-
 ## Rules that must always hold
 1. Every minute has one primary and a different backup, or it's reported as a gap.
 2. Past duty is never rewritten.
 3. Nobody is on call during an absence, before they've joined or after they've left.
-4. A published turn stays where it is, for every minute in which it's still valid.
+4. A published turn stays where it is, for every minute in which it's still valid. So a valid backup
+   is never promoted, even to fill a primary's gap.
 5. A gap is left only if nobody is free to fill it.
-6. Apart from rule 13, an open stretch is offered first to those whom it wouldn't put over their
+6. Someone who's a trainee at the first minute of a primary's stretch is passed over for it, unless
+   only trainees are free for any of it.
+7. Apart from rule 6, an open stretch is offered first to those whom it wouldn't put over their
    limit, then to those who are free for half of it, then by the least excess, and then by the least
    burden. A burden has nights and holidays weighted by the person's own clock, and includes a
    newcomer's head start.
-7. Everyone is told of every change to their turns.
-8. A trade changes only which of a shift's two people is primary. It never leaves a gap, and never
-   moves a valid published turn or past duty.
+8. A trade changes only which of a stretch's two people is primary, and never in favor of someone
+   who's a trainee at its first minute.
 9. If the input has only `person` lines, over 365 days planned in one run, the night hours of three
    people on one clock differ by no more than 18, and so do those of six.
-10. Nobody is given a stretch that puts them over their limit while someone who's free for any of it
-    wouldn't be over, unless that's a trainee who is passed over.
-11. Every spell that's over its limit and ends after now is reported.
-12. A limit never leaves a gap, and never moves a valid published turn or past duty.
-13. Someone who's a trainee at the first minute of a primary's stretch is passed over for it, unless
-    only trainees are free for any of it.
-14. No trade makes someone primary who's a trainee at the traded stretch's first minute.
-15. A `trainee` line never leaves a gap, and never moves a valid published turn or past duty.
-16. If nothing is open or broken before a handover, every `--now` up to it gives the same turns.
-17. No moved handover makes a stretch longer than anyone's limit.
-18. A person's `clock` lines take effect in the order of their days, unless both give a TIME.
+10. Everyone is told of every change to their turns, and of every spell of theirs that's over their
+    limit and ends after now.
+11. If nothing is open or broken before a handover, every `--now` up to it gives the same turns.
+12. No moved handover makes a stretch longer than anyone's limit.
+13. A person's `clock` lines take effect in the order of their days, unless both give a TIME.
 
 ## Other rules
 - The new calendar begins at `--now` or at the first published line, whichever is earlier, so any
@@ -45,7 +34,6 @@
 - Gaps in the past are printed but never filled, and don't affect the exit code.
 - Someone who was published in both roles stays primary, and the backup is offered to others. In the
   past, both turns stand and the backup is reported as a gap as well.
-- A valid backup is never promoted to fill a primary's gap.
 - Two people in one role at once are refused, with both lines named.
 - A turn stands over a `gap` line, even in the past.
 - If burdens tie, the stretch goes to whoever it would weigh least on, and then to the first by name.
