@@ -1,7 +1,7 @@
 import random
 import ./helpers { at, between, input_of }
 import ./minutes { all_time }
-import ./model { date, stamp }
+import ./world { date, offset_text, stamp }
 
 fn complaint(text: Str) -> Text {
   _ = input_of(text) catch e { return "{e.place}: {e.message}" }
@@ -206,7 +206,7 @@ test "clock lines are refused just if a DATE is repeated or puts two out of orde
     is_by_date = rng.below(3) == 0
     from = 48 * day - offset + if is_by_date { 0 } else { 4 * rng.below(12) }
     when = if is_by_date { date(day) } else { stamp(from, rng.below(53) - 24) }
-    text.add("clock {["ana", "ben"][who]} {when} {model.offset_text(offset)}\n")
+    text.add("clock {["ana", "ben"][who]} {when} {offset_text(offset)}\n")
     changes.push((who, day, from, is_by_date))
   }
 

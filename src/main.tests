@@ -2,7 +2,8 @@
 import random
 import tasks
 import server/scenarios { CommandResult, run_command, start_command, write_file }
-import ./model { World, roles, stamp, tick_count }
+import ./model
+import ./world { World, date, random_world, stamp, tick_count }
 
 const team = "person ana +01:00\nperson ben -08:00\n"
 const published = """
@@ -182,82 +183,21 @@ fn printed_facts(world: World, output: Str) -> List<Text> {
   facts.sorted()
 }
 
-fn model_summary(world: World, rotas: model.Rotas, id: Int) -> Text {
-  duty = rotas.flat_map(
-    rota => List.filled_by(tick_count, tick => tick).filter(tick => rota[tick] == id)
-  )
-  hours = [
-    world.burden(rotas, id),
-    world.burden(world.published, id),
-    duty.count(tick => world.is_night(id, tick)),
-    duty.count(tick => world.members[id].is_holiday[tick]),
-  ].map(ticks => (ticks + 1) / 2)
-  "# p{id}: burden {hours[0]} (was {hours[1]}), nights {hours[2]}h, holidays {hours[3]}h"
-}
-
-fn model_warnings(world: World, rotas: model.Rotas, id: Int) -> List<Text> {
-  offsets = world.members[id].offsets
-  var warnings = List<Text>()
-  for (ticks, _) in world.long_spells(rotas, id) {
-    ends = [ticks[0], ticks[ticks.size - 1] + 1]
-    if ends[1] <= world.now { continue }
-    times = ends.map(tick => stamp(tick, offsets[min(tick, tick_count - 1)])).join(" to ")
-    warnings.push("p{id} #   ! no rest {times} ({(ticks.size + 1) / 2}h on call)")
-  }
-
-  warnings
-}
-
-fn model_facts(world: World, rotas: model.Rotas) -> List<Text> {
-  var facts = List.filled_by(world.members.size, id => model_summary(world, rotas, id))
-  var is_changed = List.filled(world.members.size, false)
-  for index, role in roles {
-    for tick in world.start..world.end {
-      holder = rotas[index][tick]
-      if holder is some(id) { facts.push("{tick} {role} p{id}") }
-      if holder is none or (index == 1 and holder == rotas[0][tick]) {
-        facts.push("{tick} gap {role}")
-      }
-
-      was = world.published[index][tick]
-      if holder == was { continue }
-      if holder is some(id) {
-        facts.push("{tick} p{id} + {role}{was.map(other => " (for p{other})") else ""}")
-        is_changed[id] = true
-      }
-
-      if was is some(id) {
-        reason = world.members[id].absences[tick] else "already primary"
-        facts.push("{tick} p{id} - {role} ({reason})")
-        is_changed[id] = true
-      }
-    }
-  }
-
-  for id, has_changes in is_changed {
-    if not has_changes { facts.push("p{id} has no changes") }
-    facts.append(model_warnings(world, rotas, id))
-  }
-
-  facts.sorted()
-}
-
 test "the whole output matches a slow model" (seed: u32) with scenarios {
   var rng = random.new(seed)
-  world = model.random_world(edit rng)
-  rotas = world.repaired()
-  has_gap = rotas.any(rota => rota[world.now..world.end].has(none))
+  world = random_world(edit rng)
+  expected = model.outcome(world)
   until = world.until.map(tick => " --until {stamp(tick)}") else ""
   with_tool(() => {
     result = run_command("- --now {stamp(world.now)}{until}", input: world.text)
-    expect printed_facts(world, result.stdout) == model_facts(world, rotas)
-    expect result.exit_code == if has_gap { 1 } else { 0 }
+    expect printed_facts(world, result.stdout) == expected.facts
+    expect result.exit_code == expected.exit_code
   })
 }
 
 test "any output reads back as a calendar that needs no change" (seed: u32) with scenarios {
   var rng = random.new(seed)
-  world = model.random_world(edit rng)
+  world = random_world(edit rng)
   others = world.text.lines().filter(line => line.cut(' ').0 is not "primary" | "backup" | "gap")
   command = "- --now {stamp(world.now)} --until {stamp(world.end)}"
   with_tool(() => {
@@ -271,7 +211,7 @@ test "any output reads back as a calendar that needs no change" (seed: u32) with
 
 test "each line may be in a file of its own" (seed: u32) with scenarios {
   var rng = random.new(seed)
-  world = model.random_world(edit rng)
+  world = random_world(edit rng)
   options = "--now {stamp(world.now)} --until {stamp(world.end)}"
   with_tool(() => {
     var names = ""
@@ -292,17 +232,17 @@ fn crowded_line(edit rng: random.Rng) -> Text {
   times = "{stamp(48 * first)} {stamp(48 * last + 48)}"
   match rng.below(16) {
     0 => "away {name} {times}"
-    1 => "away {name} {model.date(first)} {model.date(last)}"
+    1 => "away {name} {date(first)} {date(last)}"
     2 => "leaves {name} {stamp(48 * last)}"
-    3 => "leaves {name} {model.date(last)}"
+    3 => "leaves {name} {date(last)}"
     4 => "clock {name} {stamp(48 * first)} +0{last}:00"
-    5 => "holiday {model.date(first)} {if last == first { "" } else { name }}"
+    5 => "holiday {date(first)} {if last == first { "" } else { name }}"
     6 => "gap primary {times}"
     7 => "backup {name} {times}"
-    8 => "joins {name} {model.date(first)}"
+    8 => "joins {name} {date(first)}"
     9 => "rest {1 + first}d 12h {if last == first { "" } else { name }}"
-    10 => "trainee {name} {model.date(last)}"
-    11 => "clock {name} {model.date(first)} +0{last}:00"
+    10 => "trainee {name} {date(last)}"
+    11 => "clock {name} {date(first)} +0{last}:00"
     else => "primary {name} {times}"
   }
 }

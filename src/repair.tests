@@ -1,7 +1,7 @@
 import random
 import ./helpers { at, between, input_of }
 import ./minutes { all_time, per_day }
-import ./model
+import ./world { random_world, stamp }
 
 const team = "person ana Z\nperson ben Z\nperson cho Z\nperson dev Z"
 
@@ -191,9 +191,9 @@ test "if nothing is open or broken before a handover, any now up to it gives the
   seed: u32,
 ) {
   var rng = random.new(seed)
-  world = model.random_world(edit rng)
+  world = random_world(edit rng)
   var given = input_of("{world.text}\nperson ana Z\nperson ben Z")
-  due = given.handover.next_after(at(model.stamp(world.now)))
+  due = given.handover.next_after(at(stamp(world.now)))
   end = due + 1 + rng.below(3 * given.handover.interval)
 
   // Ana and ben are first by name and never absent, and they have all of this time.
