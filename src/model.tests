@@ -41,11 +41,11 @@ fn World.burden(self, rotas: Rotas, id: Int, end: Int = tick_count) -> Int {
 
 // Returns the ticks on call of each spell that's over the person's limit, and its excess.
 fn World.long_spells(self, rotas: Rotas, id: Int) -> List<(List<Int>, Int)> {
-  (limit, rest) = @limits[id] else return []
-  var spells = List<List<Int>>(), ticks_off = rest
+  limit = @limits.by_member[id] else return []
+  var spells = List<List<Int>>(), ticks_off = limit.rest
   for tick in 0..tick_count {
     if rotas.any(rota => rota[tick] == id) {
-      if ticks_off >= rest { spells.push([]) }
+      if ticks_off >= limit.rest { spells.push([]) }
       spells[spells.size - 1].push(tick)
       ticks_off = 0
     } else {
@@ -53,7 +53,7 @@ fn World.long_spells(self, rotas: Rotas, id: Int) -> List<(List<Int>, Int)> {
     }
   }
 
-  spells.filter(ticks => ticks.size > limit).map(ticks => (ticks, ticks.size - limit))
+  spells.map(ticks => (ticks, ticks.size - limit.on_call)).filter(((_, excess)) => excess > 0)
 }
 
 // Returns who is offered a stretch, and the ticks of it that they're free for.
@@ -116,7 +116,6 @@ fn World.traders(self, rotas: Rotas, stretch: [Int]) -> (Int, Int)? {
 fn World.shift_ends(self, rota: [Int?]) -> List<Int> {
   (anchor, interval) = @settings.handover
   is_sliver = List.filled_by(tick_count + 1, length => 4 * length < interval)
-  limits = @text.lines().filter_map(line => (try line.strip_prefix("rest ")).cut('h').0.to_int())
   var ends = List<Int>()
   for due in @now + 1..@end {
     if (due - anchor) % interval != 0 { continue }
@@ -126,7 +125,8 @@ fn World.shift_ends(self, rota: [Int?]) -> List<Int> {
     later = rota[due..min(due + interval, @end)]
     before = earlier.reversed().find_where(holder => holder is not none) else earlier.size
     after = later.find_where(holder => holder is not none) else later.size
-    may_move = before > 0 and after > 0 and limits.all(hours => before + after <= 2 * hours)
+    is_allowed = @limits.listed.all(limit => before + after <= limit.on_call)
+    may_move = before > 0 and after > 0 and is_allowed
     ends.push(
       if may_move and is_sliver[after] and not is_sliver[due - @now] {
         due + after

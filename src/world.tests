@@ -26,7 +26,15 @@ pub data World {
   start: Int,  // The new calendar runs from here to `end`.
   end: Int,
   settings: Settings,
-  limits: List<(Int, Int)?>,  // For each member, the most ticks on call and the fewest of a rest.
+  limits: Limits,
+}
+
+// The most ticks on call, and the fewest of a rest.
+pub data Limit { on_call: Int, rest: Int }
+
+pub data Limits {
+  by_member: List<Limit?>,
+  listed: List<Limit>,  // This has one for each `rest` line, even if it applies to nobody.
 }
 
 // These are README.md's defaults.
@@ -237,36 +245,29 @@ fn random_settings(edit rng: random.Rng, edit lines: List<Text>) -> Settings {
   settings
 }
 
-fn random_limit(
-  edit rng: random.Rng,
-  interval: Int,
-  names: Str,
-  edit lines: List<Text>,
-) -> (Int, Int) {
+fn random_limit(edit rng: random.Rng, interval: Int, names: Str, edit lines: List<Text>) -> Limit {
   on_call = interval + [0, interval, 2 * rng.below(30)][rng.below(3)]
   rest = [interval, 2 + 2 * rng.below(6), 2 + 2 * rng.below(30)][rng.below(3)]
   lines.push("rest {on_call / 2}h {rest / 2}h {names}")
-  (on_call, rest)
+  Limit { on_call, rest }
 }
 
-fn random_limits(
-  edit rng: random.Rng,
-  size: Int,
-  interval: Int,
-  edit lines: List<Text>,
-) -> List<(Int, Int)?> {
-  var limits = List.filled<(Int, Int)?>(size, none)
+fn random_limits(edit rng: random.Rng, size: Int, interval: Int, edit lines: List<Text>) -> Limits {
+  var by_member = List.filled<Limit?>(size, none), listed = List<Limit>()
   if rng.below(3) > 0 {
-    limits = List.filled<(Int, Int)?>(size, random_limit(edit rng, interval, "", edit lines))
+    general = random_limit(edit rng, interval, "", edit lines)
+    listed.push(general)
+    by_member = List.filled<Limit?>(size, general)
   }
 
   for ids in List.filled_by(size, id => id).chunks(1 + rng.below(2)) {
     if rng.below(4) > 0 { continue }
     limit = random_limit(edit rng, interval, ids.map(id => "p{id}").join(" "), edit lines)
-    for id in ids { limits[id] = limit }
+    listed.push(limit)
+    for id in ids { by_member[id] = limit }
   }
 
-  limits
+  Limits { by_member, listed }
 }
 
 pub fn random_world(edit rng: random.Rng) -> World {
