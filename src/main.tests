@@ -73,6 +73,54 @@ test "the output is the next run's calendar, and then nothing changes" with scen
   })
 }
 
+test "an earlier output, standard input and a file with CR LF are read as one" with scenarios {
+  calendar = """
+    primary ana 2027-01-06T00:00Z 2027-01-07T00:00Z
+    backup ben 2027-01-06T00:00Z 2027-01-07T00:00Z
+    primary cho 2027-01-07T00:00Z 2027-01-08T00:00Z
+    backup ben 2027-01-07T00:00Z 2027-01-08T00:00Z
+
+    # Changes as of 2027-01-06T00:00Z, on each person's own clock
+    #
+    # ana: burden 66 (was 0), nights 9h, holidays 0h
+    #   + primary 2027-01-06T00:00Z to 2027-01-07T00:00Z
+    #
+    # ben: burden 66 (was 0), nights 18h, holidays 0h
+    #   + backup  2027-01-06T01:00+01:00 to 2027-01-08T01:00+01:00
+    #
+    # cho: burden 66 (was 0), nights 9h, holidays 0h
+    #   + primary 2027-01-07T00:00Z to 2027-01-08T00:00Z
+
+    """
+  output = """
+    primary ana 2027-01-06T00:00Z 2027-01-07T00:00Z
+    backup ben 2027-01-06T00:00Z 2027-01-06T23:00Z
+    backup cho 2027-01-06T23:00Z 2027-01-07T00:00Z
+    primary cho 2027-01-07T00:00Z 2027-01-08T00:00Z
+    backup ana 2027-01-07T00:00Z 2027-01-07T23:00Z
+    backup ben 2027-01-07T23:00Z 2027-01-08T00:00Z
+
+    # Changes as of 2027-01-06T12:00Z, on each person's own clock
+    #
+    # ana: burden 97 (was 66), nights 17h, holidays 0h
+    #   + backup  2027-01-07T00:00Z to 2027-01-07T23:00Z (for ben)
+    #
+    # ben: burden 33 (was 66), nights 9h, holidays 0h
+    #   - backup  2027-01-07T00:00+01:00 to 2027-01-08T00:00+01:00 (away)
+    #
+    # cho: burden 68 (was 66), nights 10h, holidays 0h
+    #   + backup  2027-01-06T23:00Z to 2027-01-07T00:00Z (for ben)
+
+    """
+  with_tool(() => {
+    write_file("team.txt", "person ana Z\r\nperson ben +01:00\r\nperson cho Z  # new this year\r\n")
+    write_file("calendar.txt", calendar)
+    command = "calendar.txt - team.txt --now 2027-01-06T12:00Z"
+    expect run_command(command, input: "away ben 2027-01-07\n")
+      == CommandResult { exit_code: 0, stdout: output }
+  })
+}
+
 test "a gap that lies ahead is reported, and the exit code is 1" with scenarios {
   with_tool(() => {
     result = run_command("- --now 2027-01-06T00:00Z --until 2027-01-07T00:00Z")

@@ -119,3 +119,40 @@ test "handovers move from early to late, for as long as the shortest limit allow
     """
   expect_run(text, "--now 2027-01-10T09:00Z --until 2027-01-19T09:00Z", 0, output)
 }
+
+test "a handover that's soon after now moves to the start of a stretch that it cuts"
+    with scenarios {
+  text = """
+    person ana Z
+    person ben Z
+    person cho Z
+    person dev Z
+    carried dev 10
+    primary ana 2027-01-06T00:00Z 2027-01-08T00:00Z
+    backup ben 2027-01-06T00:00Z 2027-01-08T00:00Z
+    away ana 2027-01-06T22:00Z 2027-01-08T00:00Z
+    away cho 2027-01-07T20:00Z 2027-01-08T00:00Z
+    """
+  output = """
+    primary ana 2027-01-06T00:00Z 2027-01-06T22:00Z
+    backup ben 2027-01-06T00:00Z 2027-01-08T00:00Z
+    primary cho 2027-01-06T22:00Z 2027-01-07T20:00Z
+    primary dev 2027-01-07T20:00Z 2027-01-08T00:00Z
+
+    # Changes as of 2027-01-06T20:00Z, on each person's own clock
+    #
+    # ana: burden 58 (was 132), nights 7h, holidays 0h
+    #   - primary 2027-01-06T22:00Z to 2027-01-08T00:00Z (away)
+    #
+    # ben: burden 66 (was 66), nights 18h, holidays 0h
+    #   no changes
+    #
+    # cho: burden 62 (was 0), nights 9h, holidays 0h
+    #   + primary 2027-01-06T22:00Z to 2027-01-07T20:00Z (for ana)
+    #
+    # dev: burden 22 (was 10), nights 2h, holidays 0h
+    #   + primary 2027-01-07T20:00Z to 2027-01-08T00:00Z (for ana)
+
+    """
+  expect_run(text, "--now 2027-01-06T20:00Z", 0, output)
+}

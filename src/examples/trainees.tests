@@ -229,3 +229,35 @@ test "a second trainee line for one person is refused" with scenarios {
     """
   expect_run(text, "--now 2027-01-05T00:00Z --until 2027-01-06T00:00Z", 2, "")
 }
+
+test "a trainee is primary if nobody else is free, and the backup isn't promoted" with scenarios {
+  text = """
+    person ana Z
+    person ben Z
+    person cho Z
+    trainee cho 2027-01-31
+    primary ana 2027-01-06T00:00Z 2027-01-08T00:00Z
+    backup ben 2027-01-06T00:00Z 2027-01-08T00:00Z
+    away ana 2027-01-06T12:00Z 2027-01-08T00:00Z
+    away cho 2027-01-07
+    """
+  output = """
+    primary ana 2027-01-06T00:00Z 2027-01-06T12:00Z
+    backup ben 2027-01-06T00:00Z 2027-01-08T00:00Z
+    primary cho 2027-01-06T12:00Z 2027-01-07T00:00Z
+    gap primary 2027-01-07T00:00Z 2027-01-08T00:00Z
+
+    # Changes as of 2027-01-06T00:00Z, on each person's own clock
+    #
+    # ana: burden 38 (was 132), nights 7h, holidays 0h
+    #   - primary 2027-01-06T12:00Z to 2027-01-08T00:00Z (away)
+    #
+    # ben: burden 66 (was 66), nights 18h, holidays 0h
+    #   no changes
+    #
+    # cho: burden 28 (was 0), nights 2h, holidays 0h
+    #   + primary 2027-01-06T12:00Z to 2027-01-07T00:00Z (for ana)
+
+    """
+  expect_run(text, "--now 2027-01-06T00:00Z", 1, output)
+}
