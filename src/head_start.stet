@@ -1,8 +1,8 @@
 // Starts each newcomer level with the rest of the team.
 part proofs/head_start
 
-import ./burden { Burden, Policy }
 import ./calendar { Calendar, Role }
+import ./load { Load, Policy }
 import ./minutes { Minute, Span, all_time, per_day, per_hour }
 import ./person { Joining, Person, PersonId }
 
@@ -13,7 +13,7 @@ spec fn is_peer(people: [Person], id: Int, moment: Joining) -> Bool {
     and person.status_at(moment) != :left
 }
 
-// What someone carried, and their burden from duty before this moment.
+// What someone carried, and their load from duty before this moment.
 spec fn served_by(
   policy: Policy,
   people: [Person],
@@ -66,25 +66,15 @@ pub spec fn amount_of(policy: Policy, people: [Person], calendar: Calendar, id: 
   whole_mean(total, peer_count(people, moment, people.size))
 }
 
-// The burden that offers, trades and the report go by.
-pub spec fn whole_burden(
-  policy: Policy,
-  people: [Person],
-  calendar: Calendar,
-  id: PersonId,
-) -> Int {
-  policy.burden_of(people, calendar, id) + amount_of(policy, people, calendar, id)
-}
-
 // This is before anyone can join.
 const dawn = all_time.from - per_day
 
 // A head start depends only on the duty before its owner joins. So they're worked out from early to
 // late, and each turn is weighed once, however many people join.
 pub type HeadStarts {
-  pub readonly latest: Minute,      // Everyone who joins by this minute has been given theirs.
-  pub readonly amounts: List<Int>,  // In weighted minutes, like any burden.
-  served: List<Burden>,             // What each person carried, and their duty before `latest`.
+  pub readonly latest: Minute,  // Everyone who joins by this minute has been given theirs.
+  amounts: List<Int>,           // In weighted minutes, like a load.
+  served: List<Load>,           // What each person carried, and their duty before `latest`.
 }
 
 // Whether all that's been worked out so far is true of this calendar.
@@ -98,13 +88,6 @@ pub spec fn HeadStarts.agree(self, policy: Policy, people: [Person], calendar: C
     }
 }
 
-// Whether everyone who joins by `end` has been given theirs.
-pub spec fn HeadStarts.reach(self, people: [Person], end: Minute) -> Bool {
-  every person in people {
-    if person.joins is some(first) and first <= end { first <= @latest }
-  }
-}
-
 pub fn HeadStarts.new(people: [Person]) -> HeadStarts {
   claim result.latest < all_time.from
   claim every policy: Policy {
@@ -114,7 +97,7 @@ pub fn HeadStarts.new(people: [Person]) -> HeadStarts {
   HeadStarts {
     latest: dawn,
     amounts: List.filled(people.size, 0),
-    served: people.map(person => Burden { weighted: person.carried_hours * per_hour }),
+    served: people.map(person => Load { weighted: person.carried_hours * per_hour }),
   }
 }
 
@@ -128,7 +111,9 @@ pub fn HeadStarts.advance(
 ) {
   proved require @agree(policy, people, calendar)
   claim @agree(policy, people, calendar) and @latest <= max(old @latest, end)
-  claim @reach(people, end)
+  claim every person in people {
+    if person.joins is some(first) and first <= end { first <= @latest }
+  }
 
   while next_joining(people, @latest) is some(moment) and moment <= end {
     decreases all_time.to - @latest
@@ -166,36 +151,24 @@ pub fn HeadStarts.advance(
   }
 }
 
-// Returns `burdens` with the head start of everyone who joins by `end`. It keeps none of the new
-// ones, since the calendar before `end` may still change.
-pub fn HeadStarts.added_to(
+// Returns the head start of everyone who joins by `end`. It keeps none of the new ones, since the
+// calendar before `end` may still change.
+pub fn HeadStarts.amounts_by(
   self,
-  burdens: [Int],
   policy: Policy,
   people: [Person],
   calendar: Calendar,
   end: Minute,
 ) -> List<Int> {
-  proved require @agree(policy, people, calendar) and policy.are_burdens(burdens, people, calendar)
+  proved require @agree(policy, people, calendar)
   claim result.size == people.size
   claim every id, person in people {
-    person.joins_after(end) or result[id] == whole_burden(policy, people, calendar, id)
+    person.joins_after(end) or result[id] == amount_of(policy, people, calendar, id)
   }
 
   var so_far = self
   so_far.advance(policy, people, calendar, end)
-  List.filled_by(burdens.size, id => burdens[id] + so_far.amounts[id])
-}
-
-// Returns each person's whole burden, with their head start by this calendar.
-pub fn totals(policy: Policy, people: [Person], calendar: Calendar) -> List<Burden> {
-  claim result.size == people.size
-  claim every id, total in result { total.weighted == whole_burden(policy, people, calendar, id) }
-
-  var starts = HeadStarts(people), sums = policy.totals(people, calendar)
-  starts.advance(policy, people, calendar, all_time.to)
-  for id, amount in starts.amounts { sums[id].weighted += amount }
-  sums
+  so_far.amounts
 }
 
 fn next_joining(people: [Person], after: Minute) -> Joining? {
@@ -216,7 +189,7 @@ fn next_joining(people: [Person], after: Minute) -> Joining? {
 }
 
 // The mean is rounded down to whole hours. A large team's sum can be too much for an Int.
-fn peers_mean(people: [Person], served: [Burden], amounts: [Int], moment: Joining) -> Int {
+fn peers_mean(people: [Person], served: [Load], amounts: [Int], moment: Joining) -> Int {
   proved require served.size == people.size and amounts.size == people.size
   claim result == whole_mean(
     peer_sum(people, served, amounts, moment, people.size),

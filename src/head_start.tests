@@ -1,10 +1,11 @@
+import ./burden { figures }
 import ./helpers { between, input_of }
 import ./repair
 
 // Returns each person's burden in hours, by the calendar as it's given.
 fn burdens(text: Str) -> List<Int> {
   given = input_of(text)
-  totals(given.policy, given.people, given.calendar).map(total => total.weighted / 60)
+  figures(given.policy, given.people, given.calendar).map(theirs => theirs.burden / 60)
 }
 
 const team = "person ana Z\nperson ben Z\nperson new Z\ncarried ana 10\ncarried ben 21"
@@ -57,6 +58,6 @@ test "one of six who joins on July 1 has half a year's nights" {
   people = List.filled_by(6, id => "person p{id} Z").join("\n")
   given = input_of("{people}\njoins p5 2027-07-01")
   calendar = repair.repair(given, between("2027-01-01T00:00Z", "2028-01-01T00:00Z"))
-  nights = totals(given.policy, given.people, calendar).map(total => total.nights / 60)
+  nights = figures(given.policy, given.people, calendar).map(theirs => theirs.nights / 60)
   expect nights == [1206, 1206, 1197, 1206, 1206, 549]
 }

@@ -1,9 +1,9 @@
 // Puts the lines of all the files together. Their order never matters.
 part proofs/input
 
-import ./burden { Policy }
 import ./calendar { Calendar, Role, Turn }
 import ./handover { Handover, Interval }
+import ./load { Policy }
 import ./meaning
 import ./minutes { Minute, Offset, Span, forever, per_day, per_hour }
 import ./person { Limit, Person, PersonId, Start, Status }

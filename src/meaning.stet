@@ -1,9 +1,9 @@
 // What a set of lines means, by README.md's table. Only claims use this, and nothing here depends
 // on the order of the lines.
-import ./burden { Night, Policy }
 import ./calendar { Calendar, Role }
 import ./handover { Handover, Interval }
 import ./input { Line }
+import ./load { Night, Policy }
 import ./minutes { Minute, Span, all_time }
 import ./person { Period, Person, Status }
 import ./statement { Statement }

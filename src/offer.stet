@@ -1,9 +1,9 @@
 // Chooses who is offered an open stretch.
 part proofs/offer
 
-import ./burden { Policy }
+import ./burden { burden_of }
 import ./calendar { Calendar, Role }
-import ./head_start { whole_burden }
+import ./load { Policy }
 import ./minutes { Minute, Span, all_time, covers }
 import ./person { Person, PersonId, is_free }
 import ./spell { Minutes, Spells }
@@ -116,7 +116,7 @@ pub spec fn goes_before(
   length = stretch.to - stretch.from
   if (2 * mine >= length) != (2 * theirs >= length) { return 2 * mine >= length }
   if my_excess != their_excess { return my_excess < their_excess }
-  whole_burden(policy, people, calendar, chosen) <= whole_burden(policy, people, calendar, other)
+  burden_of(policy, people, calendar, chosen) <= burden_of(policy, people, calendar, other)
 }
 
 // Whether a minute that the person would take would then lie in a spell longer than their limit.
@@ -191,8 +191,7 @@ pub fn best_offer(
   proved require all_time.includes(stretch) and spell.agree(spells, people, calendar, all_time.to)
   proved require every minute in stretch.from..stretch.to { calendar.holder(role, minute) is none }
   proved require every id, person in people {
-    person.joins_after(stretch.to - 1)
-      or burdens.get(id) == whole_burden(policy, people, calendar, id)
+    person.joins_after(stretch.to - 1) or burdens.get(id) == burden_of(policy, people, calendar, id)
   }
 
   claim if result is some(offer) {
@@ -230,7 +229,7 @@ pub fn best_offer(
   var best: Offer? = none
   for id, person in people {
     invariant if best is some(offer) {
-      offer.burden == whole_burden(policy, people, calendar, offer.person)
+      offer.burden == burden_of(policy, people, calendar, offer.person)
         and offer.excess == excess_of(calendar, people, offer.person, role, stretch)
         and offer.is_last_resort == is_too_new(people, offer.person, role, stretch)
         and offer.is_under_half

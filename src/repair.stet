@@ -1,11 +1,12 @@
 // Mends and extends a calendar: cuts out what's broken, and then fills all that's open.
 part proofs/repair
 
-import ./burden { Policy }
+import ./burden
 import ./calendar { Calendar, Role }
 import ./cut
 import ./head_start { HeadStarts }
 import ./input { Input }
+import ./load { Load, Policy }
 import ./minutes { Minute, Span, all_time, covers }
 import ./offer { Offer, can_take }
 import ./person { Person, is_free }
@@ -147,13 +148,13 @@ pub fn repair(given: Input, ahead: Span) -> Calendar {
   spec kept = calendar
 
   // Turns that were cut no longer count, and those that stay count before they've been served.
-  var burdens = given.policy.totals(given.people, calendar).map(total => total.weighted)
+  var loads = given.policy.loads(given.people, calendar)
   var starts = HeadStarts(given.people), spells = spell.by_person(given.people, calendar)
   var primary_end = ahead.from, backup_end = ahead.from
   var primary_stretches = Set<Span>()  // Those that could be traded, if the backup has them too.
   while backup_end < ahead.to {
     invariant ahead.from <= backup_end <= primary_end <= ahead.to
-    invariant given.policy.are_burdens(burdens, given.people, calendar)
+    invariant given.policy.are_loads(loads, given.people, calendar)
     invariant only_fills(kept, calendar, given.people, ahead)
     invariant is_full(calendar, given.people, :primary, ahead.from, primary_end)
     invariant is_full(calendar, given.people, :backup, ahead.from, backup_end)
@@ -172,7 +173,7 @@ pub fn repair(given: Input, ahead: Span) -> Calendar {
     // At each minute the primary is chosen first, in case only one person is free.
     while primary_end < backup_shift.to {
       invariant backup_end <= primary_end <= ahead.to
-      invariant given.policy.are_burdens(burdens, given.people, calendar)
+      invariant given.policy.are_loads(loads, given.people, calendar)
       invariant only_fills(kept, calendar, given.people, ahead)
       invariant is_full(calendar, given.people, :primary, ahead.from, primary_end)
       invariant every stretch in primary_stretches { is_open(kept, :primary, stretch) }
@@ -188,7 +189,7 @@ pub fn repair(given: Input, ahead: Span) -> Calendar {
 
       fill(
         edit calendar,
-        edit burdens,
+        edit loads,
         edit spells,
         starts,
         given.people,
@@ -201,7 +202,7 @@ pub fn repair(given: Input, ahead: Span) -> Calendar {
 
     fill(
       edit calendar,
-      edit burdens,
+      edit loads,
       edit spells,
       starts,
       given.people,
@@ -211,11 +212,9 @@ pub fn repair(given: Input, ahead: Span) -> Calendar {
     )
     prove is_full(calendar, given.people, :backup, ahead.from, backup_shift.to)
     if backup_stretch is some(stretch) and primary_stretches.has(stretch) {
-      // Either of the two may have joined since the shift began.
-      starts.advance(given.policy, given.people, calendar, stretch.from)
       spec filled = calendar
       prove is_open(kept, :primary, stretch) and is_open(kept, :backup, stretch)
-      trade.trade_if_due(edit calendar, edit burdens, starts, given.people, given.policy, stretch)
+      trade.trade_if_due(edit calendar, edit loads, starts, given.people, given.policy, stretch)
       proof head_start.still_agree(starts, given.policy, given.people, filled, calendar)
       proof spell.still_agree(spells, given.people, filled, calendar)
     }
@@ -234,7 +233,7 @@ fn next_shift(given: Input, calendar: Calendar, role: Role, rest: Span) -> Span 
 // Offers each open stretch of a shift. What its taker can't do is then offered again.
 fn fill(
   edit calendar: Calendar,
-  edit burdens: List<Int>,
+  edit loads: List<Load>,
   edit spells: List<Spells?>,
   starts: HeadStarts,
   people: [Person],
@@ -242,11 +241,11 @@ fn fill(
   role: Role,
   shift: Span,
 ) {
-  proved require all_time.includes(shift) and policy.are_burdens(burdens, people, calendar)
+  proved require all_time.includes(shift) and policy.are_loads(loads, people, calendar)
   proved require starts.agree(policy, people, calendar) and starts.latest <= shift.from
   proved require spell.agree(spells, people, calendar, all_time.to)
   claim spell.agree(spells, people, calendar, all_time.to)
-  claim policy.are_burdens(burdens, people, calendar) and starts.agree(policy, people, calendar)
+  claim policy.are_loads(loads, people, calendar) and starts.agree(policy, people, calendar)
   claim only_fills(old calendar, calendar, people, shift)
   claim identical(calendar.rota(role.other()), (old calendar).rota(role.other()))
   claim is_full(calendar, people, role, shift.from, shift.to)
@@ -269,11 +268,10 @@ fn fill(
     }
 
     // Whoever joins after the stretch can't take any of it, so their head start can wait.
-    whole_burdens = starts.added_to(burdens, policy, people, calendar, stretch.to - 1)
-    if offer.best_offer(calendar, people, whole_burdens, spells, policy, role, stretch)
-        is some(taken) {
+    burdens = burden.from_loads(loads, starts, policy, people, calendar, stretch.to - 1)
+    if offer.best_offer(calendar, people, burdens, spells, policy, role, stretch) is some(taken) {
       spec earlier = calendar
-      give(edit calendar, edit burdens, edit spells, people, policy, role, taken)
+      give(edit calendar, edit loads, edit spells, people, policy, role, taken)
       proof head_start.still_agree(starts, policy, people, earlier, calendar)
       proof fewer_open(earlier, calendar, role, shift, taken.parts[0].from, shift.to)
     } else {
@@ -284,14 +282,14 @@ fn fill(
 
 fn give(
   edit calendar: Calendar,
-  edit burdens: List<Int>,
+  edit loads: List<Load>,
   edit spells: List<Spells?>,
   people: [Person],
   policy: Policy,
   role: Role,
   taken: Offer,
 ) {
-  proved require policy.are_burdens(burdens, people, calendar)
+  proved require policy.are_loads(loads, people, calendar)
   proved require spell.agree(spells, people, calendar, all_time.to)
   proved require minutes.are_in_order(taken.parts)
     and every part in taken.parts { all_time.includes(part) }
@@ -302,7 +300,7 @@ fn give(
     }
   }
 
-  claim policy.are_burdens(burdens, people, calendar)
+  claim policy.are_loads(loads, people, calendar)
   claim spell.agree(spells, people, calendar, all_time.to)
   claim identical(calendar.rota(role.other()), (old calendar).rota(role.other()))
   claim every minute: Minute {
@@ -319,9 +317,9 @@ fn give(
 
     spec earlier = calendar
     calendar.assign(role, part, taken.person)
-    burdens[taken.person] += policy.weigh(people[taken.person], role, part).weighted
+    loads[taken.person].add(policy.weigh(people[taken.person], role, part))
     if edit spells[taken.person] is some(theirs) { theirs.add(part) }
-    proof burden.span_given(
+    proof load.span_given(
       policy, people, earlier, calendar, role, part, none, taken.person, all_time.to,
     )
   }

@@ -73,15 +73,15 @@ test "a year's burden is even to within one turn" {
     holiday 2027-07-04 ben
     """)
   calendar = repair(given, between("2027-01-01T00:00Z", "2028-01-01T00:00Z"))
-  totals = given.policy.totals(given.people, calendar).map(total => total.weighted)
+  loads = given.policy.loads(given.people, calendar).map(load => load.weighted)
   ordinary_primary_day = (15 + 9 * 2) * 2 * 60
-  expect totals.all(one => totals.all(other => one - other <= ordinary_primary_day))
+  expect loads.all(one => loads.all(other => one - other <= ordinary_primary_day))
 }
 
 // Plans `year` from nothing for a team on one clock, and returns each person's minutes of night.
 fn nights_in(year: Span, size: Int, clock: Str) -> List<Int> {
   given = input_of(List.filled_by(size, id => "person p{id} {clock}").join("\n"))
-  given.policy.totals(given.people, repair(given, year)).map(total => total.nights)
+  given.policy.loads(given.people, repair(given, year)).map(load => load.nights)
 }
 
 test "three people share a year's nights, and so do six" {
@@ -117,7 +117,7 @@ test "holidays can leave nights further apart, since it's burden that's evened o
   holidays = "holiday 2027-01-01\nholiday 2027-05-01\nholiday 2027-12-25"
   given = input_of("person ana Z\nperson ben Z\nperson cho Z\n{holidays}")
   calendar = repair(given, between("2027-01-01T00:00Z", "2028-01-01T00:00Z"))
-  expect given.policy.totals(given.people, calendar).map(total => total.nights / 60)
+  expect given.policy.loads(given.people, calendar).map(load => load.nights / 60)
     == [2178, 2205, 2187]
 }
 
@@ -157,8 +157,8 @@ test "time away is caught up on, but never past the limit" {
   given = input_of("{team}\nperson eve Z\nrest 48h 1d\naway ana 2027-07-01 2027-07-21")
   calendar = repair(given, between("2027-01-01T00:00Z", "2028-01-01T00:00Z"))
   expect spell.long_spells(given.people, calendar, 0).all(list => list.is_empty())
-  totals = given.policy.totals(given.people, calendar).map(total => total.weighted)
-  expect totals.all(one => totals.all(other => one - other <= 66 * 60))
+  loads = given.policy.loads(given.people, calendar).map(load => load.weighted)
+  expect loads.all(one => loads.all(other => one - other <= 66 * 60))
 }
 
 const pair = "person ana Z\nperson ben Z\ncarried ana 500"

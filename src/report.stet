@@ -1,8 +1,7 @@
 // What the command prints.
-import ./burden { Burden }
+import ./burden { Figures }
 import ./calendar { Calendar, Role }
 import ./changes { Change }
-import ./head_start
 import ./input { Input }
 import ./minutes { Minute, Span, per_hour }
 import ./person { Person, PersonId }
@@ -80,13 +79,13 @@ pub fn calendar_text(calendar: Calendar, people: [Person], span: Span) -> Text {
 // past them.
 pub fn changes_text(given: Input, repaired: Calendar, ahead: Span) -> Text {
   lists = changes.changes_by_person(given.calendar, repaired, given.people, ahead)
-  before = head_start.totals(given.policy, given.people, given.calendar)
-  after = head_start.totals(given.policy, given.people, repaired)
+  before = burden.figures(given.policy, given.people, given.calendar)
+  after = burden.figures(given.policy, given.people, repaired)
   long_spells = spell.long_spells(given.people, repaired, ahead.from)
 
   var text = "# Changes as of {minutes.format(ahead.from)}, on each person's own clock\n"
   for id, person in given.people {
-    text.add("#\n# {person.name}: {describe_burden(before[id], after[id])}\n")
+    text.add("#\n# {person.name}: {describe_figures(before[id], after[id])}\n")
     if lists[id].is_empty() { text.add("#   no changes\n") }
     for change in lists[id] {
       text.add("#   {describe_change(change, person, given.people)}\n")
@@ -100,8 +99,8 @@ pub fn changes_text(given: Input, repaired: Calendar, ahead: Span) -> Text {
 
 fn rounded_hours(count: Int) -> Int { (count + per_hour / 2) / per_hour }
 
-fn describe_burden(before: Burden, after: Burden) -> Text {
-  weighted = "burden {rounded_hours(after.weighted)} (was {rounded_hours(before.weighted)})"
+fn describe_figures(before: Figures, after: Figures) -> Text {
+  weighted = "burden {rounded_hours(after.burden)} (was {rounded_hours(before.burden)})"
   "{weighted}, nights {rounded_hours(after.nights)}h, holidays {rounded_hours(after.holidays)}h"
 }
 

@@ -1,7 +1,7 @@
 // What one line of input says. README.md describes the format.
-import ./burden { Night, Weight, max_weight }
 import ./calendar { Role }
 import ./handover { Handover, Interval }
+import ./load { Night, Weight, max_weight }
 import ./minutes { Minute, Offset, Span, all_time, forever, per_day, per_hour }
 import ./person { Limit, Period, Start }
 

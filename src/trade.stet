@@ -1,9 +1,10 @@
 // Lets a shift's two people take turns at being primary. By burden alone, the same person can be
 // the backup every day, and so have every night.
-import ./burden { Policy }
+import ./burden { burden_of }
 import ./calendar { Calendar, Role }
 import ./handover { Handover }
 import ./head_start { HeadStarts }
+import ./load { Load, Policy }
 import ./minutes { Minute, Span, all_time }
 import ./person { Person, PersonId, is_free }
 import ./timeline { Timeline }
@@ -54,8 +55,8 @@ spec fn is_due(
   }
 
   cost = policy.weight_of(primary, :primary, stretch.from, stretch.to)
-  first_burden = head_start.whole_burden(policy, people, calendar, first) - cost
-  second_burden = head_start.whole_burden(policy, people, calendar, second)
+  first_burden = burden_of(policy, people, calendar, first) - cost
+  second_burden = burden_of(policy, people, calendar, second)
     - policy.weight_of(backup, :backup, stretch.from, stretch.to)
   has_stretch
     and has_gone_longer
@@ -77,20 +78,20 @@ spec fn is_traded(before: Calendar, after: Calendar, stretch: Span) -> Bool {
 // all that they can, so a role has one holder just if the first in line was free throughout.
 pub fn trade_if_due(
   edit calendar: Calendar,
-  edit burdens: List<Int>,
+  edit loads: List<Load>,
   starts: HeadStarts,
   people: [Person],
   policy: Policy,
   stretch: Span,
 ) {
-  proved require all_time.includes(stretch) and policy.are_burdens(burdens, people, calendar)
-  proved require starts.agree(policy, people, calendar) and starts.reach(people, stretch.from)
+  proved require all_time.includes(stretch) and policy.are_loads(loads, people, calendar)
+  proved require starts.agree(policy, people, calendar)
   proved require every role: Role {
     if calendar.holder(role, stretch.from) is some(id) { is_free(people, id, stretch.from) }
   }
 
   // Each is charged for the role that they get.
-  claim policy.are_burdens(burdens, people, calendar)
+  claim policy.are_loads(loads, people, calendar)
 
   // The two trade just if it's due.
   claim if any first: PersonId {
@@ -126,26 +127,27 @@ pub fn trade_if_due(
   if people[second].is_trainee(stretch.from) { return }
   if not calendar.primary.held_later(first, second, stretch.from) { return }
 
+  first_as_primary = policy.weigh(people[first], :primary, stretch)
+  second_as_backup = policy.weigh(people[second], :backup, stretch)
+
   // These are their burdens before either took the stretch.
-  cost = policy.weigh(people[first], :primary, stretch).weighted
-  first_burden = burdens[first] - cost
-  second_burden = burdens[second] - policy.weigh(people[second], :backup, stretch).weighted
-  prove starts.amounts[first] == head_start.amount_of(policy, people, calendar, first)
-  prove starts.amounts[second] == head_start.amount_of(policy, people, calendar, second)
-  if second_burden + starts.amounts[second] - (first_burden + starts.amounts[first]) > cost {
-    return
-  }
+  burdens = burden.from_loads(loads, starts, policy, people, calendar, stretch.from)
+  first_burden = burdens[first] - first_as_primary.weighted
+  second_burden = burdens[second] - second_as_backup.weighted
+  if second_burden - first_burden > first_as_primary.weighted { return }
 
   spec offered = calendar
   calendar.assign(:primary, stretch, second)
+  loads[first].remove(first_as_primary)
+  loads[second].add(policy.weigh(people[second], :primary, stretch))
   spec halfway = calendar
-  burdens[second] = second_burden + policy.weigh(people[second], :primary, stretch).weighted
   calendar.assign(:backup, stretch, first)
-  burdens[first] = first_burden + policy.weigh(people[first], :backup, stretch).weighted
-  proof burden.span_given(
+  loads[second].remove(second_as_backup)
+  loads[first].add(policy.weigh(people[first], :backup, stretch))
+  proof load.span_given(
     policy, people, offered, halfway, :primary, stretch, first, second, all_time.to,
   )
-  proof burden.span_given(
+  proof load.span_given(
     policy, people, halfway, calendar, :backup, stretch, second, first, all_time.to,
   )
 }

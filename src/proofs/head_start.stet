@@ -3,7 +3,7 @@ part of head_start
 
 spec fn peer_sum(
   people: [Person],
-  served: [Burden],
+  served: [Load],
   amounts: [Int],
   moment: Joining,
   end: Int,
@@ -22,7 +22,7 @@ proof fn is_total(
   policy: Policy,
   people: [Person],
   calendar: Calendar,
-  served: [Burden],
+  served: [Load],
   amounts: [Int],
   moment: Joining,
   end: Int,

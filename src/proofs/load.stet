@@ -1,5 +1,5 @@
 // Lemmas about adding up weights a stretch at a time.
-part of burden
+part of load
 
 // A stretch that has one holder adds its weight to their duty, and nothing to anyone else's.
 proof fn one_holder(

@@ -3,8 +3,8 @@ import ./helpers { input_of }
 // Returns the first person's weighted hours, night hours and holiday hours.
 fn hours(text: Str) -> (Int, Int, Int) {
   given = input_of(text)
-  total = given.policy.totals(given.people, given.calendar)[0]
-  (total.weighted / 60, total.nights / 60, total.holidays / 60)
+  load = given.policy.loads(given.people, given.calendar)[0]
+  (load.weighted / 60, load.nights / 60, load.holidays / 60)
 }
 
 const morning = "backup ana 2027-01-06T09:00Z 2027-01-06T12:00Z"
