@@ -3,10 +3,11 @@ part proofs/offer
 
 import ./burden { burden_of }
 import ./calendar { Calendar, Role }
+import ./draft { Draft }
 import ./load { Policy }
 import ./minutes { Minute, Span, all_time, covers }
 import ./person { Person, PersonId, is_free }
-import ./spell { Minutes, Spells }
+import ./spell { Minutes }
 
 pub data Offer {
   person: PersonId,
@@ -179,25 +180,17 @@ pub spec fn spares_trainees(
 }
 
 // Returns none if nobody is free for any of the stretch.
-pub fn best_offer(
-  calendar: Calendar,
-  people: [Person],
-  burdens: [Int],
-  spells: [Spells?],
-  policy: Policy,
-  role: Role,
-  stretch: Span,
-) -> Offer? {
-  proved require all_time.includes(stretch) and spell.agree(spells, people, calendar, all_time.to)
-  proved require every minute in stretch.from..stretch.to { calendar.holder(role, minute) is none }
-  proved require every id, person in people {
-    person.joins_after(stretch.to - 1) or burdens.get(id) == burden_of(policy, people, calendar, id)
+pub fn best_offer(draft: Draft, role: Role, stretch: Span) -> Offer? {
+  proved require all_time.includes(stretch)
+  proved require every minute in stretch.from..stretch.to {
+    draft.calendar.holder(role, minute) is none
   }
 
   claim if result is some(offer) {
     every minute: Minute {
       covers(offer.parts, minute)
-        == (stretch.has(minute) and can_take(calendar, people, offer.person, role, minute))
+        == (stretch.has(minute)
+          and can_take(draft.calendar, draft.people, offer.person, role, minute))
     }
   }
 
@@ -206,8 +199,10 @@ pub fn best_offer(
   }
 
   claim if result is none {
-    every id in 0..people.size {
-      every minute in stretch.from..stretch.to { not can_take(calendar, people, id, role, minute) }
+    every id in 0..draft.people.size {
+      every minute in stretch.from..stretch.to {
+        not can_take(draft.calendar, draft.people, id, role, minute)
+      }
     }
   }
 
@@ -216,16 +211,23 @@ pub fn best_offer(
   }
 
   claim if result is some(offer) {
-    every id in 0..people.size {
-      goes_before(calendar, people, policy, role, stretch, offer.person, id)
+    every id in 0..draft.people.size {
+      goes_before(draft.calendar, draft.people, draft.policy, role, stretch, offer.person, id)
     }
   }
 
-  claim if result is some(offer) { spares_rest(calendar, people, role, stretch, offer.person) }
   claim if result is some(offer) {
-    spares_trainees(calendar, people, role, stretch, offer.person)
+    spares_rest(draft.calendar, draft.people, role, stretch, offer.person)
   }
 
+  claim if result is some(offer) {
+    spares_trainees(draft.calendar, draft.people, role, stretch, offer.person)
+  }
+
+  Draft { people, policy, calendar, spells, .. } = draft
+
+  // Whoever joins after the stretch can't take any of it, so their head start can wait.
+  burdens = draft.burdens(stretch.to - 1)
   var best: Offer? = none
   for id, person in people {
     invariant if best is some(offer) {

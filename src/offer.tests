@@ -1,15 +1,17 @@
 import ./helpers { between, input_of }
-import ./spell
 
 const wednesday = between("2027-01-06T00:00Z", "2027-01-07T00:00Z")
 const team = "person ana Z\nperson ben Z\nperson cho Z"
 
-// Returns who is offered the stretch as primary, and how many hours of it they take.
+// Returns who is offered the stretch as primary, and how many hours of it they take. What each
+// person carries is set so that they have these burdens, to within an hour, whatever their turns.
 fn taker(text: Str, burdens: [Int], stretch: Span = wednesday) -> (Text, Int)? {
-  given = input_of(text)
-  spells = spell.by_person(given.people, given.calendar)
-  offer =
-    try best_offer(given.calendar, given.people, burdens, spells, given.policy, :primary, stretch)
+  var given = input_of(text)
+  for id, load in given.policy.loads(given.people, given.calendar) {
+    given.people[id].carried_hours = burdens[id] - load.weighted / 60
+  }
+
+  offer = try best_offer(Draft(given.people, given.policy, given.calendar), :primary, stretch)
   (given.people[offer.person].name, offer.parts.sum(part => part.length()) / 60)
 }
 

@@ -2,6 +2,7 @@ import random
 import ./helpers { at, between, input_of }
 import ./minutes { all_time, per_day }
 import ./world { random_world, stamp }
+import ./spell
 
 const team = "person ana Z\nperson ben Z\nperson cho Z\nperson dev Z"
 

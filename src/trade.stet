@@ -3,8 +3,8 @@
 import ./burden { burden_of }
 import ./calendar { Calendar, Role }
 import ./handover { Handover }
-import ./head_start { HeadStarts }
-import ./load { Load, Policy }
+import ./draft { Draft, is_swapped }
+import ./load { Policy }
 import ./minutes { Minute, Span, all_time }
 import ./person { Person, PersonId, is_free }
 import ./timeline { Timeline }
@@ -64,48 +64,34 @@ spec fn is_due(
     and not backup.is_trainee(stretch.from)
 }
 
-// Whether all that has changed is that the two roles were swapped, for the whole stretch.
-spec fn is_traded(before: Calendar, after: Calendar, stretch: Span) -> Bool {
-  every role: Role {
-    every minute: Minute {
-      after.holder(role, minute)
-        == before.holder(if stretch.has(minute) { role.other() } else { role }, minute)
-    }
-  }
-}
-
 // `stretch` has just been filled, and was open in both roles before. Whoever is offered it takes
 // all that they can, so a role has one holder just if the first in line was free throughout.
-pub fn trade_if_due(
-  edit calendar: Calendar,
-  edit loads: List<Load>,
-  starts: HeadStarts,
-  people: [Person],
-  policy: Policy,
-  stretch: Span,
-) {
-  proved require all_time.includes(stretch) and policy.are_loads(loads, people, calendar)
-  proved require starts.agree(policy, people, calendar)
+pub fn trade_if_due(edit draft: Draft, stretch: Span) {
+  proved require all_time.includes(stretch) and draft.may_change(stretch.from)
   proved require every role: Role {
-    if calendar.holder(role, stretch.from) is some(id) { is_free(people, id, stretch.from) }
+    if draft.calendar.holder(role, stretch.from) is some(id) {
+      is_free(draft.people, id, stretch.from)
+    }
   }
-
-  // Each is charged for the role that they get.
-  claim policy.are_loads(loads, people, calendar)
 
   // The two trade just if it's due.
   claim if any first: PersonId {
-    any second: PersonId { is_due(old calendar, people, policy, stretch, first, second) }
+    any second: PersonId {
+      is_due(old draft.calendar, draft.people, draft.policy, stretch, first, second)
+    }
   } {
-    is_traded(old calendar, calendar, stretch)
+    is_swapped(old draft.calendar, draft.calendar, stretch)
   } else {
-    identical(calendar, old calendar)
+    identical(draft.calendar, old draft.calendar)
   }
 
   // Whatever the rule says, each minute keeps its two people, and only one that has both changes.
   claim every minute: Minute {
-    was = ((old calendar).holder(:primary, minute), (old calendar).holder(:backup, minute))
-    crew = (calendar.holder(:primary, minute), calendar.holder(:backup, minute))
+    was = (
+      (old draft.calendar).holder(:primary, minute),
+      (old draft.calendar).holder(:backup, minute),
+    )
+    crew = (draft.calendar.holder(:primary, minute), draft.calendar.holder(:backup, minute))
     crew == was
       or (stretch.has(minute)
         and was.0 is not none
@@ -114,40 +100,24 @@ pub fn trade_if_due(
   }
 
   // No trade makes anyone primary at any minute of their training.
-  claim every id, person in people {
+  claim every id, person in draft.people {
     every minute: Minute {
-      if person.is_trainee(minute) and calendar.holder(:primary, minute) == id {
-        (old calendar).holder(:primary, minute) == id
+      if person.is_trainee(minute) and draft.calendar.holder(:primary, minute) == id {
+        (old draft.calendar).holder(:primary, minute) == id
       }
     }
   }
 
-  first = calendar.sole_holder(:primary, stretch) else return
-  second = calendar.sole_holder(:backup, stretch) else return
-  if people[second].is_trainee(stretch.from) { return }
-  if not calendar.primary.held_later(first, second, stretch.from) { return }
-
-  first_as_primary = policy.weigh(people[first], :primary, stretch)
-  second_as_backup = policy.weigh(people[second], :backup, stretch)
+  first = draft.calendar.sole_holder(:primary, stretch) else return
+  second = draft.calendar.sole_holder(:backup, stretch) else return
+  if draft.people[second].is_trainee(stretch.from) { return }
+  if not draft.calendar.primary.held_later(first, second, stretch.from) { return }
 
   // These are their burdens before either took the stretch.
-  burdens = burden.from_loads(loads, starts, policy, people, calendar, stretch.from)
-  first_burden = burdens[first] - first_as_primary.weighted
-  second_burden = burdens[second] - second_as_backup.weighted
-  if second_burden - first_burden > first_as_primary.weighted { return }
-
-  spec offered = calendar
-  calendar.assign(:primary, stretch, second)
-  loads[first].remove(first_as_primary)
-  loads[second].add(policy.weigh(people[second], :primary, stretch))
-  spec halfway = calendar
-  calendar.assign(:backup, stretch, first)
-  loads[second].remove(second_as_backup)
-  loads[first].add(policy.weigh(people[first], :backup, stretch))
-  proof load.span_given(
-    policy, people, offered, halfway, :primary, stretch, first, second, all_time.to,
-  )
-  proof load.span_given(
-    policy, people, halfway, calendar, :backup, stretch, second, first, all_time.to,
-  )
+  burdens = draft.burdens(stretch.from)
+  cost = draft.policy.weigh(draft.people[first], :primary, stretch).weighted
+  first_burden = burdens[first] - cost
+  second_burden =
+    burdens[second] - draft.policy.weigh(draft.people[second], :backup, stretch).weighted
+  if second_burden - first_burden <= cost { draft.swap_roles(stretch, first, second) }
 }
