@@ -6,7 +6,16 @@ import ./timeline { Timeline }
 pub type Interval = Int where 1 <= it <= all_time.to - all_time.from
 
 // There's a handover at `anchor`, and at each interval before and after it.
-pub data Handover { anchor: Minute = 0, interval: Interval = per_day }
+pub data Handover {
+  anchor: Minute = 0,
+  interval: Interval = per_day,
+  shortest_limit: Interval? = none,  // That of any `rest` line, even one that applies to nobody.
+}
+
+// Notes the limit of a `rest` line, so that no handover moves to make a stretch longer than that.
+pub fn Handover.allow_for(edit self, limit: Interval) {
+  @shortest_limit = min(limit, @shortest_limit else limit)
+}
 
 pub fn Handover.next_after(self, minute: Minute) -> Minute {
   claim minute < result <= minute + @interval
@@ -18,44 +27,38 @@ pub fn Handover.next_after(self, minute: Minute) -> Minute {
 // Whether this many minutes are under a quarter of an interval.
 pub fn Handover.is_sliver(self, length: Int) -> Bool { length < @interval.ceil_div(4) }
 
-// Returns the end of the shift that `rest` begins with. `limit` is the team's shortest.
-pub fn Handover.shift_end(self, rota: Timeline<PersonId?>, rest: Span, limit: Interval?) -> Minute {
-  claim rest.from < result <= rest.to
+// Returns the end of the shift that `remaining` begins with.
+pub fn Handover.shift_end(self, rota: Timeline<PersonId?>, remaining: Span) -> Minute {
+  claim remaining.from < result <= remaining.to
 
-  // No open stretch of the shift is longer than both the interval and the limit.
+  // No open stretch of the shift is longer than both the interval and the shortest limit.
   claim every stretch: Span {
-    if limit is some(longest)
-        and rest.from <= stretch.from
+    if @shortest_limit is some(longest)
+        and remaining.from <= stretch.from
         and stretch.to <= result
         and every minute in stretch.from..stretch.to { rota.at(minute) is none } {
       stretch.length() <= max(longest, @interval)
     }
   }
 
-  due = @next_after(rest.from)
-  end = @place(rota, rest, limit, due)
+  due = @next_after(remaining.from)
+  end = @place(rota, remaining, due)
 
-  // A handover that moves back to the start of `rest` begins this shift, so the next one ends it.
-  if end > rest.from { end } else { @place(rota, rest, limit, due + @interval) }
+  // A handover that moves back to the very start begins this shift, so the next one ends it.
+  if end > remaining.from { end } else { @place(rota, remaining, due + @interval) }
 }
 
 // Returns when the handover that's `due` takes place. If it would cut a sliver off an open stretch,
 // it moves to that edge of the stretch, so that nobody is called on just for the sliver. If both
 // pieces are slivers it moves to the end, unless that would prolong a shift that's only a sliver.
-// It stays if the two pieces together would be over the limit.
-fn Handover.place(
-  self,
-  rota: Timeline<PersonId?>,
-  rest: Span,
-  limit: Interval?,
-  due: Minute,
-) -> Minute {
-  if due >= rest.to { return rest.to }
+// It stays if the two pieces together would be over the shortest limit.
+fn Handover.place(self, rota: Timeline<PersonId?>, remaining: Span, due: Minute) -> Minute {
+  if due >= remaining.to { return remaining.to }
   if rota.at(due - 1) is not none or rota.at(due) is not none { return due }
 
-  start = rota.run_start(Span { from: rest.from, to: due })
-  end = rota.run_end(Span { from: due, to: min(due + @interval, rest.to) })
-  if limit is some(longest) and end - start > longest { return due }
-  if @is_sliver(end - due) and not @is_sliver(due - rest.from) { return end }
+  start = rota.run_start(Span { from: remaining.from, to: due })
+  end = rota.run_end(Span { from: due, to: min(due + @interval, remaining.to) })
+  if @shortest_limit is some(longest) and end - start > longest { return due }
+  if @is_sliver(end - due) and not @is_sliver(due - remaining.from) { return end }
   if @is_sliver(due - start) { start } else { due }
 }

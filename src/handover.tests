@@ -7,7 +7,7 @@ expect hundreds.next_after(1000) == 1100
 fn end_with_open(from: Minute, to: Minute, now: Minute = 0, limit: Interval? = none) -> Minute {
   var rota = Timeline.new<PersonId?>(7)
   rota.set(Span { from, to }, none)
-  hundreds.shift_end(rota, Span { from: now, to: 500 }, limit)
+  Handover { ..hundreds, shortest_limit: limit }.shift_end(rota, Span { from: now, to: 500 })
 }
 
 test "a handover moves so as not to cut a sliver off a stretch" {
@@ -23,9 +23,9 @@ test "a handover stays where both pieces are long enough, or it cuts nothing" {
 
 test "the first shift and the last aren't slivers either" {
   open = Timeline.new<PersonId?>(none)
-  expect hundreds.shift_end(open, Span { from: 76, to: 500 }, none) == 200
-  expect hundreds.shift_end(open, Span { from: 75, to: 500 }, none) == 100
-  expect hundreds.shift_end(open, Span { from: 0, to: 124 }, none) == 124
+  expect hundreds.shift_end(open, Span { from: 76, to: 500 }) == 200
+  expect hundreds.shift_end(open, Span { from: 75, to: 500 }) == 100
+  expect hundreds.shift_end(open, Span { from: 0, to: 124 }) == 124
 }
 
 test "a handover that cuts nothing stays, however soon it comes" {

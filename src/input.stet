@@ -2,7 +2,7 @@
 part proofs/input
 
 import ./calendar { Calendar, Role, Turn }
-import ./handover { Handover, Interval }
+import ./handover { Handover }
 import ./load { Policy }
 import ./meaning
 import ./minutes { Minute, Offset, Span, forever, per_day, per_hour }
@@ -18,16 +18,15 @@ pub data Input {
   people: List<Person> = [],  // These are sorted by name.
   policy: Policy = Policy {},
   handover: Handover = Handover {},
-  shortest_limit: Interval? = none,  // That of any `rest` line, even one that applies to nobody.
   calendar: Calendar = Calendar {},
   published: Span? = none,  // This reaches from the first turn or gap to the last.
 }
 
-// Whether nobody's limit is shorter than `shortest_limit`.
+// Whether nobody's limit is shorter than the one that holds handovers back.
 pub spec fn Input.has_shortest_limit(self) -> Bool {
   every member in @people {
     if member.limit is some(limit) {
-      @shortest_limit is some(shortest) and shortest <= limit.on_call
+      @handover.shortest_limit is some(shortest) and shortest <= limit.on_call
     }
   }
 }
@@ -74,7 +73,10 @@ pub fn assemble(lines: [Line]) -> Input {
   }
 
   claim if succeeds { meaning.has_settings(lines, result.policy, result.handover) }
-  claim if succeeds { meaning.is_shortest_limit(lines, result.shortest_limit) }
+  claim if succeeds {
+    meaning.is_shortest_limit(lines, result.handover.shortest_limit)
+  }
+
   claim if succeeds { result.has_shortest_limit() }
   claim if succeeds { meaning.has_turns(lines, result.people, result.calendar) }
   claim if succeeds { meaning.is_published(lines, result.published) }
@@ -99,6 +101,7 @@ pub fn assemble(lines: [Line]) -> Input {
     invariant meaning.has_turns(sorted[..at], builder.input.people, builder.input.calendar)
     invariant meaning.is_published(sorted[..at], builder.input.published)
     invariant meaning.has_settings(sorted[..at], builder.input.policy, builder.input.handover)
+    invariant meaning.is_shortest_limit(sorted[..at], builder.input.handover.shortest_limit)
 
     // Each person is as the lines so far describe them, which `team_kept` carries past the next.
     invariant every member in builder.input.people { is_built(sorted[..at], member) }
@@ -115,15 +118,7 @@ pub fn assemble(lines: [Line]) -> Input {
     member_done(sorted, lines, member)
   }
 
-  Input { ..builder.input, shortest_limit: shortest_limit(lines) }
-}
-
-fn shortest_limit(lines: [Line]) -> Interval? {
-  claim meaning.is_shortest_limit(lines, result)
-
-  lines
-    .filter_map(line => if line.statement is :rest(limit, _) { some(limit.on_call) } else { none })
-    .min()
+  builder.input
 }
 
 // People come first, since other lines name them. Timelines are then filled from early to late.
@@ -139,7 +134,7 @@ fn order(said: Statement) -> (Int, Minute, Int, Str) {
     :clock(_, from, offset, _) => (1, from, offset, "")
     :gap(span) => (1, span.from, 0, "")
     :turn(_, _, span) => (1, span.from, -span.length(), "")
-    :carried(_, _) | :night(_) | :weight(_, _) | :handover(_) => (1, 0, 0, "")
+    :carried(_, _) | :night(_) | :weight(_, _) | :handover(_, _) => (1, 0, 0, "")
     :away(_, :exact(span) | :local(span)) => (2, span.from, 0, "")
     :trainee(_, _) => (2, 0, 0, "")
     :rest(_, names) => (2, if names.is_empty() { 0 } else { 1 }, 0, "")
@@ -160,7 +155,7 @@ fn subjects(said: Statement) -> List<Text> {
     :rest(_, []) => ["the general limit"]
     :rest(_, names) => names.map(name => "{name}'s limit")
     :night(_) => ["the night"]
-    :handover(_) => ["the handover"]
+    :handover(_, _) => ["the handover"]
     :weight(weighted, _) => ["the {weighted.name} weight"]
     :away(_, _) | :turn(_, _, _) | :gap(_) | :holiday(_, _) => []
   }
@@ -274,8 +269,15 @@ fn Builder.add(edit self, line: Line) {
     :gap(span) => @publish(span)
     :holiday(day, names) => @add_holiday(day, names, line)
     :carried(name, hours) => @input.people[@id(name, line)].carried_hours = hours
-    :rest(limit, names) => @add_limit(limit, names, line)
-    :handover(handover) => @input.handover = handover
+    :rest(limit, names) => {
+      @add_limit(limit, names, line)
+      @input.handover.allow_for(limit.on_call)
+    }
+    :handover(anchor, interval) => @input.handover = Handover {
+      ..@input.handover,
+      anchor,
+      interval,
+    }
     :night(night) => @input.policy.night = night
     :weight(:night, weight) => @input.policy.night_weight = weight
     :weight(:holiday, weight) => @input.policy.holiday_weight = weight

@@ -19,7 +19,7 @@ pub spec fn repeats(one: Statement, other: Statement) -> Bool {
     (:clock(a, a_from, _, _), :clock(b, b_from, _, _)) => a == b and a_from == b_from
     (:weight(a, _), :weight(b, _)) => a == b
     (:rest(_, a), :rest(_, b)) => (a.is_empty() and b.is_empty()) or any name in a { b.has(name) }
-    (:night(_), :night(_)) | (:handover(_), :handover(_)) => true
+    (:night(_), :night(_)) | (:handover(_, _), :handover(_, _)) => true
     else => false
   }
 }
@@ -205,7 +205,7 @@ pub spec fn has_settings(lines: [Line], policy: Policy, handover: Handover) -> B
   every line in lines {
     match line.statement {
       :night(night) => policy.night == night
-      :handover(given) => handover == given
+      :handover(anchor, interval) => handover.anchor == anchor and handover.interval == interval
       :weight(:night, weight) => policy.night_weight == weight
       :weight(:holiday, weight) => policy.holiday_weight == weight
       :weight(:primary, weight) => policy.primary_weight == weight
@@ -214,8 +214,8 @@ pub spec fn has_settings(lines: [Line], policy: Policy, handover: Handover) -> B
   }
     and (policy.night == Night { from: 22 * 60, to: 7 * 60 }
       or any line in lines { line.statement is :night(_) })
-    and (handover == Handover { anchor: 0, interval: 24 * 60 }
-      or any line in lines { line.statement is :handover(_) })
+    and ((handover.anchor == 0 and handover.interval == 24 * 60)
+      or any line in lines { line.statement is :handover(_, _) })
     and (policy.night_weight == 2 or any line in lines { line.statement is :weight(:night, _) })
     and (policy.holiday_weight == 2 or any line in lines { line.statement is :weight(:holiday, _) })
     and (policy.primary_weight == 2 or any line in lines { line.statement is :weight(:primary, _) })

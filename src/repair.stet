@@ -187,9 +187,9 @@ pub fn repair(given: Input, ahead: Span) -> Calendar {
   draft.calendar
 }
 
-fn next_shift(given: Input, calendar: Calendar, role: Role, rest: Span) -> Span {
-  to = given.handover.shift_end(calendar.rota(role), rest, given.shortest_limit)
-  Span { from: rest.from, to }
+fn next_shift(given: Input, calendar: Calendar, role: Role, remaining: Span) -> Span {
+  to = given.handover.shift_end(calendar.rota(role), remaining)
+  Span { from: remaining.from, to }
 }
 
 // Offers each open stretch of a shift. What its taker can't do is then offered again.

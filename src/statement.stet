@@ -1,6 +1,6 @@
 // What one line of input says. README.md describes the format.
 import ./calendar { Role }
-import ./handover { Handover, Interval }
+import ./handover { Interval }
 import ./load { Night, Weight, max_weight }
 import ./minutes { Minute, Offset, Span, all_time, forever, per_day, per_hour }
 import ./person { Limit, Period, Start }
@@ -19,7 +19,7 @@ pub type Statement =
   | rest(Limit, names: List<Text>)  // With no names, it's for everyone who has no other.
   | night(Night)
   | weight(Weighted, Weight)
-  | handover(Handover)
+  | handover(anchor: Minute, Interval)
 
 pub type Weighted = night | holiday | primary
 
@@ -98,7 +98,7 @@ spec fn is_meant(said: Statement, words: [Str]) -> Bool {
       minutes.parse_time_of_day(from) == night.from and minutes.parse_time_of_day(to) == night.to
     (:weight(weighted, weight), ["weight", name, number]) =>
       weighted.name == name and number.parse_digits(10) == Int(weight)
-    (:handover(handover), ["handover", anchor, _]) => minutes.parse(anchor) == handover.anchor
+    (:handover(anchor, _), ["handover", when, _]) => minutes.parse(when) == anchor
     else => false
   }
 }
@@ -144,8 +144,7 @@ fn read_words(words: [Str]) -> Statement? {
     (:night, [from, to]) => :night(read_night(from, to))
     (:weight, [name, weight]) if Weighted.from_name(name) is some(weighted) =>
       :weight(weighted, read_number(weight, 1, max_weight))
-    (:handover, [anchor, interval]) =>
-      :handover(Handover { anchor: read_time(anchor), interval: read_interval(interval) })
+    (:handover, [anchor, interval]) => :handover(read_time(anchor), read_interval(interval))
     else => fail Malformed { message: "expected {keyword.name} {keyword.operands}" }
   }
 }

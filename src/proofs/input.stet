@@ -108,7 +108,11 @@ spec fn adds_limit(before: Person, after: Person, limit: Limit, is_theirs: Bool)
 
 spec fn are_settings_updated(said: Statement, before: Input, after: Input) -> Bool {
   (after.policy, after.handover) == match said {
-    :handover(handover) => (before.policy, handover)
+    :handover(anchor, interval) => (before.policy, Handover { ..before.handover, anchor, interval })
+    :rest(limit, _) => {
+      shortest_limit = min(limit.on_call, before.handover.shortest_limit else limit.on_call)
+      (before.policy, Handover { ..before.handover, shortest_limit })
+    }
     :night(night) => (Policy { ..before.policy, night }, before.handover)
     :weight(:night, night_weight) => (Policy { ..before.policy, night_weight }, before.handover)
     :weight(:holiday, holiday_weight) =>
