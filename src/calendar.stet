@@ -24,6 +24,10 @@ pub fn Calendar.rota(self, role: Role) -> read Timeline<PersonId?> {
 
 pub fn Calendar.holder(self, role: Role, minute: Minute) -> PersonId? { @rota(role).at(minute) }
 
+pub spec fn Calendar.is_open(self, role: Role, span: Span) -> Bool {
+  every minute in span.from..span.to { @holder(role, minute) is none }
+}
+
 pub fn Calendar.assign(edit self, role: Role, span: Span, holder: PersonId?) {
   claim every minute: Minute {
     @holder(role, minute) == if span.has(minute) { holder } else { (old self).holder(role, minute) }

@@ -73,18 +73,42 @@ pub fn Draft.give(edit self, role: Role, taken: Offer) {
       }
   }
 
-  for part in taken.parts {
-    invariant spell.agree(@spells, @people, @calendar, all_time.to)
+  for at, part in taken.parts {
+    invariant every later in taken.parts[at..] { @may_change(later.from) }
+    invariant identical(@calendar.rota(role.other()), (old @calendar).rota(role.other()))
+    invariant every minute: Minute {
+      @calendar.holder(role, minute)
+        == if covers(taken.parts[..at], minute) {
+          some(taken.person)
+        } else {
+          (old @calendar).holder(role, minute)
+        }
+    }
 
-    spec earlier = @calendar
-    @calendar.assign(role, part, taken.person)
-    @loads[taken.person].add(@policy.weigh(@people[taken.person], role, part))
-    if edit @spells[taken.person] is some(theirs) { theirs.add(part) }
-    proof load.span_given(
-      @policy, @people, earlier, @calendar, role, part, none, taken.person, all_time.to,
-    )
+    @give_part(role, part, taken.person)
+  }
+}
+
+fn Draft.give_part(edit self, role: Role, part: Span, id: PersonId) {
+  proved require all_time.includes(part) and @may_change(part.from)
+  proved require every minute in part.from..part.to {
+    @calendar.holder(role, minute) is none and @calendar.holder(role.other(), minute) != id
   }
 
+  @calendar.assign(role, part, id)
+  @loads[id].add(@policy.weigh(@people[id], role, part))
+  if edit @spells[id] is some(theirs) { theirs.add(part) }
+  proof load.span_given(
+    @policy,
+    @people,
+    old @calendar,
+    @calendar,
+    role,
+    part,
+    none,
+    id,
+    all_time.to,
+  )
   proof head_start.still_agree(@starts, @policy, @people, old @calendar, @calendar)
 }
 

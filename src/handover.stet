@@ -27,19 +27,36 @@ pub fn Handover.next_after(self, minute: Minute) -> Minute {
 // Whether this many minutes are under a quarter of an interval.
 pub fn Handover.is_sliver(self, length: Int) -> Bool { length < @interval.ceil_div(4) }
 
-// Returns the end of the shift that `remaining` begins with.
-pub fn Handover.shift_end(self, rota: Timeline<PersonId?>, remaining: Span) -> Minute {
-  claim remaining.from < result <= remaining.to
-
-  // No open stretch of the shift is longer than both the interval and the shortest limit.
-  claim every stretch: Span {
+// Whether no open stretch of the shift is longer than both the interval and the shortest limit.
+pub spec fn Handover.keeps_short(self, rota: Timeline<PersonId?>, shift: Span) -> Bool {
+  every stretch: Span {
     if @shortest_limit is some(longest)
-        and remaining.from <= stretch.from
-        and stretch.to <= result
+        and shift.includes(stretch)
         and every minute in stretch.from..stretch.to { rota.at(minute) is none } {
       stretch.length() <= max(longest, @interval)
     }
   }
+}
+
+// Divides the time ahead into one role's shifts.
+pub fn Handover.shifts(self, rota: Timeline<PersonId?>, ahead: Span) -> List<Span> {
+  claim minutes.divide(result, ahead)
+  claim every shift in result { @keeps_short(rota, shift) }
+
+  var shifts = List<Span>(), from = ahead.from
+  while from < ahead.to {
+    to = @shift_end(rota, Span { from, to: ahead.to })
+    shifts.push(Span { from, to })
+    from = to
+  }
+
+  shifts
+}
+
+// Returns the end of the shift that `remaining` begins with.
+fn Handover.shift_end(self, rota: Timeline<PersonId?>, remaining: Span) -> Minute {
+  claim remaining.from < result <= remaining.to
+  claim @keeps_short(rota, Span { from: remaining.from, to: result })
 
   due = @next_after(remaining.from)
   end = @place(rota, remaining, due)

@@ -1,6 +1,7 @@
 // Mends and extends a calendar: cuts out what's broken, and then fills all that's open.
 part proofs/repair
 
+import ./agenda
 import ./calendar { Calendar, Role }
 import ./cut
 import ./draft { Draft }
@@ -22,10 +23,6 @@ spec fn only_fills(before: Calendar, after: Calendar, people: [Person], span: Sp
       }
     }
   }
-}
-
-spec fn is_open(calendar: Calendar, role: Role, span: Span) -> Bool {
-  every minute in span.from..span.to { calendar.holder(role, minute) is none }
 }
 
 // Whether the role is only open where nobody can take it, from `from` up to `to`.
@@ -142,54 +139,29 @@ pub fn repair(given: Input, ahead: Span) -> Calendar {
       }
   }
 
-  var kept = given.calendar
-  cut.cut_broken(edit kept, given.people, ahead)
+  var calendar = given.calendar
+  cut.cut_broken(edit calendar, given.people, ahead)
+  spec kept = calendar
 
-  var draft = Draft(given.people, given.policy, kept)
-  var primary_end = ahead.from, backup_end = ahead.from
-  var primary_stretches = Set<Span>()  // Those that could be traded, if the backup has them too.
-  while backup_end < ahead.to {
-    invariant ahead.from <= backup_end <= primary_end <= ahead.to and draft.may_change(backup_end)
+  steps = agenda.steps(given.handover, calendar, ahead)
+  var draft = Draft(given.people, given.policy, calendar)
+  for at, step in steps {
     invariant only_fills(kept, draft.calendar, given.people, ahead)
-    invariant is_full(draft.calendar, given.people, :primary, ahead.from, primary_end)
-    invariant is_full(draft.calendar, given.people, :backup, ahead.from, backup_end)
-    invariant every stretch in primary_stretches { is_open(kept, :primary, stretch) }
-
-    draft.settle(backup_end)
-    backup_shift = next_shift(given, kept, :backup, Span { from: backup_end, to: ahead.to })
-
-    // At each minute the primary is chosen first, in case only one person is free.
-    while primary_end < backup_shift.to {
-      invariant backup_end <= primary_end <= ahead.to
-      invariant only_fills(kept, draft.calendar, given.people, ahead)
-      invariant is_full(draft.calendar, given.people, :primary, ahead.from, primary_end)
-      invariant is_full(draft.calendar, given.people, :backup, ahead.from, backup_end)
-      invariant every stretch in primary_stretches { is_open(kept, :primary, stretch) }
-
-      shift = next_shift(given, kept, :primary, Span { from: primary_end, to: ahead.to })
-      if trade.tradable(given.handover, kept.primary, shift) is some(stretch) {
-        primary_stretches.add(stretch)
+    invariant every later in steps[at..] { draft.may_change(later.start()) }
+    invariant every done in steps[..at] {
+      if done is :fill(role, shift) {
+        is_full(draft.calendar, given.people, role, shift.from, shift.to)
       }
-
-      fill(edit draft, :primary, shift)
-      primary_end = shift.to
     }
 
-    fill(edit draft, :backup, backup_shift)
-    if trade.tradable(given.handover, kept.backup, backup_shift) is some(stretch)
-        and primary_stretches.has(stretch) {
-      trade.trade_if_due(edit draft, stretch)
+    match step {
+      :settle(end) => draft.settle(end)
+      :fill(role, shift) => fill(edit draft, role, shift)
+      :trade(stretch) => trade.trade_if_due(edit draft, stretch)
     }
-
-    backup_end = backup_shift.to
   }
 
   draft.calendar
-}
-
-fn next_shift(given: Input, calendar: Calendar, role: Role, remaining: Span) -> Span {
-  to = given.handover.shift_end(calendar.rota(role), remaining)
-  Span { from: remaining.from, to }
 }
 
 // Offers each open stretch of a shift. What its taker can't do is then offered again.
@@ -199,7 +171,7 @@ fn fill(edit draft: Draft, role: Role, shift: Span) {
   claim identical(draft.calendar.rota(role.other()), (old draft.calendar).rota(role.other()))
   claim is_full(draft.calendar, draft.people, role, shift.from, shift.to)
   claim before Draft.give(_, _, taken) {
-    shift.includes(taken.stretch) and is_open(old draft.calendar, role, taken.stretch)
+    shift.includes(taken.stretch) and (old draft.calendar).is_open(role, taken.stretch)
   }
 
   var from = shift.from

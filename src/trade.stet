@@ -9,9 +9,25 @@ import ./minutes { Minute, Span, all_time }
 import ./person { Person, PersonId, is_free }
 import ./timeline { Timeline }
 
+// Returns the stretch of a backup's shift that can be traded, if the primary has the same one.
+pub fn shared_stretch(
+  handover: Handover,
+  calendar: Calendar,
+  primary_shifts: [Span],
+  backup_shift: Span,
+) -> Span? {
+  claim if result is some(stretch) {
+    backup_shift.includes(stretch) and every role: Role { calendar.is_open(role, stretch) }
+  }
+
+  stretch = try tradable(handover, calendar.backup, backup_shift)
+  primary_shift = primary_shifts[primary_shifts.partition_point(shift => shift.to <= stretch.from)]
+  if tradable(handover, calendar.primary, primary_shift) == stretch { stretch } else { none }
+}
+
 // Returns the open time of one role's shift, if it's one stretch, with under a quarter of an
-// interval published at each end. A stretch can be traded if both roles have it.
-pub fn tradable(handover: Handover, rota: Timeline<PersonId?>, shift: Span) -> Span? {
+// interval published at each end.
+fn tradable(handover: Handover, rota: Timeline<PersonId?>, shift: Span) -> Span? {
   claim every stretch: Span {
     (result == stretch)
       == (shift.includes(stretch)
