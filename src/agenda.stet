@@ -42,7 +42,9 @@ pub spec fn keeps_settled(steps: [Step]) -> Bool {
 // `calendar` is the one that's left once the broken stretches have been cut out.
 pub fn steps(handover: Handover, calendar: Calendar, ahead: Span) -> List<Step> {
   claim every role: Role {
-    every minute in ahead.from..ahead.to { fills(result, role, minute) }
+    every minute in ahead.from..ahead.to {
+      calendar.holder(role, minute) is not none or fills(result, role, minute)
+    }
   }
 
   claim keeps_settled(result)
@@ -56,36 +58,32 @@ pub fn steps(handover: Handover, calendar: Calendar, ahead: Span) -> List<Step> 
     }
   }
 
-  primary_shifts = handover.shifts(calendar.primary, ahead)
-  backup_shifts = handover.shifts(calendar.backup, ahead)
-  var steps = List<Step>(), next = 0
-  for at, shift in backup_shifts {
-    invariant 0 <= next <= primary_shifts.size and keeps_settled(steps)
-    invariant every done in backup_shifts[..at] { steps.has(:fill(:backup, done)) }
-    invariant every done in primary_shifts[..next] { steps.has(:fill(:primary, done)) }
-    invariant every later in backup_shifts[at..] { may_change(steps, later.from) }
-    invariant every later in primary_shifts[next..] {
-      may_change(steps, later.from) and (at == 0 or backup_shifts[at - 1].to <= later.from)
-    }
+  primary_shifts = handover.open_shifts(calendar.primary, ahead)
+  backup_shifts = handover.open_shifts(calendar.backup, ahead)
+  var steps = List<Step>(), next_primary = 0, next_backup = 0
+  while next_primary < primary_shifts.size or next_backup < backup_shifts.size {
+    invariant 0 <= next_primary <= primary_shifts.size and 0 <= next_backup <= backup_shifts.size
+    invariant every done in primary_shifts[..next_primary] { steps.has(:fill(:primary, done)) }
+    invariant every done in backup_shifts[..next_backup] { steps.has(:fill(:backup, done)) }
+    invariant every later in primary_shifts[next_primary..] { may_change(steps, later.from) }
+    invariant every later in backup_shifts[next_backup..] { may_change(steps, later.from) }
+    invariant keeps_settled(steps)
 
-    steps.push(:settle(shift.from))
+    primary_from = primary_shifts.get(next_primary)?.from else ahead.to
+    backup = backup_shifts.get(next_backup)
+    steps.push(:settle(min(primary_from, backup?.from else ahead.to)))
 
     // At each minute the primary is chosen first, in case only one person is free.
-    while next < primary_shifts.size and primary_shifts[next].from < shift.to {
-      invariant 0 <= next <= primary_shifts.size
-        and keeps_settled(steps)
-        and may_change(steps, shift.from)
-      invariant every done in backup_shifts[..at] { steps.has(:fill(:backup, done)) }
-      invariant every done in primary_shifts[..next] { steps.has(:fill(:primary, done)) }
-      invariant every later in primary_shifts[next..] { shift.from <= later.from }
+    if backup is some(shift) and shift.to <= primary_from {
+      steps.push(:fill(:backup, shift))
+      if trade.shared_stretch(handover, calendar, primary_shifts, shift) is some(stretch) {
+        steps.push(:trade(stretch))
+      }
 
-      steps.push(:fill(:primary, primary_shifts[next]))
-      next += 1
-    }
-
-    steps.push(:fill(:backup, shift))
-    if trade.shared_stretch(handover, calendar, primary_shifts, shift) is some(stretch) {
-      steps.push(:trade(stretch))
+      next_backup += 1
+    } else {
+      steps.push(:fill(:primary, primary_shifts[next_primary]))
+      next_primary += 1
     }
   }
 

@@ -17,10 +17,12 @@ test "each shift is filled with the primary first, and is then considered for a 
   expect steps_for("") == [
     "settle 06T00",
     "primary 06T00 07T00",
+    "settle 06T00",
     "backup 06T00 07T00",
     "trade 06T00 07T00",
     "settle 07T00",
     "primary 07T00 08T00",
+    "settle 07T00",
     "backup 07T00 08T00",
     "trade 07T00 08T00",
   ]
@@ -30,9 +32,14 @@ test "a backup's shift waits for every primary's shift that it overlaps" {
   expect steps_for("backup ana 2027-01-07T02:00Z 2027-01-08T00:00Z") == [
     "settle 06T00",
     "primary 06T00 07T00",
+    "settle 06T00",
     "primary 07T00 08T00",
+    "settle 06T00",
     "backup 06T00 07T02",
-    "settle 07T02",
-    "backup 07T02 08T00",
   ]
+}
+
+test "a shift that's wholly published takes no step" {
+  expect steps_for("primary ana 2027-01-06T00:00Z 2027-01-08T00:00Z")
+    == ["settle 06T00", "backup 06T00 07T00", "settle 07T00", "backup 07T00 08T00"]
 }

@@ -1,5 +1,5 @@
 // The regular times at which new turns change hands.
-import ./minutes { Minute, Span, all_time, per_day }
+import ./minutes { Minute, Span, all_time, covers, per_day }
 import ./person { PersonId }
 import ./timeline { Timeline }
 
@@ -38,16 +38,19 @@ pub spec fn Handover.keeps_short(self, rota: Timeline<PersonId?>, shift: Span) -
   }
 }
 
-// Divides the time ahead into one role's shifts.
-pub fn Handover.shifts(self, rota: Timeline<PersonId?>, ahead: Span) -> List<Span> {
-  claim minutes.divide(result, ahead)
-  claim every shift in result { @keeps_short(rota, shift) }
+// Divides the time ahead into one role's shifts, and lists those that have any open time.
+pub fn Handover.open_shifts(self, rota: Timeline<PersonId?>, ahead: Span) -> List<Span> {
+  claim minutes.are_in_order(result)
+  claim every shift in result { ahead.includes(shift) and @keeps_short(rota, shift) }
+  claim every minute in ahead.from..ahead.to {
+    rota.at(minute) is not none or covers(result, minute)
+  }
 
   var shifts = List<Span>(), from = ahead.from
   while from < ahead.to {
-    to = @shift_end(rota, Span { from, to: ahead.to })
-    shifts.push(Span { from, to })
-    from = to
+    shift = Span { from, to: @shift_end(rota, Span { from, to: ahead.to }) }
+    if rota.find(none, shift) is not none { shifts.push(shift) }
+    from = shift.to
   }
 
   shifts

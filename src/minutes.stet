@@ -40,16 +40,6 @@ pub spec fn are_in_order(spans: [Span]) -> Bool {
   }
 }
 
-// Whether the spans are in order, and together are just `whole`.
-pub spec fn divide(spans: [Span], whole: Span) -> Bool {
-  are_in_order(spans)
-    and every span in spans { whole.includes(span) }
-    and spans.first()?.from == whole.from
-    and spans.last()?.to == whole.to
-    and every at in 1..spans.size { spans[at - 1].to == spans[at].from }
-    and every minute in whole.from..whole.to { covers(spans, minute) }
-}
-
 // Adds a span to a list, and joins it to the last one if it begins where that ends.
 pub fn push_joined(edit spans: List<Span>, span: Span) {
   claim every minute: Minute {

@@ -21,7 +21,8 @@ pub fn shared_stretch(
   }
 
   stretch = try tradable(handover, calendar.backup, backup_shift)
-  primary_shift = primary_shifts[primary_shifts.partition_point(shift => shift.to <= stretch.from)]
+  at = primary_shifts.partition_point(shift => shift.to <= stretch.from)
+  primary_shift = try primary_shifts.get(at)
   if tradable(handover, calendar.primary, primary_shift) == stretch { stretch } else { none }
 }
 
