@@ -5,8 +5,8 @@ import ./calendar { Calendar, Role, Turn }
 import ./handover { Handover }
 import ./load { Policy }
 import ./meaning
-import ./minutes { Minute, Offset, Span, forever, per_day, per_hour }
-import ./person { Limit, Person, PersonId, Start, Status }
+import ./minutes { Minute, Offset, Span, all_time, forever, per_day, per_hour }
+import ./person { Limit, Person, PersonId, Status, When }
 import ./statement { Statement }
 
 // `place` is the file and the line number, for messages.
@@ -131,11 +131,11 @@ fn order(said: Statement) -> (Int, Minute, Int, Str) {
   match said {
     :person(name, _) => (0, 0, 0, name)
     :holiday(day, _) => (1, day.from, 0, "")
-    :clock(_, from, offset, _) => (1, from, offset, "")
+    :clock(_, from, offset) => (1, from.at_offset(offset), offset, "")
     :gap(span) => (1, span.from, 0, "")
     :turn(_, _, span) => (1, span.from, -span.length(), "")
     :carried(_, _) | :night(_) | :weight(_, _) | :handover(_, _) => (1, 0, 0, "")
-    :away(_, :exact(span) | :local(span)) => (2, span.from, 0, "")
+    :away(_, :time(from) | :date(from), _) => (2, from, 0, "")
     :trainee(_, _) => (2, 0, 0, "")
     :rest(_, names) => (2, if names.is_empty() { 0 } else { 1 }, 0, "")
     :leaves(_, _) => (3, 0, 0, "")
@@ -147,7 +147,9 @@ fn order(said: Statement) -> (Int, Minute, Int, Str) {
 fn subjects(said: Statement) -> List<Text> {
   match said {
     :person(name, _) => ["person {name}"]
-    :clock(name, from, _, _) => ["{name}'s clock change at {minutes.format(from)}"]
+    :clock(name, from, offset) => [
+      "{name}'s clock change at {minutes.format(from.at_offset(offset))}",
+    ]
     :joins(name, _) => ["when {name} joins"]
     :leaves(name, _) => ["when {name} leaves"]
     :trainee(name, _) => ["when {name}'s training ends"]
@@ -157,7 +159,7 @@ fn subjects(said: Statement) -> List<Text> {
     :night(_) => ["the night"]
     :handover(_, _) => ["the handover"]
     :weight(weighted, _) => ["the {weighted.name} weight"]
-    :away(_, _) | :turn(_, _, _) | :gap(_) | :holiday(_, _) => []
+    :away(_, _, _) | :turn(_, _, _) | :gap(_) | :holiday(_, _) => []
   }
 }
 
@@ -189,7 +191,11 @@ fn refuse_repeats(lines: [Line]) {
   }
 }
 
+data ClockLine { day: Int, place: Str }
+
 // A DATE begins by the new offset, so on a flight east it can overtake the previous day's change.
+// Two of a person's lines have to be in the order of their days if either has a DATE, and for
+// different days if both do.
 fn refuse_clashing_clocks(sorted: [Line]) {
   proved require every j in 0..sorted.size {
     every i in 0..j { order(sorted[i].statement) <= order(sorted[j].statement) }
@@ -197,35 +203,49 @@ fn refuse_clashing_clocks(sorted: [Line]) {
 
   claim if succeeds { meaning.has_clocks_in_order(sorted) }
 
-  // For each name, the latest day so far and its place, of the lines with a DATE and of the others.
-  var latest = Map<(Text, Bool), (Int, Text)>()
+  // For each name, the line for the latest day so far, of those with a DATE and of those with a
+  // TIME.
+  var latest_dates = Map<Text, ClockLine>(), latest_times = Map<Text, ClockLine>()
   for at, line in sorted {
     invariant meaning.has_clocks_in_order(sorted[..at])
     invariant every seen in sorted[..at] {
-      if seen.statement is :clock(name, from, offset, is_by_date) {
-        latest.get((name, is_by_date)) is some((day, _))
-          and (from + offset).floor_div(per_day) <= day
+      if seen.statement is :clock(name, when, offset) {
+        (if when is :date(_) { latest_dates } else { latest_times }).get(name) is some(latest)
+          and meaning.clock_day(when, offset) <= latest.day
       }
     }
 
-    :clock(name, from, offset, is_by_date) = line.statement else continue
-    day = (from + offset).floor_div(per_day)
-    for was_by_date in [true, false] {
-      (latest_day, place) = latest.get((name, was_by_date)) else continue
-      clash = if latest_day > day and (was_by_date or is_by_date) {
-        "takes effect before the one at {line.place}, which is for an earlier day"
-      } else if latest_day == day and was_by_date and is_by_date {
-        "has the same DATE as the one at {line.place}"
-      } else {
-        continue
-      }
-
-      fail BadLine { place, message: "this clock line {clash}, so give a TIME for each" }
+    :clock(name, when, offset) = line.statement else continue
+    next = ClockLine {
+      day: (when.at_offset(offset) + offset).floor_div(per_day),
+      place: line.place,
     }
 
-    edit theirs = latest.get_or_insert((name, is_by_date), (day, line.place))
-    if theirs.0 < day { theirs = (day, line.place) }
+    if latest_dates.get(name) is some(earlier) {
+      refuse_overtaking(earlier, next)
+      if when is :date(_) and earlier.day == next.day {
+        fail clash(earlier, "has the same DATE as the one at {next.place}")
+      }
+    }
+
+    if when is :date(_) and latest_times.get(name) is some(earlier) {
+      refuse_overtaking(earlier, next)
+    }
+
+    edit of_its_kind = if when is :date(_) { latest_dates } else { latest_times }
+    edit latest = of_its_kind.get_or_insert(name, next)
+    if latest.day < next.day { latest = next }
   }
+}
+
+fn refuse_overtaking(earlier: ClockLine, next: ClockLine) {
+  if earlier.day > next.day {
+    fail clash(earlier, "takes effect before the one at {next.place}, which is for an earlier day")
+  }
+}
+
+fn clash(line: ClockLine, reason: Str) -> BadLine {
+  BadLine { place: line.place, message: "this clock line {reason}, so give a TIME for each" }
 }
 
 fn Builder.add(edit self, line: Line) {
@@ -259,11 +279,13 @@ fn Builder.add(edit self, line: Line) {
       @ids[name] = @input.people.size
       @input.people.push(Person(name, offset))
     }
-    :clock(name, from, offset, _) =>
-      @input.people[@id(name, line)].offsets.set(Span { from, to: forever }, offset)
-    :away(name, period) => @input.people[@id(name, line)].mark(period, :away)
+    :clock(name, from, offset) => {
+      onward = Span { from: from.at_offset(offset), to: forever }
+      @input.people[@id(name, line)].offsets.set(onward, offset)
+    }
+    :away(name, from, until) => @input.people[@id(name, line)].mark(from, until, :away)
     :joins(name, start) => join(edit @input.people[@id(name, line)], start, line.place)
-    :leaves(name, period) => @input.people[@id(name, line)].mark(period, :left)
+    :leaves(name, from) => @input.people[@id(name, line)].mark(from, :time(forever), :left)
     :trainee(name, end) => @input.people[@id(name, line)].train_until(end)
     :turn(role, name, span) => @add_turn(Turn { role, person: @id(name, line), span }, line.place)
     :gap(span) => @publish(span)
@@ -285,7 +307,7 @@ fn Builder.add(edit self, line: Line) {
   }
 }
 
-fn join(edit member: Person, start: Start, place: Str) {
+fn join(edit member: Person, start: When, place: Str) {
   member.join(start)
   if member.joins is some(first) and member.status_at(first) == :left {
     fail BadLine { place, message: "{member.name} has to join before they leave" }

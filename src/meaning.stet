@@ -4,9 +4,25 @@ import ./calendar { Calendar, Role }
 import ./handover { Handover, Interval }
 import ./input { Line }
 import ./load { Night, Policy }
-import ./minutes { Minute, Span, all_time }
-import ./person { Period, Person, Status }
+import ./minutes { Minute, Offset, Span, all_time }
+import ./person { Person, Status, When }
 import ./statement { Statement }
+
+// The minute at which a `clock` line takes effect. A DATE begins by the new offset.
+pub spec fn takes_effect(when: When, offset: Offset) -> Int {
+  match when {
+    :time(minute) => minute
+    :date(midnight) => midnight - offset
+  }
+}
+
+// A `clock` line's DATE, or else the day that its new offset gives at its TIME.
+pub spec fn clock_day(when: When, offset: Offset) -> Int {
+  match when {
+    :time(minute) => (minute + offset).floor_div(24 * 60)
+    :date(midnight) => midnight.floor_div(24 * 60)
+  }
+}
 
 // Whether two lines settle the same thing, which only one may.
 pub spec fn repeats(one: Statement, other: Statement) -> Bool {
@@ -16,7 +32,8 @@ pub spec fn repeats(one: Statement, other: Statement) -> Bool {
       | (:leaves(a, _), :leaves(b, _))
       | (:trainee(a, _), :trainee(b, _))
       | (:carried(a, _), :carried(b, _)) => a == b
-    (:clock(a, a_from, _, _), :clock(b, b_from, _, _)) => a == b and a_from == b_from
+    (:clock(a, a_when, a_offset), :clock(b, b_when, b_offset)) =>
+      a == b and takes_effect(a_when, a_offset) == takes_effect(b_when, b_offset)
     (:weight(a, _), :weight(b, _)) => a == b
     (:rest(_, a), :rest(_, b)) => (a.is_empty() and b.is_empty()) or any name in a { b.has(name) }
     (:night(_), :night(_)) | (:handover(_, _), :handover(_, _)) => true
@@ -33,13 +50,14 @@ pub spec fn has_no_repeats(lines: [Line]) -> Bool {
 // Whether two `clock` lines for one person have the same DATE, or else one gives a DATE, and
 // `first` takes effect first though it's for a later day.
 pub spec fn clocks_clash(first: Statement, second: Statement) -> Bool {
-  :clock(a, a_from, a_offset, a_is_by_date) = first else return false
-  :clock(b, b_from, b_offset, b_is_by_date) = second else return false
-  a_day = (a_from + a_offset).floor_div(24 * 60)
-  b_day = (b_from + b_offset).floor_div(24 * 60)
+  :clock(a, a_when, a_offset) = first else return false
+  :clock(b, b_when, b_offset) = second else return false
+  a_day = clock_day(a_when, a_offset)
+  b_day = clock_day(b_when, b_offset)
+  is_reversed = takes_effect(a_when, a_offset) < takes_effect(b_when, b_offset) and a_day > b_day
   a == b
-    and ((a_is_by_date and b_is_by_date and a_day == b_day)
-      or ((a_is_by_date or b_is_by_date) and a_from < b_from and a_day > b_day))
+    and ((a_when is :date(_) and b_when is :date(_) and a_day == b_day)
+      or ((a_when is :date(_) or b_when is :date(_)) and is_reversed))
 }
 
 pub spec fn has_clocks_in_order(lines: [Line]) -> Bool {
@@ -65,18 +83,16 @@ pub spec fn is_the_team(lines: [Line], people: [Person]) -> Bool {
     }
 }
 
-// The absence that a line gives this person, if it's one of this kind.
-spec fn absence_in(said: Statement, name: Str, status: Status) -> Period? {
-  match said {
-    :away(named, period) if named == name and status == :away => period
-    :leaves(named, period) if named == name and status == :left => period
-    else => none
-  }
-}
-
-// Whether a line has the person away, or gone, at this minute. Dates go by their own clock.
+// Whether a line has the person away, or gone for good, at this minute. Dates go by their own
+// clock.
 pub spec fn books(said: Statement, member: Person, status: Status, minute: Minute) -> Bool {
-  absence_in(said, member.name, status) is some(period) and period.has(member.offsets, minute)
+  match (said, status) {
+    (:away(name, from, until), :away) => name == member.name
+      and from.is_reached(member.offsets, minute)
+      and until.is_ahead(member.offsets, minute)
+    (:leaves(name, from), :left) => name == member.name and from.is_reached(member.offsets, minute)
+    else => false
+  }
 }
 
 spec fn is_booked(lines: [Line], member: Person, status: Status, minute: Minute) -> Bool {
@@ -85,7 +101,7 @@ spec fn is_booked(lines: [Line], member: Person, status: Status, minute: Minute)
 
 // Whether a line has the person join after this minute.
 pub spec fn defers(said: Statement, member: Person, minute: Minute) -> Bool {
-  said is :joins(name, start) and name == member.name and start.is_after(member.offsets, minute)
+  said is :joins(name, start) and name == member.name and start.is_ahead(member.offsets, minute)
 }
 
 // Whether the person joins just when their line says, and has always been there if they have none.
@@ -97,7 +113,7 @@ pub spec fn has_joining(lines: [Line], member: Person) -> Bool {
 
 // Whether a line has the person still in training at this minute.
 pub spec fn trains(said: Statement, member: Person, minute: Minute) -> Bool {
-  said is :trainee(name, end) and name == member.name and end.is_after(member.offsets, minute)
+  said is :trainee(name, end) and name == member.name and end.is_ahead(member.offsets, minute)
 }
 
 // Whether the person is a trainee for just as long as their line says, and never if they have none.
@@ -124,12 +140,12 @@ pub spec fn has_absences(lines: [Line], member: Person) -> Bool {
 }
 
 // Whether a `clock` line for this name takes effect after `since`, and by `minute`.
-spec fn has_clock_change(lines: [Line], name: Str, since: Minute?, minute: Minute) -> Bool {
+spec fn has_clock_change(lines: [Line], name: Str, since: Int?, minute: Minute) -> Bool {
   any line in lines {
-    line.statement is :clock(named, from, _, _)
+    line.statement is :clock(named, when, offset)
       and named == name
-      and from <= minute
-      and (since is none or (since is some(start) and start < from))
+      and takes_effect(when, offset) <= minute
+      and (since is none or (since is some(start) and start < takes_effect(when, offset)))
   }
 }
 
@@ -140,8 +156,12 @@ pub spec fn has_clock(lines: [Line], member: Person) -> Bool {
       match line.statement {
         :person(name, offset) if name == member.name =>
           has_clock_change(lines, name, none, minute) or member.offsets.at(minute) == offset
-        :clock(name, from, offset, _) if name == member.name and from <= minute =>
-          has_clock_change(lines, name, from, minute) or member.offsets.at(minute) == offset
+        :clock(name, when, offset) if name == member.name => {
+          from = takes_effect(when, offset)
+          minute < from
+            or has_clock_change(lines, name, from, minute)
+            or member.offsets.at(minute) == offset
+        }
         else => true
       }
     }

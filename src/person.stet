@@ -1,6 +1,6 @@
 // A member of the team: what their clock shows, and when they can't be on call.
 import ./handover { Interval }
-import ./minutes { Minute, Offset, Span, all_time, per_day }
+import ./minutes { Minute, Offset, Span, all_time, forever, per_day }
 import ./timeline { Timeline }
 
 // A position in the team's list of people.
@@ -8,31 +8,37 @@ pub type PersonId = Size
 
 pub type Status = free | away | left | not_joined
 
-// Exact times are the same for everyone, while whole days depend on the person's clock.
-pub type Period = exact(Span) | local(Span)
+// A TIME is the same for everyone, while the midnight that begins a DATE depends on their clock.
+pub type When = time(StatedMinute) | date(midnight: StatedMinute)
 
-// Whether a minute is part of a period, on a clock with these offsets. A clock that goes back can
-// pass a midnight twice, so days begin the first time that it reaches them, and end the last time.
-pub spec fn Period.has(self, offsets: Timeline<Offset>, minute: Minute) -> Bool {
+pub type StatedMinute = Int where all_time.from <= it <= forever
+
+// Whether a clock with these offsets has reached it by this minute. A clock that goes back can pass
+// a midnight twice, and then this goes by the first time.
+pub spec fn When.is_reached(self, offsets: Timeline<Offset>, minute: Minute) -> Bool {
   match self {
-    :exact(span) => span.from <= minute < span.to
-    :local(days) => (any earlier: Minute {
-      earlier <= minute and days.from <= earlier + offsets.at(earlier)
-    }) and (any later: Minute { minute <= later and later + offsets.at(later) < days.to })
+    :time(first) => first <= minute
+    :date(midnight) => any earlier: Minute {
+      earlier <= minute and midnight <= earlier + offsets.at(earlier)
+    }
   }
 }
 
-// When someone joins, or is no longer a trainee: at an exact time, or at a local midnight.
-pub type Start = exact(Minute) | local(Minute)
-
-// Whether a minute comes before the start. Like an absence, that time ends only when a clock with
-// these offsets has reached the date for good.
-pub spec fn Start.is_after(self, offsets: Timeline<Offset>, minute: Minute) -> Bool {
+// Whether it's still to come at this minute. This goes by the last time that a midnight is passed.
+pub spec fn When.is_ahead(self, offsets: Timeline<Offset>, minute: Minute) -> Bool {
   match self {
-    :exact(first) => minute < first
-    :local(midnight) => any later: Minute {
+    :time(first) => minute < first
+    :date(midnight) => any later: Minute {
       minute <= later and later + offsets.at(later) < midnight
     }
+  }
+}
+
+// Returns the minute at which a clock that keeps this offset reaches it.
+pub fn When.at_offset(self, offset: Offset) -> Minute {
+  match self {
+    :time(minute) => minute
+    :date(midnight) => midnight - offset
   }
 }
 
@@ -98,40 +104,47 @@ fn Person.last_before(self, local: Minute) -> Minute {
   last
 }
 
-// Days are placed by the person's clock, so all of its changes have to be set first.
-pub fn Person.mark(edit self, period: Period, status: Status) {
+// Returns the minute at which the person's clock first arrives at a DATE or a TIME.
+fn Person.first_arrival(self, when: When) -> Minute {
+  match when {
+    :time(minute) => minute
+    :date(midnight) => @first_reaches(midnight)
+  }
+}
+
+// Returns the minute at which it arrives there for good.
+fn Person.last_arrival(self, when: When) -> Minute {
+  match when {
+    :time(minute) => minute
+    :date(midnight) => @last_before(midnight) + 1
+  }
+}
+
+// Dates are placed by the person's clock, so all of its changes have to be set before this is
+// called, and likewise before `join` or `train_until` is.
+pub fn Person.mark(edit self, start: When, end: When, status: Status) {
   claim every minute: Minute {
-    @status.at(minute)
-      == if period.has(@offsets, minute) { status } else { (old @status).at(minute) }
+    is_marked = start.is_reached(@offsets, minute) and end.is_ahead(@offsets, minute)
+    @status.at(minute) == if is_marked { status } else { (old @status).at(minute) }
   }
 
-  (from, to) = match period {
-    :exact(span) => (span.from, span.to)
-    :local(days) => (@first_reaches(days.from), @last_before(days.to) + 1)
-  }
+  from = @first_arrival(start)
+  to = @last_arrival(end)
 
   // A clock that jumps across the date line can skip a whole day.
   if from < to { @status.set(Span { from, to }, status) }
 }
 
-// As with `mark`, all of the clock's changes have to be set first.
-fn Person.first_minute(self, start: Start) -> Minute {
-  match start {
-    :exact(first) => first
-    :local(midnight) => @last_before(midnight) + 1
-  }
+pub fn Person.join(edit self, start: When) {
+  claim every minute: Minute { @joins_after(minute) == start.is_ahead(@offsets, minute) }
+
+  @joins = @last_arrival(start)
 }
 
-pub fn Person.join(edit self, start: Start) {
-  claim every minute: Minute { @joins_after(minute) == start.is_after(@offsets, minute) }
+pub fn Person.train_until(edit self, end: When) {
+  claim every minute: Minute { @is_trainee(minute) == end.is_ahead(@offsets, minute) }
 
-  @joins = @first_minute(start)
-}
-
-pub fn Person.train_until(edit self, end: Start) {
-  claim every minute: Minute { @is_trainee(minute) == end.is_after(@offsets, minute) }
-
-  @training_end = @first_minute(end)
+  @training_end = @last_arrival(end)
 }
 
 pub fn Person.is_trainee(self, minute: Minute) -> Bool {

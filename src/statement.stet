@@ -2,16 +2,16 @@
 import ./calendar { Role }
 import ./handover { Interval }
 import ./load { Night, Weight, max_weight }
-import ./minutes { Minute, Offset, Span, all_time, forever, per_day, per_hour }
-import ./person { Limit, Period, Start }
+import ./minutes { Minute, Offset, Span, per_day, per_hour }
+import ./person { Limit, When }
 
 pub type Statement =
   | person(name: Text, Offset)
-  | clock(name: Text, from: Minute, Offset, is_by_date: Bool)
-  | away(name: Text, Period)
-  | joins(name: Text, Start)
-  | leaves(name: Text, Period)
-  | trainee(name: Text, until: Start)
+  | clock(name: Text, from: When, Offset)  // A DATE begins by the new offset.
+  | away(name: Text, from: When, until: When)
+  | joins(name: Text, When)
+  | leaves(name: Text, When)
+  | trainee(name: Text, until: When)
   | turn(Role, name: Text, Span)
   | gap(Span)
   | holiday(day: Span, names: List<Text>)  // With no names, it's everyone's.
@@ -49,38 +49,39 @@ spec fn is_between(span: Span, from: Str, to: Str) -> Bool {
   minutes.parse(from) == span.from and minutes.parse(to) == span.to
 }
 
+// Whether the word is that TIME, or a DATE that begins then.
+spec fn is_start(when: When, word: Str) -> Bool {
+  match when {
+    :time(minute) => minutes.parse(word) == minute
+    :date(midnight) => minutes.parse_day(word)?.from == midnight
+  }
+}
+
+// Whether the word is that TIME, or a DATE that ends then.
+spec fn is_end(when: When, word: Str) -> Bool {
+  match when {
+    :time(minute) => minutes.parse(word) == minute
+    :date(midnight) => minutes.parse_day(word)?.to == midnight
+  }
+}
+
 // Whether a statement is what these words say, by README.md's table. It takes the reading of each
 // date, time, offset and interval as given, and leaves out a handover's interval.
 spec fn is_meant(said: Statement, words: [Str]) -> Bool {
   match (said, words) {
     (:person(name, offset), ["person", who, by]) =>
       name == who and minutes.parse_offset(by) == offset
-    (:clock(name, from, offset, false), ["clock", who, when, by]) =>
-      name == who and minutes.parse_offset(by) == offset and minutes.parse(when) == from
-    (:clock(name, from, offset, true), ["clock", who, when, by]) => name == who
-      and minutes.parse_offset(by) == offset
-      and minutes.parse_day(when) is some(day)
-      and day.from == from + offset
-    (:away(name, :local(span)), ["away", who, day]) =>
-      name == who and minutes.parse_day(day) == span
-    (:away(name, :local(span)), ["away", who, first, last]) => name == who
-      and minutes.parse_day(first)?.from == span.from
-      and minutes.parse_day(last)?.to == span.to
-    (:away(name, :exact(span)), ["away", who, from, to]) =>
-      name == who and is_between(span, from, to)
-    (:joins(name, :local(midnight)), ["joins", who, first]) =>
-      name == who and minutes.parse_day(first)?.from == midnight
-    (:joins(name, :exact(minute)), ["joins", who, when]) =>
-      name == who and minutes.parse(when) == minute
-    // Someone who leaves is gone until the end of time, whatever their clock shows then.
-    (:leaves(name, :local(span)), ["leaves", who, last]) =>
-      name == who and minutes.parse_day(last)?.to == span.from and span.to >= all_time.to + per_day
-    (:leaves(name, :exact(span)), ["leaves", who, when]) =>
-      name == who and minutes.parse(when) == span.from and span.to >= all_time.to
-    (:trainee(name, :local(midnight)), ["trainee", who, last]) =>
-      name == who and minutes.parse_day(last)?.to == midnight
-    (:trainee(name, :exact(minute)), ["trainee", who, when]) =>
-      name == who and minutes.parse(when) == minute
+    (:clock(name, from, offset), ["clock", who, when, by]) =>
+      name == who and is_start(from, when) and minutes.parse_offset(by) == offset
+    (:away(name, :date(from), :date(until)), ["away", who, day]) =>
+      name == who and is_start(:date(from), day) and is_end(:date(until), day)
+    (:away(name, from, until), ["away", who, first, last]) => name == who
+      and is_start(from, first)
+      and is_end(until, last)
+      and (from is :date(_)) == (until is :date(_))
+    (:joins(name, start), ["joins", who, first]) => name == who and is_start(start, first)
+    (:leaves(name, end), ["leaves", who, last]) | (:trainee(name, end), ["trainee", who, last]) =>
+      name == who and is_end(end, last)
     (:turn(:primary, name, span), ["primary", who, from, to])
       | (:turn(:backup, name, span), ["backup", who, from, to]) =>
         name == who and is_between(span, from, to)
@@ -127,11 +128,11 @@ fn read_words(words: [Str]) -> Statement? {
   match (keyword, words[1..]) {
     (:person, [name, offset]) => :person(read_name(name), read_offset(offset))
     (:clock, [name, from, offset]) => read_clock(name, from, read_offset(offset))
-    (:away, [name, day]) => :away(name, :local(read_day(day)))
-    (:away, [name, from, to]) => :away(name, read_period(from, to))
+    (:away, [name, day]) => read_days_away(name, day, day)
+    (:away, [name, from, to]) => read_away(name, from, to)
     (:joins, [name, start]) => :joins(name, read_start(start))
-    (:leaves, [name, last]) => :leaves(name, read_time_after(last))
-    (:trainee, [name, last]) => :trainee(name, read_start_after(last))
+    (:leaves, [name, last]) => :leaves(name, read_end(last))
+    (:trainee, [name, last]) => :trainee(name, read_end(last))
     (:primary, [name, from, to]) => :turn(:primary, name, read_span(from, to))
     (:backup, [name, from, to]) => :turn(:backup, name, read_span(from, to))
     (:gap, ["primary" | "backup", from, to]) => :gap(read_span(from, to))
@@ -209,29 +210,30 @@ fn read_span(from: Str, to: Str) -> Span {
   Span { from: start, to: end }
 }
 
-fn read_period(from: Str, to: Str) -> Period {
-  if has_time_of_day(from) { return :exact(read_span(from, to)) }
+fn read_away(name: Str, from: Str, to: Str) -> Statement {
+  if not has_time_of_day(from) { return read_days_away(name, from, to) }
+  span = read_span(from, to)
+  :away(name, :time(span.from), :time(span.to))
+}
+
+fn read_days_away(name: Str, from: Str, to: Str) -> Statement {
   first = read_day(from)
   last = read_day(to)
   if last.from < first.from { fail expected("a date on or after {from}", to) }
-  :local(Span { from: first.from, to: last.to })
+  :away(name, :date(first.from), :date(last.to))
 }
 
-fn read_start(first: Str) -> Start {
-  if has_time_of_day(first) { :exact(read_time(first)) } else { :local(read_day(first).from) }
+// Reads a TIME, or the start of a first DATE.
+fn read_start(first: Str) -> When {
+  if has_time_of_day(first) { :time(read_time(first)) } else { :date(read_day(first).from) }
 }
 
-fn read_start_after(last: Str) -> Start {
-  if has_time_of_day(last) { :exact(read_time(last)) } else { :local(read_day(last).to) }
+// Reads a TIME, or the end of a last DATE.
+fn read_end(last: Str) -> When {
+  if has_time_of_day(last) { :time(read_time(last)) } else { :date(read_day(last).to) }
 }
 
-fn read_time_after(last: Str) -> Period {
-  if has_time_of_day(last) { return :exact(Span { from: read_time(last), to: forever }) }
-  :local(Span { from: read_day(last).to, to: forever })
-}
-
-// A date alone means that day's first midnight, by the new offset.
+// If both words are wrong, it's the offset that's reported.
 fn read_clock(name: Str, from: Str, offset: Offset) -> Statement {
-  if has_time_of_day(from) { return :clock(name, read_time(from), offset, false) }
-  :clock(name, read_day(from).from - offset, offset, true)
+  :clock(name, read_start(from), offset)
 }

@@ -11,29 +11,29 @@ test "a turn is read, whatever its spacing and offsets" {
 }
 
 test "an absence includes its last date, but not its end time" {
-  expect parse("away ana 1970-01-02") == :away("ana", :local(Span { from: 1440, to: 2880 }))
-  expect parse("away ana 1970-01-01 1970-01-02") == :away("ana", :local(Span { from: 0, to: 2880 }))
+  expect parse("away ana 1970-01-02") == :away("ana", :date(1440), :date(2880))
+  expect parse("away ana 1970-01-01 1970-01-02") == :away("ana", :date(0), :date(2880))
   expect parse("away ana 1970-01-01T00:00Z 1970-01-02T00:00Z")
-    == :away("ana", :exact(Span { from: 0, to: 1440 }))
+    == :away("ana", :time(0), :time(1440))
 }
 
 test "someone who leaves still works their last date" {
-  expect parse("leaves ana 1970-01-01") is some(:leaves("ana", :local(Span { from: 1440, .. })))
-  expect parse("leaves ana 1970-01-01T00:30Z")
-    is some(:leaves("ana", :exact(Span { from: 30, .. })))
+  expect parse("leaves ana 1970-01-01") == :leaves("ana", :date(1440))
+  expect parse("leaves ana 1970-01-01T00:30Z") == :leaves("ana", :time(30))
   expect parse(each("leaves ana 9998-12-31", "leaves ana 9998-12-31T23:59Z")) is not none
 }
 
 test "training includes its last date, but not its end time" {
-  expect parse("trainee ana 1970-01-01") == :trainee("ana", :local(1440))
-  expect parse("trainee ana 1970-01-01T01:30+01:00") == :trainee("ana", :exact(30))
+  expect parse("trainee ana 1970-01-01") == :trainee("ana", :date(1440))
+  expect parse("trainee ana 1970-01-01T01:30+01:00") == :trainee("ana", :time(30))
   expect complaint(each("trainee ana", "trainee ana 1970-01-01 1970-01-02"))
     == "expected trainee NAME LAST-DATE, or trainee NAME TIME"
 }
 
 test "a clock changes at a time, or at the start of a date" {
-  expect parse("clock ana 1970-01-02T01:00Z +02:00") == :clock("ana", 1500, 120, false)
-  expect parse("clock ana 1970-01-02 +02:00") == :clock("ana", 1320, 120, true)
+  expect parse("clock ana 1970-01-02T01:00Z +02:00") == :clock("ana", :time(1500), 120)
+  expect parse("clock ana 1970-01-02 +02:00") == :clock("ana", :date(1440), 120)
+  expect When.date(1440).at_offset(120) == 1320
 }
 
 test "a setting that's out of range is refused" {

@@ -56,16 +56,16 @@ spec fn is_updated(said: Statement, before: Person, after: Person) -> Bool {
     }
     and every minute: Minute {
       after.offsets.at(minute)
-        == if said is :clock(name, from, offset, _)
+        == if said is :clock(name, when, offset)
             and name == before.name
-            and from <= minute < forever {
+            and meaning.takes_effect(when, offset) <= minute < forever {
               offset
             } else {
               before.offsets.at(minute)
             }
     }
-    and (said is :clock(_, _, _, _) or identical(after.offsets, before.offsets))
-    and every minute: Minute {
+    and (said is :clock(_, _, _) or identical(after.offsets, before.offsets))
+    and every minute in all_time.from..all_time.to {
       after.status.at(minute)
         == if meaning.books(said, before, :left, minute) {
           :left
