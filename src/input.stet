@@ -289,10 +289,18 @@ fn Builder.add(edit self, line: Line) {
     :trainee(name, end) => @input.people[@id(name, line)].train_until(end)
     :turn(role, name, span) => @add_turn(Turn { role, person: @id(name, line), span }, line.place)
     :gap(span) => @publish(span)
-    :holiday(day, names) => @add_holiday(day, names, line)
+    :holiday(day, names) => {
+      ids = @ids_for(names, line)
+      for at, id in ids {
+        invariant adds_holiday(old @input.people, @input.people, day, ids[..at])
+
+        @input.people[id].holidays.set(day, true)
+      }
+    }
     :carried(name, hours) => @input.people[@id(name, line)].carried_hours = hours
     :rest(limit, names) => {
-      @add_limit(limit, names, line)
+      refuse_short_limit(limit, @input.handover, line.place)
+      for id in @ids_for(names, line) { @input.people[id].limit = limit }
       @input.handover.allow_for(limit.on_call)
     }
     :handover(anchor, interval) => @input.handover = Handover {
@@ -314,72 +322,24 @@ fn join(edit member: Person, start: When, place: Str) {
   }
 }
 
-fn Builder.add_holiday(edit self, day: Span, names: [Text], line: Line) {
-  proved require @has_ids()
-  claim identical(self, Builder {
-    ..old self,
-    input: Input { ..old @input, people: @input.people },
-  })
-
-  claim @input.people.size == old @input.people.size
-  claim if succeeds {
-    every id, member in old @input.people {
-      adds_holiday(
-        member,
-        @input.people[id],
-        day,
-        names.is_empty() or any name in names { name == member.name },
-      )
-    }
-  }
-
-  if names.is_empty() {
-    for edit member in @input.people { member.holidays.set(day, true) }
-    return
-  }
-
-  for at, name in names {
-    invariant every id, member in old @input.people {
-      adds_holiday(member, @input.people[id], day, any done in names[..at] { done == member.name })
-    }
-
-    @input.people[@id(name, line)].holidays.set(day, true)
+fn refuse_short_limit(limit: Limit, handover: Handover, place: Str) {
+  if limit.on_call < handover.interval {
+    hours = handover.interval / per_hour
+    fail BadLine { place, message: "the limit is shorter than the handover interval of {hours}h" }
   }
 }
 
-fn Builder.add_limit(edit self, limit: Limit, names: [Text], line: Line) {
+// Returns who a line with these names is for, which is everyone if it has none.
+fn Builder.ids_for(self, names: [Text], line: Line) -> List<PersonId> {
   proved require @has_ids()
-  claim identical(self, Builder {
-    ..old self,
-    input: Input { ..old @input, people: @input.people },
-  })
-
-  claim @input.people.size == old @input.people.size
   claim if succeeds {
-    every id, member in old @input.people {
-      is_theirs = names.is_empty() or any name in names { name == member.name }
-      adds_limit(member, @input.people[id], limit, is_theirs)
+    every id, member in @input.people {
+      result.has(id) == (names.is_empty() or any name in names { name == member.name })
     }
   }
 
-  if limit.on_call < @input.handover.interval {
-    hours = @input.handover.interval / per_hour
-    message = "the limit is shorter than the handover interval of {hours}h"
-    fail BadLine { place: line.place, message }
-  }
-
-  if names.is_empty() {
-    for edit member in @input.people { member.limit = limit }
-    return
-  }
-
-  for at, name in names {
-    invariant every id, member in old @input.people {
-      adds_limit(member, @input.people[id], limit, any done in names[..at] { done == member.name })
-    }
-
-    @input.people[@id(name, line)].limit = limit
-  }
+  if names.is_empty() { return List.filled_by(@input.people.size, id => id) }
+  names.map(name => @id(name, line))
 }
 
 fn Builder.id(self, name: Str, line: Line) -> PersonId {

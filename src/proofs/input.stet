@@ -96,14 +96,14 @@ spec fn is_team_updated(said: Statement, before: [Person], after: [Person]) -> B
     and if said is :person(name, offset) { is_new(after[before.size], name, offset) } else { true }
 }
 
-spec fn adds_holiday(before: Person, after: Person, day: Span, is_theirs: Bool) -> Bool {
-  identical(after, Person { ..before, holidays: after.holidays }) and every local: Minute {
-    after.holidays.at(local) == (before.holidays.at(local) or (is_theirs and day.has(local)))
+// Whether all that has changed is that these people have the day as a holiday.
+spec fn adds_holiday(before: [Person], after: [Person], day: Span, ids: [PersonId]) -> Bool {
+  after.size == before.size and every id, member in after {
+    identical(member, Person { ..before[id], holidays: member.holidays }) and every local: Minute {
+      member.holidays.at(local)
+        == (before[id].holidays.at(local) or (ids.has(id) and day.has(local)))
+    }
   }
-}
-
-spec fn adds_limit(before: Person, after: Person, limit: Limit, is_theirs: Bool) -> Bool {
-  identical(after, Person { ..before, limit: if is_theirs { some(limit) } else { before.limit } })
 }
 
 spec fn are_settings_updated(said: Statement, before: Input, after: Input) -> Bool {
