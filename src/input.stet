@@ -121,25 +121,38 @@ pub fn assemble(lines: [Line]) -> Input {
   builder.input
 }
 
-// People come first, since other lines name them. Timelines are then filled from early to late.
-// Absences and training follow the clocks that place them. Leaving comes next, so that a vacation
-// booked for after it doesn't hide it. Joining comes last, since it's checked against leaving.
-// Limits are checked against the handover, and a person's own replaces the general one.
-// Of two clock changes at one moment, the one for the earlier day comes first.
-// Of two turns that begin together the longer comes first, so that it stays in one piece.
-fn order(said: Statement) -> (Int, Minute, Int, Str) {
+// Lines are added a stage at a time, since each stage relies on those before it.
+type Stage =
+  | people     // All the other lines name them.
+  | facts      // These need nothing but the people.
+  | dependent  // Absences and training go by the clocks, and limits by the handover.
+  | leaving    // A vacation that's booked for after it mustn't hide it.
+  | joining    // It's checked against leaving.
+
+// Within a stage, a line that has a time is ranked by it, to fill timelines from early to late.
+data Order { stage: Int, rank: Int, tie_break: Int, name: Str }
+
+Order is Ordered
+
+fn Order.new(stage: Stage, rank: Int = 0, tie_break: Int = 0, name: Str = "") -> Order {
+  Order { stage: Int(stage), rank, tie_break, name }
+}
+
+fn order(said: Statement) -> Order {
   match said {
-    :person(name, _) => (0, 0, 0, name)
-    :holiday(day, _) => (1, day.from, 0, "")
-    :clock(_, from, offset) => (1, from.at_offset(offset), offset, "")
-    :gap(span) => (1, span.from, 0, "")
-    :turn(_, _, span) => (1, span.from, -span.length(), "")
-    :carried(_, _) | :night(_) | :weight(_, _) | :handover(_, _) => (1, 0, 0, "")
-    :away(_, :time(from) | :date(from), _) => (2, from, 0, "")
-    :trainee(_, _) => (2, 0, 0, "")
-    :rest(_, names) => (2, if names.is_empty() { 0 } else { 1 }, 0, "")
-    :leaves(_, _) => (3, 0, 0, "")
-    :joins(_, _) => (4, 0, 0, "")
+    :person(name, _) => Order(:people, name: name)
+    :holiday(span, _) | :gap(span) => Order(:facts, rank: span.from)
+    // Of two changes at one moment, the one for the earlier day comes first.
+    :clock(_, from, offset) => Order(:facts, rank: from.at_offset(offset), tie_break: offset)
+    // Of two turns that begin together the longer comes first, so that it stays in one piece.
+    :turn(_, _, span) => Order(:facts, rank: span.from, tie_break: -span.length())
+    :carried(_, _) | :night(_) | :weight(_, _) | :handover(_, _) => Order(:facts)
+    :away(_, :time(from) | :date(from), _) => Order(:dependent, rank: from)
+    :trainee(_, _) | :rest(_, []) => Order(:dependent)
+    // A person's own limit comes after the general one, and so replaces it.
+    :rest(_, _) => Order(:dependent, rank: 1)
+    :leaves(_, _) => Order(:leaving)
+    :joins(_, _) => Order(:joining)
   }
 }
 
@@ -203,8 +216,7 @@ fn refuse_clashing_clocks(sorted: [Line]) {
 
   claim if succeeds { meaning.has_clocks_in_order(sorted) }
 
-  // For each name, the line for the latest day so far, of those with a DATE and of those with a
-  // TIME.
+  // For each name, the latest day so far of the lines with a DATE, and of those with a TIME.
   var latest_dates = Map<Text, ClockLine>(), latest_times = Map<Text, ClockLine>()
   for at, line in sorted {
     invariant meaning.has_clocks_in_order(sorted[..at])
