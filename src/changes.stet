@@ -79,8 +79,8 @@ pub fn changes_by_person(
         }
       }
 
-      rest = Span { from, to: span.to }
-      var to = min(before.rota(role).piece_end(rest), after.rota(role).piece_end(rest))
+      remaining = Span { from, to: span.to }
+      var to = min(before.rota(role).piece_end(remaining), after.rota(role).piece_end(remaining))
       was = before.holder(role, from)
       now = after.holder(role, from)
       if was != now and was is some(id) {

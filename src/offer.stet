@@ -12,8 +12,8 @@ import ./spell { Minutes }
 pub data Offer {
   person: PersonId,
   stretch: Span,
-  parts: List<Span>,     // All of the stretch that the person is free for.
-  is_last_resort: Bool,  // Whether this would make a trainee primary.
+  parts: List<Span>,         // All of the stretch that the person is free for.
+  is_trainee_primary: Bool,  // Whether this would make a trainee primary.
   is_under_half: Bool,
   excess: Int,  // How far over their limit the parts would put them, or 0 if they wouldn't.
   burden: Int,
@@ -24,7 +24,7 @@ pub data Offer {
 // a gap, and after that rest counts most. Those who could take less than half of it come later, so
 // that nobody gets the hour that a vacation happens to leave, when someone else could do it all.
 fn Offer.rank(self) -> (Bool, Bool, Bool, Int, Int, Int) {
-  (@is_last_resort, @excess > 0, @is_under_half, @excess, @burden, @cost)
+  (@is_trainee_primary, @excess > 0, @is_under_half, @excess, @burden, @cost)
 }
 
 // Whether the person isn't absent at this minute, and doesn't have the other role.
@@ -87,7 +87,7 @@ pub spec fn excess_of(
 }
 
 // Whether the stretch is a primary's, and the person is a trainee at its first minute.
-spec fn is_too_new(people: [Person], id: PersonId, role: Role, stretch: Span) -> Bool {
+spec fn is_trainee_primary(people: [Person], id: PersonId, role: Role, stretch: Span) -> Bool {
   role == :primary and people.get(id) is some(person) and person.is_trainee(stretch.from)
 }
 
@@ -107,8 +107,10 @@ pub spec fn goes_before(
   theirs = free_minutes(calendar, people, other, role, stretch, stretch.to)
   if theirs == 0 { return true }
 
-  is_other_too_new = is_too_new(people, other, role, stretch)
-  if is_too_new(people, chosen, role, stretch) != is_other_too_new { return is_other_too_new }
+  is_other_trainee = is_trainee_primary(people, other, role, stretch)
+  if is_trainee_primary(people, chosen, role, stretch) != is_other_trainee {
+    return is_other_trainee
+  }
 
   my_excess = excess_of(calendar, people, chosen, role, stretch)
   their_excess = excess_of(calendar, people, other, role, stretch)
@@ -151,8 +153,8 @@ pub spec fn spares_rest(
     every minute in stretch.from..stretch.to {
       if can_take(calendar, people, id, role, minute) {
         would_be_over(calendar, people, id, role, stretch)
-          or (is_too_new(people, id, role, stretch)
-            and not is_too_new(people, chosen, role, stretch))
+          or (is_trainee_primary(people, id, role, stretch)
+            and not is_trainee_primary(people, chosen, role, stretch))
       }
     }
   }
@@ -233,7 +235,7 @@ pub fn best_offer(draft: Draft, role: Role, stretch: Span) -> Offer? {
     invariant if best is some(offer) {
       offer.burden == burden_of(policy, people, calendar, offer.person)
         and offer.excess == excess_of(calendar, people, offer.person, role, stretch)
-        and offer.is_last_resort == is_too_new(people, offer.person, role, stretch)
+        and offer.is_trainee_primary == is_trainee_primary(people, offer.person, role, stretch)
         and offer.is_under_half
           == (2 * free_minutes(calendar, people, offer.person, role, stretch, stretch.to)
             < stretch.length())
@@ -249,7 +251,6 @@ pub fn best_offer(draft: Draft, role: Role, stretch: Span) -> Offer? {
     parts = free_parts(calendar, people, id, role, stretch)
     if parts.is_empty() { continue }
 
-    is_last_resort = role == :primary and person.is_trainee(stretch.from)
     is_under_half = 2 * parts.sum(part => part.length()) < stretch.length()
     excess = if spells[id] is some(theirs) {
       theirs.excess_with(
@@ -269,7 +270,7 @@ pub fn best_offer(draft: Draft, role: Role, stretch: Span) -> Offer? {
       person: id,
       stretch,
       parts,
-      is_last_resort,
+      is_trainee_primary: role == :primary and person.is_trainee(stretch.from),
       is_under_half,
       excess,
       burden: burdens[id],
@@ -320,8 +321,8 @@ fn free_parts(
     invariant parts.sum(part => part.length())
       == free_minutes(calendar, people, id, role, stretch, from)
 
-    rest = Span { from, to: stretch.to }
-    to = min(person.status_end(rest), calendar.crew_end(rest))
+    remaining = Span { from, to: stretch.to }
+    to = min(person.status_end(remaining), calendar.crew_end(remaining))
     proof all_or_none(calendar, people, id, role, stretch, from, to)
     if person.status_at(from) == :free and calendar.holder(role.other(), from) != id {
       minutes.push_joined(edit parts, Span { from, to })

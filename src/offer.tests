@@ -34,7 +34,7 @@ test "someone who is free for half of a stretch takes that much" {
   expect taker("{team}\naway ana 2027-01-06T06:00Z 2027-01-06T18:00Z", [1, 2, 3]) == ("ana", 12)
 }
 
-test "someone who is free for less than half is the last resort" {
+test "someone who is free for under half comes after those who are free for more" {
   away = "away ana 2027-01-06T06:00Z 2027-01-06T18:01Z"
   expect taker("{team}\n{away}", [1, 2, 3]) == ("ben", 24)
   expect taker("person ana Z\n{away}", [1]) == ("ana", 11)

@@ -51,7 +51,8 @@ pub data Limit { on_call: Interval, rest: Interval }
 pub data Person {
   name: Text,
   offsets: Timeline<Offset>,
-  status: Timeline<Status> = Timeline.new(:free),  // This only applies once they've joined.
+
+  status_once_joined: Timeline<Status> = Timeline.new(:free),
   joins: Joining? = none,
   training_end: Minute? = none,  // They're a trainee until this minute.
   limit: Limit? = none,
@@ -125,14 +126,15 @@ fn Person.last_arrival(self, when: When) -> Minute {
 pub fn Person.mark(edit self, start: When, end: When, status: Status) {
   claim every minute: Minute {
     is_marked = start.is_reached(@offsets, minute) and end.is_ahead(@offsets, minute)
-    @status.at(minute) == if is_marked { status } else { (old @status).at(minute) }
+    @status_once_joined.at(minute)
+      == if is_marked { status } else { (old @status_once_joined).at(minute) }
   }
 
   from = @first_arrival(start)
   to = @last_arrival(end)
 
   // A clock that jumps across the date line can skip a whole day.
-  if from < to { @status.set(Span { from, to }, status) }
+  if from < to { @status_once_joined.set(Span { from, to }, status) }
 }
 
 pub fn Person.join(edit self, start: When) {
@@ -154,7 +156,7 @@ pub fn Person.is_trainee(self, minute: Minute) -> Bool {
 pub fn Person.joins_after(self, minute: Minute) -> Bool { @joins is some(first) and minute < first }
 
 pub fn Person.status_at(self, minute: Minute) -> Status {
-  if @joins_after(minute) { :not_joined } else { @status.at(minute) }
+  if @joins_after(minute) { :not_joined } else { @status_once_joined.at(minute) }
 }
 
 // An id that's nobody's is never free.
@@ -165,5 +167,5 @@ pub spec fn is_free(people: [Person], id: PersonId, minute: Minute) -> Bool {
 // Returns a minute of `span`, or its end, up to which the person's status stays the same.
 pub fn Person.status_end(self, span: Span) -> Minute {
   if @joins is some(first) and span.from < first { return min(first, span.to) }
-  @status.piece_end(span)
+  @status_once_joined.piece_end(span)
 }

@@ -37,5 +37,6 @@ test "a day off that the clock skips takes no time" {
   var sina = Person("sina", -10 * 60)
   sina.offsets.set(until_forever("2011-12-30T10:00Z"), 14 * 60)
   take_day_off(edit sina, "2011-12-30")
-  expect sina.status.run_end(all_time) == all_time.to and sina.status_at(all_time.from) == :free
+  expect sina.status_once_joined.run_end(all_time) == all_time.to
+    and sina.status_at(all_time.from) == :free
 }

@@ -1,4 +1,4 @@
-// Lets a shift's two people take turns at being primary. By burden alone, the same person can be
+// Lets a stretch's two people take turns at being primary. By burden alone, the same person can be
 // the backup every day, and so have every night.
 import ./burden { burden_of }
 import ./calendar { Calendar, Role }

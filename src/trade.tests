@@ -22,13 +22,13 @@ fn crew(text: Str, ahead: Span = wednesday) -> Text {
   names.join(" ")
 }
 
-test "a shift may begin at now, or end where the calendar does" {
+test "a traded stretch may begin at now, or end where the calendar does" {
   from = each("2027-01-06T00:00Z", "2027-01-06T09:17Z")
   to = each("2027-01-06T15:41Z", "2027-01-07T00:00Z", "2027-01-07T03:00Z")
   expect crew(pair, between(from, to)) == "ben ana"
 }
 
-test "there's no trade if either is away for a minute of the shift" {
+test "there's no trade if either is away for a minute of the stretch" {
   minute = each("2027-01-06T00:00Z 2027-01-06T00:01Z", "2027-01-06T23:59Z 2027-01-07T00:00Z")
   expect crew("{pair}\naway {each("ana", "ben")} {minute}") == "ana ben"
 }
@@ -38,8 +38,8 @@ test "there's no trade if a minute of just one role is published, even to its ta
   expect crew("{pair}\n{turn} 2027-01-06T23:59Z 2027-01-07T00:00Z") == "ana ben"
 }
 
-test "there's no trade if the two roles' shifts end at different times" {
-  // Cho's turn begins just after the handover, so that role's shift runs on to meet it.
+test "there's no trade if the two roles' stretches end at different times" {
+  // Cho's turn begins just after the handover, so that role's stretch runs on to meet it.
   turn = "person cho Z\ncarried cho 500\n{each("primary", "backup")} cho"
   ahead = between("2027-01-06T00:00Z", "2027-01-08T00:00Z")
   expect crew("{pair}\n{turn} 2027-01-07T01:00Z 2027-01-08T00:00Z", ahead) == "ana ben"
@@ -67,13 +67,13 @@ test "a published turn counts as being primary if it stays, and not if it's cut 
 }
 
 test "one minute too much burden stops a trade" {
-  // Ben now carries 132, which is ana's 66 and the 66 that the shift would weigh on her.
+  // Ben now carries 132, which is ana's 66 and the 66 that the stretch would weigh on her.
   level = pair.replace("carried ben 40", "carried ben 99")
   expect crew(level) == "ben ana"
   expect crew("{level}\nbackup ben 2027-01-04T12:00Z 2027-01-04T12:01Z") == "ana ben"
 }
 
-test "the limit is what the shift would weigh on the first, and not on the second" {
+test "the limit is what the stretch would weigh on the first, and not on the second" {
   heavy = pair.replace("carried ben 40", "carried ben 150")
   expect crew("{heavy}\nholiday 2027-01-06 ana") == "ben ana"
   expect crew("{heavy}\nholiday 2027-01-06 ben") == "ana ben"
@@ -91,12 +91,12 @@ test "a head start counts in a trade" {
   expect crew("{newcomer}\ncarried ben 67") == "ana ben"
 }
 
-test "there's no trade if the second is a trainee at the shift's first minute" {
+test "there's no trade if the second is a trainee at the stretch's first minute" {
   expect crew("{pair}\ntrainee ben 2027-01-06T00:01Z") == "ana ben"
   expect crew("{pair}\ntrainee ben 2027-01-06T00:00Z") == "ben ana"
 }
 
-test "two trainees cover a shift that nobody else can, and don't trade" {
+test "two trainees cover a stretch that nobody else can, and don't trade" {
   expect crew("{pair}\ntrainee ana 2027-01-31\ntrainee ben 2027-01-31") == "ana ben"
 }
 
@@ -106,7 +106,7 @@ fn with_published(text: Str, times: [Str]) -> Text {
   "{text}\nperson cho Z\nperson dev Z\ncarried cho 900\ncarried dev 900\n{turns.join("\n")}"
 }
 
-test "a shift is traded if under a quarter of an interval is published at each end" {
+test "a stretch is traded if under a quarter of an interval is published at each end of its shift" {
   first = each("00:01", "05:59", "06:00")
   last = each("23:59", "18:01", "18:00")
   ends = ["2027-01-06T00:00Z 2027-01-06T{first}Z", "2027-01-06T{last}Z 2027-01-07T00:00Z"]

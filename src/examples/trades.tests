@@ -85,7 +85,7 @@ test "four people take turns even if a primary weighs no more than a backup" wit
   expect_run(text, "--now 2027-01-01T00:00Z --until 2027-01-05T00:00Z", 0, output)
 }
 
-test "a trade may leave the second ahead by just what the shift weighs on the first"
+test "a trade may leave the second ahead by just what the stretch weighs on the first"
     with scenarios {
   text = """
     person ana Z
@@ -203,7 +203,7 @@ test "a later turn doesn't count as having been primary" with scenarios {
   expect_run(text, "--now 2027-01-02T00:00Z", 0, output)
 }
 
-test "a shift that was cut out is traded like a new one" with scenarios {
+test "a stretch that was cut out is traded like a new one" with scenarios {
   text = """
     person ana Z
     person ben Z
@@ -276,7 +276,7 @@ test "they don't trade if an hour of the backup is published" with scenarios {
   expect_run(text, "--now 2027-01-02T00:00Z --until 2027-01-03T00:00Z", 0, output)
 }
 
-test "a shift that's planned on the evening before is still traded" with scenarios {
+test "a stretch that's planned on the evening before is still traded" with scenarios {
   text = """
     person ana Z
     person ben Z

@@ -120,7 +120,7 @@ test "a trainee keeps a published turn as primary, but isn't offered a cut one" 
   expect_run(text, "--now 2027-01-04T00:00Z", 0, output)
 }
 
-test "training ends on the trainee's own clock, and doesn't divide a shift" with scenarios {
+test "training ends on the trainee's own clock, and doesn't divide a stretch" with scenarios {
   text = """
     person ana +09:00
     person ben Z

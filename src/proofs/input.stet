@@ -66,13 +66,13 @@ spec fn is_updated(said: Statement, before: Person, after: Person) -> Bool {
     }
     and (said is :clock(_, _, _) or identical(after.offsets, before.offsets))
     and every minute in all_time.from..all_time.to {
-      after.status.at(minute)
+      after.status_once_joined.at(minute)
         == if meaning.books(said, before, :left, minute) {
           :left
         } else if meaning.books(said, before, :away, minute) {
           :away
         } else {
-          before.status.at(minute)
+          before.status_once_joined.at(minute)
         }
     }
 }
@@ -86,7 +86,7 @@ spec fn is_new(member: Person, name: Str, offset: Offset) -> Bool {
     and every minute: Minute {
       member.offsets.at(minute) == offset
         and not member.holidays.at(minute)
-        and member.status.at(minute) == :free
+        and member.status_once_joined.at(minute) == :free
     }
 }
 

@@ -62,7 +62,8 @@ proof fn first_spares_rest(
   if would_be_over(calendar, people, chosen, role, stretch) {
     prove every id in 0..people.size {
       would_be_over(calendar, people, id, role, stretch)
-        or (is_too_new(people, id, role, stretch) and not is_too_new(people, chosen, role, stretch))
+        or (is_trainee_primary(people, id, role, stretch)
+          and not is_trainee_primary(people, chosen, role, stretch))
         or every minute in stretch.from..stretch.to {
           not can_take(calendar, people, id, role, minute)
         }
@@ -87,9 +88,9 @@ proof fn first_spares_trainees(
 
   claim spares_trainees(calendar, people, role, stretch, chosen)
 
-  if is_too_new(people, chosen, role, stretch) {
+  if is_trainee_primary(people, chosen, role, stretch) {
     prove every id in 0..people.size {
-      is_too_new(people, id, role, stretch) or every minute in stretch.from..stretch.to {
+      is_trainee_primary(people, id, role, stretch) or every minute in stretch.from..stretch.to {
         not can_take(calendar, people, id, role, minute)
       }
     } by {
