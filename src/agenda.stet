@@ -7,7 +7,7 @@ import ./trade
 pub type Step =
   | settle(end: Minute)  // No later step changes anything before this minute.
   | fill(Role, shift: Span)
-  | trade(stretch: Span)  // Both roles have just been filled for it, and trade if that's due.
+  | trade(stretch: Span)  // Both roles have been filled for it, so its people may trade.
 
 pub spec fn Step.start(self) -> Minute {
   match self {

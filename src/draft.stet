@@ -95,21 +95,12 @@ fn Draft.give_part(edit self, role: Role, part: Span, id: PersonId) {
     @calendar.holder(role, minute) is none and @calendar.holder(role.other(), minute) != id
   }
 
+  spec earlier = @calendar
   @calendar.assign(role, part, id)
   @loads[id].add(@policy.weigh(@people[id], role, part))
   if edit @spells[id] is some(theirs) { theirs.add(part) }
-  proof load.span_given(
-    @policy,
-    @people,
-    old @calendar,
-    @calendar,
-    role,
-    part,
-    none,
-    id,
-    all_time.to,
-  )
-  proof head_start.still_agree(@starts, @policy, @people, old @calendar, @calendar)
+  proof load.span_given(@policy, @people, earlier, @calendar, role, part, none, id, all_time.to)
+  proof head_start.still_agree(@starts, @policy, @people, earlier, @calendar)
 }
 
 // Whether all that has changed is that the two roles were swapped, for the whole stretch.
@@ -131,20 +122,13 @@ pub fn Draft.swap_roles(edit self, stretch: Span, primary: PersonId, backup: Per
 
   claim is_swapped(old @calendar, @calendar, stretch)
 
+  spec earlier = @calendar
   @calendar.assign(:primary, stretch, backup)
   @loads[primary].remove(@policy.weigh(@people[primary], :primary, stretch))
   @loads[backup].add(@policy.weigh(@people[backup], :primary, stretch))
   spec halfway = @calendar
   proof load.span_given(
-    @policy,
-    @people,
-    old @calendar,
-    halfway,
-    :primary,
-    stretch,
-    primary,
-    backup,
-    all_time.to,
+    @policy, @people, earlier, halfway, :primary, stretch, primary, backup, all_time.to,
   )
   prove @policy.are_loads(@loads, @people, halfway)
 
@@ -154,6 +138,6 @@ pub fn Draft.swap_roles(edit self, stretch: Span, primary: PersonId, backup: Per
   proof load.span_given(
     @policy, @people, halfway, @calendar, :backup, stretch, backup, primary, all_time.to,
   )
-  proof head_start.still_agree(@starts, @policy, @people, old @calendar, @calendar)
-  proof spell.still_agree(@spells, @people, old @calendar, @calendar)
+  proof head_start.still_agree(@starts, @policy, @people, earlier, @calendar)
+  proof spell.still_agree(@spells, @people, earlier, @calendar)
 }

@@ -51,7 +51,6 @@ pub data Limit { on_call: Interval, rest: Interval }
 pub data Person {
   name: Text,
   offsets: Timeline<Offset>,
-
   status_once_joined: Timeline<Status> = Timeline.new(:free),
   joins: Joining? = none,
   training_end: Minute? = none,  // They're a trainee until this minute.

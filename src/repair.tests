@@ -1,8 +1,8 @@
 import random
 import ./helpers { at, between, input_of }
 import ./minutes { all_time, per_day }
-import ./world { random_world, stamp }
 import ./spell
+import ./world { random_world, stamp }
 
 const team = "person ana Z\nperson ben Z\nperson cho Z\nperson dev Z"
 

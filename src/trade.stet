@@ -2,8 +2,8 @@
 // the backup every day, and so have every night.
 import ./burden { burden_of }
 import ./calendar { Calendar, Role }
-import ./handover { Handover }
 import ./draft { Draft, is_swapped }
+import ./handover { Handover }
 import ./load { Policy }
 import ./minutes { Minute, Span, all_time }
 import ./person { Person, PersonId, is_free }
