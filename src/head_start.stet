@@ -73,6 +73,7 @@ const dawn = all_time.from - per_day
 // late, and each turn is weighed once, however many people join.
 pub type HeadStarts {
   pub readonly latest: Minute,  // Everyone who joins by this minute has been given theirs.
+  next: Joining?,               // When anyone next joins after that.
   amounts: List<Int>,           // In weighted minutes, like a load.
   served: List<Load>,           // What each person carried, and their duty before `latest`.
 }
@@ -80,6 +81,7 @@ pub type HeadStarts {
 // Whether all that's been worked out so far is true of this calendar.
 pub spec fn HeadStarts.agree(self, policy: Policy, people: [Person], calendar: Calendar) -> Bool {
   dawn <= @latest <= all_time.to
+    and is_next_joining(people, @latest, @next)
     and @amounts.size == people.size
     and @served.size == people.size
     and every id, person in people {
@@ -96,6 +98,7 @@ pub fn HeadStarts.new(people: [Person]) -> HeadStarts {
 
   HeadStarts {
     latest: dawn,
+    next: next_joining(people, dawn),
     amounts: List.filled(people.size, 0),
     served: people.map(person => Load { weighted: person.carried_hours * per_hour }),
   }
@@ -115,7 +118,7 @@ pub fn HeadStarts.advance(
     if person.joins is some(first) and first <= end { first <= @latest }
   }
 
-  while next_joining(people, @latest) is some(moment) and moment <= end {
+  while @next is some(moment) and moment <= end {
     decreases all_time.to - @latest
     invariant @agree(policy, people, calendar) and @latest <= max(old @latest, end)
 
@@ -148,6 +151,7 @@ pub fn HeadStarts.advance(
     }
 
     @latest = moment
+    @next = next_joining(people, moment)
   }
 }
 
@@ -171,14 +175,16 @@ pub fn HeadStarts.amounts_by(
   so_far.amounts
 }
 
-fn next_joining(people: [Person], after: Minute) -> Joining? {
-  claim if result is some(moment) {
-    moment > after and any person in people { person.joins == moment }
+// Whether `next` is the first moment after this minute at which anyone joins, if there is one.
+spec fn is_next_joining(people: [Person], after: Minute, next: Joining?) -> Bool {
+  moment = next else return every person in people { not person.joins_after(after) }
+  moment > after and any person in people { person.joins == moment } and every person in people {
+    if person.joins is some(first) and first > after { moment <= first }
   }
+}
 
-  claim every person in people {
-    if person.joins is some(first) and first > after { result is some(moment) and moment <= first }
-  }
+fn next_joining(people: [Person], after: Minute) -> Joining? {
+  claim is_next_joining(people, after, result)
 
   var next: Joining? = none
   for person in people {
