@@ -27,13 +27,20 @@ expect_exit 0 "$PROGRAM" team published --now 2027-01-06T00:00Z
 head -n 2 out | diff published -
 expect_text out 'no changes'
 
-# README.md's example has to print the lines that it shows.
+# README.md's example has to run as it's shown, on the input that it shows, and print what it shows.
 project=$(dirname "$0")/..
-expect_exit 0 "$PROGRAM" "$project/example/team.txt" "$project/example/calendar.txt" \
-  --now 2027-01-06T12:00Z --until 2027-01-15T08:00Z
-sed -nE 's/^    (primary|backup|#)/\1/p' "$project/README.md" > shown
-test -s shown
-while IFS= read -r line; do expect_text out "$line"; done < shown
+cp -R "$project/example" example
+cat example/team.txt example/calendar.txt > given
+expect_exit 0 "$PROGRAM" $(sed -n 's|^out/oncall ||p' "$project/README.md")
+
+# Checks that a file has each line of README.md's blocks of this kind.
+expect_shown() {
+  sed -n "/^\`\`\`$1\$/,/^\`\`\`\$/p" "$project/README.md" | grep -v '^```' > shown
+  while IFS= read -r line; do expect_text "$2" "$line"; done < shown
+}
+
+expect_shown input given
+expect_shown output out
 
 echo 'away ben 2027-01-07' > vacation
 expect_exit 1 "$PROGRAM" team published vacation --now 2027-01-06T00:00Z
