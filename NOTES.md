@@ -24,44 +24,46 @@
 13. A person's `clock` lines take effect in the order of their days, unless both give a TIME.
 
 ## Other rules
-- The new calendar begins at `--now` or at the first published line, whichever is earlier, so any
-  time between now and the first published turn is filled too.
-- An early `--until` cuts nothing off: all that was published is still mended and printed.
-- A calendar that has already ended is refused unless `--until` is given.
+**Now, and the past**
 - Without `--now`, the present is when the input ends, and the minute under way counts as past.
-- `--until` with no published turns plans them all, since that's how a team starts.
+- A calendar that has already ended is refused unless `--until` is given.
 - A turn that's under way can be cut from now on. Its past part stands, even if it broke a rule.
 - Gaps in the past are printed but never filled, and don't affect the exit code.
+
+**Published turns**
 - Someone who was published in both roles stays primary, and the backup is offered to others. In the
-  past, both turns stand and the backup is reported as a gap as well.
+  past, both turns stand and the backup is reported as a gap as well. Such a minute counts once in
+  their spell, but twice in their figures.
 - Two people in one role at once are refused, with both lines named.
-- A turn stands over a `gap` line, even in the past.
-- If burdens tie, the stretch goes to whoever it would weigh least on, and then to the first by name.
-- A handover moves to an open stretch's edge if it would cut off under a quarter of an interval. If
-  both pieces are that short it moves to the end, or to the start if it's that soon after now. One
-  that cuts no open stretch stays where it is, however soon it comes.
-- A handover doesn't move if the two stretches that it separates would together be longer than the
-  shortest limit in any `rest` line, even one that applies to nobody who's on the team. Handovers
-  are taken from early to late, so the first stretch begins where the one before it was put.
-- For a trade, the two roles need the same stretch, but not the same shift around it, since a
-  handover may move in just one. The burdens are those once both roles are filled, less the stretch.
-- A shift that's under way begins at now, so its past doesn't count as published time at its start.
 - A person's own turns may overlap, and count once. The one that begins first, or else the longer,
   is printed whole, and the other only from where that ends.
+
+**Shifts and trades**
+- If a handover would cut open time into two pieces that are both under a quarter of an interval, it
+  moves to the end. But a handover that's that soon after now moves to the start of a stretch that
+  it cuts. One that cuts no open time stays where it is, however soon it comes.
+- Handovers are taken from early to late, so the open time before one begins where the last was put.
+- The shortest limit holds a handover back even if it applies to nobody who's on the team.
+- A shift that's under way begins at now, so its past doesn't count as published time at its start.
+- For a trade, the two roles need the same stretch, but not the same shift around it, since a
+  handover may move in just one. The burdens are those once both roles are filled, less the stretch.
+
+**Offers**
+- If burdens tie, the stretch goes to whoever it would weigh least on, and then to the first by name.
+- What's left of a stretch is a stretch of its own, so it goes by who's a trainee when it begins.
+- The output doesn't flag a trainee who's made primary. If they're the only one free, the gap is the
+  backup's.
+
+**Dates, joining and leaving**
 - If a clock goes back over a midnight, as it may on a flight, an absence that's given by dates
   begins the first time that the clock reaches them, and ends the last time that it leaves them.
 - The time before a `joins` DATE is such an absence, so it ends the last time that the person's
   clock reaches that date. Whether they join before they leave goes by the two exact moments.
 - A head start is a whole number of hours of burden. It counts in the report even if the person
   joins after the calendar ends. Someone who leaves at the very moment of joining has left.
-- All of `carried` counts toward a newcomer's head start, since it has no date.
-- A trainee is primary for a stretch that only trainees are free for, going by its first minute, and
-  the output doesn't flag it. If they're the only one free, the gap is the backup's.
-- A trainee may have more nights than the others.
-- What's left of a stretch is a stretch of its own, so it goes by who's a trainee when it begins.
 - A `trainee` line isn't checked against `joins` or `leaves`, so training may end outside them.
-- Time away is caught up on, subject to the limit.
-- A minute in which someone had both roles counts once in their spell, but twice in their figures.
+
+**Input and output**
 - A `rest` line may name someone twice. The general line's limit is refused if it's shorter than the
   handover interval, even if everyone has a line of their own.
 - A name that has no `person` line is refused, so someone who has left keeps theirs.
