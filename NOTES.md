@@ -40,8 +40,8 @@
 
 **Shifts and trades**
 - If a handover would cut open time into two pieces that are both under a quarter of an interval, it
-  moves to the end. But a handover that's that soon after now moves to the start of a stretch that
-  it cuts. One that cuts no open time stays where it is, however soon it comes.
+  moves to the end. But one that comes under a quarter of an interval after now moves to the start
+  of a stretch that it cuts. One that cuts no open time stays where it is, however soon it comes.
 - Handovers are taken from early to late, so the open time before one begins where the last was put.
 - The shortest limit holds a handover back even if it applies to nobody who's on the team.
 - A shift that's under way begins at now, so its past doesn't count as published time at its start.

@@ -125,9 +125,9 @@ All of `carried` counts toward a head start, since it has no date. So if you rep
 
 ## Shifts
 Open time is divided into shifts at the handovers, for each role separately. A handover moves if it
-would cut under a quarter of an interval off a piece of open time. It moves to that end of the piece,
-so that nobody is called on just for the sliver. But it stays if the two parts would together be
-longer than the shortest limit in any `rest` line.
+would cut under a quarter of an interval off a piece of open time. It moves to that end of the
+piece, so that nobody is called on just for the sliver. But it stays if the two parts would together
+be longer than the shortest limit in any `rest` line.
 
 ## Who gets a stretch
 Stretches are filled from early to late, with the primary first. Each is offered to those who are
